@@ -1,0 +1,80 @@
+// The square grid, and what a quarter turn does to it.
+
+// How many cells there are along one edge of a field.
+pub type Side = Int where 2 <= it <= 8
+
+// A number of quarter turns clockwise.
+pub type Turns = Int where 0 <= it <= 3
+
+pub table Year | number: Int | turns: Turns {
+  first        | 1           | 0
+  second       | 2           | 1
+  third        | 3           | 2
+  fourth       | 4           | 3
+}
+
+// The years go round, so the fourth is the one before the first.
+pub table year_before(year: Year) -> Year {
+  :first  => :fourth
+  :second => :first
+  :third  => :second
+  :fourth => :third
+}
+
+pub table year_after(year: Year) -> Year {
+  :first  => :second
+  :second => :third
+  :third  => :fourth
+  :fourth => :first
+}
+
+// Columns run to the right and rows run down, from 0 at the top left.
+pub data Cell { column: Int, row: Int }
+
+pub fn Cell.is_inside(self, side: Side) -> Bool { 0 <= @column < side and 0 <= @row < side }
+
+// The name that's painted on the fence, such as "B3".
+pub fn Cell.name(self) -> Text { "{column_letter(@column)}{@row + 1}" }
+
+pub fn column_letter(column: Int) -> Text { "ABCDEFGH"[column..column + 1] }
+
+// Where this cell goes when the whole square is turned clockwise.
+pub fn Cell.turned(self, turns: Turns, side: Side) -> Cell {
+  last = side - 1
+  match turns {
+    0 => self
+    1 => Cell { column: last - @row, row: @column }
+    2 => Cell { column: last - @column, row: last - @row }
+    else => Cell { column: @row, row: last - @column }
+  }
+}
+
+// The turns that undo these ones.
+pub fn opposite(turns: Turns) -> Turns { (4 - turns) % 4 }
+
+// Every cell of a field, in reading order.
+pub fn cells_of(side: Side) -> List<Cell> {
+  claim every cell: Cell { result.has(cell) == cell.is_inside(side) }
+  claim result.size == side * side
+
+  var cells = List<Cell>()
+  for row in 0..side {
+    for column in 0..side { cells.push(Cell { column, row }) }
+  }
+
+  cells
+}
+
+// Each year turns the square one quarter further, and the fourth turn brings it home.
+pub proof fn each_year_is_a_quarter_turn(cell: Cell, year: Year, side: Side) {
+  require cell.is_inside(side)
+  claim cell.turned(year.turns, side).turned(1, side) == cell.turned(year_after(year).turns, side)
+  claim year_before(year_after(year)) == year
+}
+
+// A turn loses no cell and doubles none, since it stays in the square and can be undone.
+pub proof fn turning_loses_nothing(cell: Cell, turns: Turns, side: Side) {
+  require cell.is_inside(side)
+  claim cell.turned(turns, side).is_inside(side)
+  claim cell.turned(turns, side).turned(opposite(turns), side) == cell
+}
