@@ -38,6 +38,28 @@ pub fn Cell.name(self) -> Text { "{column_letter(@column)}{@row + 1}" }
 
 pub fn column_letter(column: Int) -> Text { "ABCDEFGH"[column..column + 1] }
 
+pub fn Cell.plus(self, offset: Cell) -> Cell {
+  Cell { column: @column + offset.column, row: @row + offset.row }
+}
+
+pub fn Cell.minus(self, offset: Cell) -> Cell {
+  Cell { column: @column - offset.column, row: @row - offset.row }
+}
+
+pub fn Cell.distance_squared(self, other: Cell) -> Int {
+  (@column - other.column).pow(2) + (@row - other.row).pow(2)
+}
+
+// Where this cell goes when it's turned clockwise about column 0 and row 0.
+pub fn Cell.spun(self, turns: Turns) -> Cell {
+  match turns {
+    0 => self
+    1 => Cell { column: -@row, row: @column }
+    2 => Cell { column: -@column, row: -@row }
+    else => Cell { column: @row, row: -@column }
+  }
+}
+
 // Where this cell goes when the whole square is turned clockwise.
 pub fn Cell.turned(self, turns: Turns, side: Side) -> Cell {
   last = side - 1

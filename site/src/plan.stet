@@ -1,0 +1,84 @@
+// The planting plan: a square in which beds never overlap or stick out.
+import ./beds { Bed, Spot }
+import ./crops { Crop }
+import ./grid { Cell, Side, Year, cells_of, opposite }
+
+// A bed that's in the plan. `bed` is its number among its field's beds.
+pub data Planting { bed: Int, crop: Crop, spot: Spot, cells: List<Cell> }
+
+pub fn Planting.of(number: Int, bed: Bed, spot: Spot) -> Planting {
+  Planting { bed: number, crop: bed.crop, spot, cells: bed.cells_at(spot) }
+}
+
+pub type Plan { pub readonly side: Side, pub readonly plantings: List<Planting> }
+  // No cell is under two beds, no bed is planted twice, and none crosses the fence.
+  claim every cell: Cell { @plantings.count(planting => planting.cells.has(cell)) <= 1 }
+  claim every bed: Int { @plantings.count(planting => planting.bed == bed) <= 1 }
+  claim every planting in @plantings { planting.cells.all(cell => cell.is_inside(@side)) }
+
+pub fn Plan.new(side: Side) -> Plan { Plan { side, plantings: [] } }
+
+pub fn Plan.planting_of(self, bed: Int) -> Planting? {
+  @plantings.first_where(planting => planting.bed == bed)
+}
+
+pub fn Plan.has_bed(self, bed: Int) -> Bool { @plantings.any(planting => planting.bed == bed) }
+
+pub fn Plan.is_bare(self, cell: Cell) -> Bool {
+  not @plantings.any(planting => planting.cells.has(cell))
+}
+
+pub fn Plan.has_room_for(self, cells: [Cell]) -> Bool {
+  cells.all(cell => cell.is_inside(@side) and @is_bare(cell))
+}
+
+pub fn Plan.is_full(self) -> Bool { cells_of(@side).all(cell => not @is_bare(cell)) }
+
+// Returns false if there's no room for the bed, or if it's in the plan already.
+pub fn Plan.plant(edit self, planting: Planting) -> Bool {
+  claim result == (old @has_room_for(planting.cells) and not old @has_bed(planting.bed))
+  claim if result { @plantings == old @plantings + [planting] } else { identical(self, old self) }
+  claim @side == old @side
+
+  if @has_bed(planting.bed) or not @has_room_for(planting.cells) { return false }
+  @plantings.push(planting)
+  true
+}
+
+pub fn Plan.without(self, bed: Int) -> Plan {
+  claim result.plantings == @plantings.filter(planting => planting.bed != bed)
+  claim result.side == @side
+
+  Plan { side: @side, plantings: @plantings.filter(planting => planting.bed != bed) }
+}
+
+// The bed that lies on a cell of the soil in some year, once the plan has been turned that far.
+pub fn Plan.planting_on(self, soil: Cell, year: Year) -> Planting? {
+  drawn_at = soil.turned(opposite(year.turns), @side)
+  @plantings.first_where(planting => planting.cells.has(drawn_at))
+}
+
+pub fn Plan.crop_on(self, soil: Cell, year: Year) -> Crop? { @planting_on(soil, year)?.crop }
+
+// Whether one of a bed's cells is carried onto this soil by that year's turn.
+spec fn visits(planting: Planting, soil: Cell, year: Year, side: Side) -> Bool {
+  planting.cells.any(cell => cell.turned(year.turns, side) == soil)
+}
+
+// In a full plan, every cell of soil has exactly one bed on it in each year, and grows its crop.
+pub proof fn one_crop_each_year(plan: Plan, soil: Cell, year: Year) {
+  require plan.is_full() and soil.is_inside(plan.side)
+  claim plan.plantings.count(planting => visits(planting, soil, year, plan.side)) == 1
+  claim every planting in plan.plantings {
+    if visits(planting, soil, year, plan.side) { plan.crop_on(soil, year) == planting.crop }
+  }
+
+  // Only one cell of the plan is carried onto this soil, and only one bed has that cell.
+  drawn_at = soil.turned(opposite(year.turns), plan.side)
+  prove drawn_at.is_inside(plan.side) and not plan.is_bare(drawn_at)
+  prove every cell: Cell { (cell.turned(year.turns, plan.side) == soil) == (cell == drawn_at) }
+  prove every planting in plan.plantings {
+    visits(planting, soil, year, plan.side) == planting.cells.has(drawn_at)
+  }
+  prove plan.plantings.count(planting => planting.cells.has(drawn_at)) == 1
+}
