@@ -76,9 +76,13 @@ pub proof fn one_crop_each_year(plan: Plan, soil: Cell, year: Year) {
   // Only one cell of the plan is carried onto this soil, and only one bed has that cell.
   drawn_at = soil.turned(opposite(year.turns), plan.side)
   prove drawn_at.is_inside(plan.side) and not plan.is_bare(drawn_at)
-  prove every cell: Cell { (cell.turned(year.turns, plan.side) == soil) == (cell == drawn_at) }
+  prove every cell: Cell {
+    (cell.turned(year.turns, plan.side) == soil) == (cell == drawn_at)
+  }
+
   prove every planting in plan.plantings {
     visits(planting, soil, year, plan.side) == planting.cells.has(drawn_at)
   }
+
   prove plan.plantings.count(planting => planting.cells.has(drawn_at)) == 1
 }

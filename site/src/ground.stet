@@ -1,0 +1,19 @@
+// The ground under the plan, which stays where it is when the plan turns.
+import ./crops { Wetness }
+import ./grid { Cell, Year }
+
+// A marsh is wet in every year, and a flood comes in just one.
+pub type Water = marsh | flood(Year)
+
+pub data Ground { water: Map<Cell, Water> = Map() }
+
+pub fn Ground.wetness(self, cell: Cell, year: Year) -> Wetness {
+  claim (result == :marshy) == (@water.get(cell) == Water.marsh)
+  claim (result == :flooded) == (@water.get(cell) == Water.flood(year))
+
+  match @water.get(cell) {
+    some(:marsh) => :marshy
+    some(:flood(flood_year)) if flood_year == year => :flooded
+    else => :dry
+  }
+}

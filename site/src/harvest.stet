@@ -1,0 +1,115 @@
+// Runs a plan through its four years, and finds each harvest that fails.
+import ./crops { Crop, Rule, succession_rule, wetness_rule }
+import ./grid { Cell, Year, cells_of, year_before }
+import ./ground { Ground }
+import ./plan { Plan, one_crop_each_year }
+
+// `crop` failed on this cell of soil in `year`. If the crop of the year before is to blame, that's
+// `previous`, and otherwise the ground was too wet.
+pub data Failure { cell: Cell, year: Year, crop: Crop, previous: Crop?, rule: Rule }
+
+// Whether all that a failure says is true of this plan.
+spec fn is_real(failure: Failure, plan: Plan, ground: Ground) -> Bool {
+  opaque
+  (cell, year, crop) = (failure.cell, failure.year, failure.crop)
+  cell.is_inside(plan.side) and plan.crop_on(cell, year) == crop and match failure.previous {
+    some(previous) => plan.crop_on(cell, year_before(year)) == previous
+      and succession_rule(crop, previous) == failure.rule
+    none => wetness_rule(crop, ground.wetness(cell, year)) == failure.rule
+  }
+}
+
+// Every failure, year by year and then in reading order. Soil that's bare in an unfinished plan
+// breaks no rule, so this also warns of trouble while the plan is being made.
+pub fn failures_of(plan: Plan, ground: Ground) -> List<Failure> {
+  claim every failure: Failure { result.has(failure) == is_real(failure, plan, ground) }
+
+  Year.all.flat_map(year => failures_in(year, plan, ground))
+}
+
+fn failures_in(year: Year, plan: Plan, ground: Ground) -> List<Failure> {
+  claim every failure: Failure {
+    result.has(failure) == (failure.year == year and is_real(failure, plan, ground))
+  }
+
+  cells_of(plan.side).flat_map(cell => failures_on(cell, year, plan, ground))
+}
+
+fn failures_on(cell: Cell, year: Year, plan: Plan, ground: Ground) -> List<Failure> {
+  require cell.is_inside(plan.side)
+  claim every failure: Failure {
+    result.has(failure)
+      == (failure.cell == cell and failure.year == year and is_real(failure, plan, ground))
+  }
+
+  crop = plan.crop_on(cell, year) else return []
+  var failures = List<Failure>()
+  if plan.crop_on(cell, year_before(year)) is some(previous) {
+    if succession_rule(crop, previous) is some(rule) {
+      failures.push(Failure { cell, year, crop, previous, rule })
+    }
+  }
+
+  if wetness_rule(crop, ground.wetness(cell, year)) is some(rule) {
+    failures.push(Failure { cell, year, crop, previous: none, rule })
+  }
+
+  failures
+}
+
+// A plan wins its field if it leaves no soil bare and no harvest fails.
+pub fn is_healthy(plan: Plan, ground: Ground) -> Bool {
+  plan.is_full() and failures_of(plan, ground).is_empty()
+}
+
+// In a healthy plan, every cell has a crop in every year, which suits its ground and may follow the
+// crop of the year before.
+pub proof fn healthy_keeps_the_rules(plan: Plan, ground: Ground, cell: Cell, year: Year) {
+  require is_healthy(plan, ground) and cell.is_inside(plan.side)
+  claim plan.crop_on(cell, year) is some(crop)
+    and plan.crop_on(cell, year_before(year)) is some(previous)
+    and crop.may_follow(previous)
+    and crop.grows_in(ground.wetness(cell, year))
+
+  one_crop_each_year(plan, cell, year)
+  one_crop_each_year(plan, cell, year_before(year))
+  prove every failure: Failure { not failures_of(plan, ground).has(failure) }
+  prove every failure: Failure { not failures_on(cell, year, plan, ground).has(failure) }
+  prove failures_on(cell, year, plan, ground).is_empty()
+}
+
+// What a farmer would hate to find in a plan that was passed as healthy, on any soil in any year.
+pub proof fn healthy_does_no_harm(plan: Plan, ground: Ground, cell: Cell, year: Year) {
+  require is_healthy(plan, ground) and cell.is_inside(plan.side)
+
+  spec crop = plan.crop_on(cell, year)
+  claim crop == Crop.clover or plan.crop_on(cell, year_before(year)) != crop
+  claim if crop == Crop.roots { ground.wetness(cell, year) == :dry }
+  claim if plan.crop_on(cell, :fourth) == Crop.roots { plan.crop_on(cell, :first) != Crop.wheat }
+
+  healthy_keeps_the_rules(plan, ground, cell, year)
+  healthy_keeps_the_rules(plan, ground, cell, :first)
+}
+
+// How many of a plan's harvests come in. A cell that breaks two rules in a year is lost only once.
+pub fn yield_of(crop: Crop, plan: Plan, failures: [Failure]) -> Int {
+  Year.all.sum(year => cells_of(plan.side).count(cell => {
+    plan.crop_on(cell, year) == crop and not has_failed(cell, year, failures)
+  }))
+}
+
+pub fn has_failed(cell: Cell, year: Year, failures: [Failure]) -> Bool {
+  failures.any(failure => failure.cell == cell and failure.year == year)
+}
+
+// Such as "B3, year 4 → year 1", or "B3, year 2" if only one year is involved.
+pub fn Failure.place_and_years(self) -> Text {
+  earlier = if @previous is none { "" } else { "year {year_before(@year).number} → " }
+  "{@cell.name()}, {earlier}year {@year.number}"
+}
+
+// Such as "Wheat after roots".
+pub fn Failure.what_happened(self) -> Text {
+  if @previous is some(previous) { return "{@crop.title} after {previous.name}" }
+  "{@crop.title} {if @rule == :marsh_rot { "in a marsh" } else { "in a flood" }}"
+}
