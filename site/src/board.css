@@ -1,0 +1,41 @@
+.fence {
+  --rail: clamp(1.2rem, 4.5vw, 1.6rem);
+  display: grid;
+  grid-template: ". letters ." var(--rail) "numbers soil ." auto ". . ." var(--rail)
+    / var(--rail) minmax(0, 1fr) var(--rail);
+  border-radius: 20px;
+  background: linear-gradient(160deg, #587f3c, #3c6230);
+  box-shadow: inset 0 0 0 2px #ffffff22, 0 10px 24px -10px #2a1d0a99;
+  color: #f3f8e4;
+  font-size: 0.8rem;
+  font-weight: 600;
+  user-select: none;
+}
+
+.letters, .numbers { display: grid; place-items: center }
+.letters { grid-area: letters; grid-auto-flow: column; grid-auto-columns: 1fr }
+.numbers { grid-area: numbers; grid-auto-rows: 1fr }
+
+#soil {
+  grid-area: soil;
+  position: relative;
+  border-radius: 8px;
+  background: #4a3220;
+  box-shadow: 0 0 0 2px #4a3220;
+}
+
+svg { display: block; width: 100%; overflow: visible }
+
+.earth { fill: var(--soil) }
+.furrows { stroke: var(--furrow); stroke-width: 4; stroke-linecap: round }
+
+.puddle {
+  fill: var(--water);
+  fill-opacity: 0;
+  stroke: #cdeeff;
+  stroke-width: 1.2;
+  stroke-dasharray: 2 3;
+  transition: fill-opacity 0.6s;
+}
+
+.is-wet .puddle { fill-opacity: 0.9; stroke-dasharray: none }

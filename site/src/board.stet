@@ -1,0 +1,59 @@
+// The field itself: the soil, the plan that lies on it, and the water that shows through.
+import ./art { BedShape, Plant, Stakes, WaterSign }
+import ./farm
+import ./grid { cells_of, column_letter }
+import ./outline { cell_size, to_middle_of }
+import ./plan { Planting }
+
+pub view Board() {
+  live width = farm.side * cell_size
+
+  <div class="fence">
+    <div class="letters" aria-hidden="true">
+      for column in 0..farm.side { <span>{column_letter(column)}</span> }
+    </div>
+    <div class="numbers" aria-hidden="true">
+      for row in 1..=farm.side { <span>"{row}"</span> }
+    </div>
+    <div id="soil">
+      <svg viewBox="0 0 {@width} {@width}" aria-hidden="true">
+        <Soil/>
+        <g class="plan" key={farm.entry.id}>
+          for planting in farm.plan.plantings key planting.bed { <GrowingBed planting={planting}/> }
+        </g>
+        <Waters/>
+      </svg>
+    </div>
+  </div>
+}
+
+view Soil() {
+  for i, cell in cells_of(farm.side) key i {
+    <g transform={to_middle_of(cell)}>
+      <rect class="earth" x="-29" y="-29" width="58" height="58" rx="5"/>
+      <path class="furrows" d="M-20 -15h40M-20 0h40M-20 15h40"/>
+    </g>
+  }
+}
+
+view GrowingBed(planting: Planting) {
+  <g class="bed crop-{planting.crop.name}">
+    <BedShape cells={planting.cells}/>
+    if farm.field.is_staked(planting.bed) { <Stakes cells={planting.cells}/> }
+    for i, cell in planting.cells key i {
+      <g transform={to_middle_of(cell)}>
+        <Plant crop={planting.crop}/>
+      </g>
+    }
+  </g>
+}
+
+// Water is drawn over the beds, so that a bed never hides it.
+view Waters() {
+  for cell, water in farm.field.ground.water key cell.name() {
+    <g class="water" class.is-wet={water == :marsh} transform={to_middle_of(cell)}>
+      <path class="puddle" d="M-30 17q7.5 -5 15 0t15 0t15 0t15 0V30H-30Z"/>
+      <g transform="translate(19 17) scale(0.9)"><WaterSign water={water}/></g>
+    </g>
+  }
+}

@@ -1,0 +1,10 @@
+test "one cell is a rounded square, inset from its edges" {
+  expect outline([Cell { column: 1, row: 0 }], 2)
+    == "M62 11Q62 2 71 2L109 2Q118 2 118 11L118 49Q118 58 109 58L71 58Q62 58 62 49Z"
+}
+
+test "a crooked bed has a corner wherever its edge bends, and nowhere else" {
+  cells = [(0, 0), (0, 1), (0, 2), (1, 2)].map(((column, row)) => Cell { column, row })
+  expect corners_of(cells).map(corner => (corner.point.column, corner.point.row))
+    == [(0, 0), (1, 0), (1, 2), (2, 2), (2, 3), (0, 3)]
+}
