@@ -26,3 +26,6 @@ main {
   letter-spacing: 0.08em;
   text-transform: uppercase;
 }
+
+.field { margin: 0; padding: 0; border-radius: 20px }
+.seasons { display: grid; grid-template-columns: 1fr auto; align-items: center; gap: 0.75rem }

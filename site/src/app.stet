@@ -1,8 +1,10 @@
 // The page's frame, and the address that says which field is open.
 import router
+import widgets/tabs
 import widgets/toasts
 import ./board { Board }
 import ./farm
+import ./years { Years }
 
 live wanted_field = router.query("field")
 
@@ -27,7 +29,10 @@ view Page() {
         </hgroup>
       </div>
       <div class="middle">
-        <Board/>
+        <tabs.Panel id="years" class="field"><Board/></tabs.Panel>
+        <div class="seasons">
+          <Years/>
+        </div>
       </div>
       <div class="right"></div>
     </main>

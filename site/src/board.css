@@ -29,6 +29,19 @@ svg { display: block; width: 100%; overflow: visible }
 .earth { fill: var(--soil) }
 .furrows { stroke: var(--furrow); stroke-width: 4; stroke-linecap: round }
 
+.plan { transform-origin: center; rotate: var(--turn) }
+.upright { rotate: calc(-1 * var(--turn)) }
+
+@media (prefers-reduced-motion: no-preference) {
+  .plan, .upright { transition: rotate 0.9s ease-in-out }
+  .plan.is-turning { animation: lift 0.9s ease-in-out }
+  .bed { animation: settle 0.2s ease-out; transform-box: fill-box; transform-origin: center }
+}
+
+/* The plan shrinks as it turns, so that its corners clear the fence. */
+@keyframes lift { 40%, 60% { scale: 0.74 } }
+@keyframes settle { from { scale: 1.06; opacity: 0.6 } }
+
 .puddle {
   fill: var(--water);
   fill-opacity: 0;

@@ -4,6 +4,7 @@ import ./farm
 import ./grid { cells_of, column_letter }
 import ./outline { cell_size, to_middle_of }
 import ./plan { Planting }
+import ./seasons
 
 pub view Board() {
   live width = farm.side * cell_size
@@ -18,9 +19,7 @@ pub view Board() {
     <div id="soil">
       <svg viewBox="0 0 {@width} {@width}" aria-hidden="true">
         <Soil/>
-        <g class="plan" key={farm.entry.id}>
-          for planting in farm.plan.plantings key planting.bed { <GrowingBed planting={planting}/> }
-        </g>
+        <TurningPlan key={farm.entry.id}/>
         <Waters/>
       </svg>
     </div>
@@ -36,13 +35,24 @@ view Soil() {
   }
 }
 
+// The beds are drawn as they lie in the first year, and the whole group is turned from there.
+view TurningPlan() {
+  <g
+    class="plan"
+    class.is-turning={seasons.is_turning}
+    style.--turn="{seasons.quarters_turned * 90}deg"
+  >
+    for planting in farm.plan.plantings key planting.bed { <GrowingBed planting={planting}/> }
+  </g>
+}
+
 view GrowingBed(planting: Planting) {
   <g class="bed crop-{planting.crop.name}">
     <BedShape cells={planting.cells}/>
     if farm.field.is_staked(planting.bed) { <Stakes cells={planting.cells}/> }
     for i, cell in planting.cells key i {
       <g transform={to_middle_of(cell)}>
-        <Plant crop={planting.crop}/>
+        <g class="upright"><Plant crop={planting.crop}/></g>
       </g>
     }
   </g>
@@ -51,7 +61,8 @@ view GrowingBed(planting: Planting) {
 // Water is drawn over the beds, so that a bed never hides it.
 view Waters() {
   for cell, water in farm.field.ground.water key cell.name() {
-    <g class="water" class.is-wet={water == :marsh} transform={to_middle_of(cell)}>
+    is_wet = farm.field.ground.wetness(cell, seasons.year) != :dry
+    <g class="water" class.is-wet={is_wet} transform={to_middle_of(cell)}>
       <path class="puddle" d="M-30 17q7.5 -5 15 0t15 0t15 0t15 0V30H-30Z"/>
       <g transform="translate(19 17) scale(0.9)"><WaterSign water={water}/></g>
     </g>

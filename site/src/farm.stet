@@ -1,5 +1,6 @@
 // The field that's open, and the player's plan for it.
 import ./almanac { Entry }
+import ./seasons
 
 pub var entry: Entry = almanac.chapter(1) else panic("there's a first field")
 
@@ -10,5 +11,6 @@ pub live plan = @field.start
 // Returns false if there's no such field.
 pub fn open(id: Str) -> Bool {
   @entry = almanac.find(id) else return false
+  seasons.start_over()
   true
 }
