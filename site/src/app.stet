@@ -4,6 +4,7 @@ import widgets/tabs
 import widgets/toasts
 import ./board { Board }
 import ./farm
+import ./shed { Shed }
 import ./years { Years }
 
 live wanted_field = router.query("field")
@@ -27,6 +28,7 @@ view Page() {
           <h2>{farm.entry.name}</h2>
           <p class="note">{farm.entry.note}</p>
         </hgroup>
+        <Shed/>
       </div>
       <div class="middle">
         <tabs.Panel id="years" class="field"><Board/></tabs.Panel>

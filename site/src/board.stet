@@ -1,8 +1,10 @@
 // The field itself: the soil, the plan that lies on it, and the water that shows through.
-import ./art { BedShape, Plant, Stakes, WaterSign }
+import ./art { BedShape, Plant, PlantedBed, Stakes, WaterSign }
 import ./farm
 import ./grid { cells_of, column_letter }
-import ./outline { cell_size, to_middle_of }
+import ./hand
+import ./outline { cell_size, outline, to_middle_of }
+import ./patches { Patches }
 import ./plan { Planting }
 import ./seasons
 
@@ -20,8 +22,10 @@ pub view Board() {
       <svg viewBox="0 0 {@width} {@width}" aria-hidden="true">
         <Soil/>
         <TurningPlan key={farm.entry.id}/>
+        if hand.aimed is some(planting) { <AimedBed planting={planting}/> }
         <Waters/>
       </svg>
+      <Patches/>
     </div>
   </div>
 }
@@ -42,7 +46,7 @@ view TurningPlan() {
     class.is-turning={seasons.is_turning}
     style.--turn="{seasons.quarters_turned * 90}deg"
   >
-    for planting in farm.plan.plantings key planting.bed { <GrowingBed planting={planting}/> }
+    for planting in hand.plan.plantings key planting.bed { <GrowingBed planting={planting}/> }
   </g>
 }
 
@@ -55,6 +59,15 @@ view GrowingBed(planting: Planting) {
         <g class="upright"><Plant crop={planting.crop}/></g>
       </g>
     }
+  </g>
+}
+
+view AimedBed(planting: Planting) {
+  live cells = planting.soil_in(seasons.year, farm.side)
+
+  <g class="aimed" class.has-no-room={not hand.plan.has_room_for(planting.cells)}>
+    <PlantedBed crop={planting.crop} cells={@cells}/>
+    <path class="rim" d={outline(@cells, 2)}/>
   </g>
 }
 

@@ -10,6 +10,11 @@ pub fn Planting.of(number: Int, bed: Bed, spot: Spot) -> Planting {
   Planting { bed: number, crop: bed.crop, spot, cells: bed.cells_at(spot) }
 }
 
+// The soil that this bed lies on in some year.
+pub fn Planting.soil_in(self, year: Year, side: Side) -> List<Cell> {
+  @cells.map(cell => cell.turned(year.turns, side))
+}
+
 pub type Plan { pub readonly side: Side, pub readonly plantings: List<Planting> }
   // No cell is under two beds, no bed is planted twice, and none crosses the fence.
   claim every cell: Cell { @plantings.count(planting => planting.cells.has(cell)) <= 1 }

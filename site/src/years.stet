@@ -28,7 +28,7 @@ view Thumbnail(year: Year) {
   <svg class="thumbnail" viewBox="0 0 {@width} {@width}" aria-hidden="true">
     for planting in farm.plan.plantings key planting.bed {
       <g class="crop-{planting.crop.name}">
-        <BedShape cells={planting.cells.map(cell => cell.turned(year.turns, farm.side))}/>
+        <BedShape cells={planting.soil_in(year, farm.side)}/>
       </g>
     }
     for cell, _ in farm.field.ground.water key cell.name() {

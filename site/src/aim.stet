@@ -1,0 +1,31 @@
+// Works out where a bed that's being held would land.
+import ./beds { Spot }
+import ./field { Field }
+import ./grid { Cell, Turns, Year, opposite }
+import ./plan { Plan, Planting }
+
+// A bed in the player's hand. `turns` is how it faces on the screen, whichever year is showing, and
+// `grip` is the block of its shape that it's held by.
+pub data Held { bed: Int, turns: Turns = 0, grip: Cell = Cell { column: 0, row: 0 } }
+
+// The bed on this soil, as it would be held if it were picked up there.
+pub fn held_from(planting: Planting, soil: Cell, year: Year, field: Field) -> Held {
+  seen = planting.spot.turned(year.turns, field.side())
+  Held {
+    bed: planting.bed,
+    turns: seen.turns,
+    grip: soil.minus(seen.handle).spun(opposite(seen.turns)),
+  }
+}
+
+// The planting that puts the grip on this soil. If there's no room for that, the bed slides as
+// little as it can to fit while still covering the soil, so that a rough aim is good enough.
+pub fn aim(held: Held, soil: Cell, year: Year, plan: Plan, field: Field) -> Planting {
+  blocks = field.beds[held.bed].shape.sorted_by(block => block.distance_squared(held.grip))
+  plantings = blocks.map(block => {
+    seen = Spot.placing(block, soil, held.turns)
+    field.planting(held.bed, seen.turned(opposite(year.turns), plan.side))
+  })
+
+  plantings.first_where(planting => plan.has_room_for(planting.cells)) else plantings[0]
+}

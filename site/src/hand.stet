@@ -1,0 +1,98 @@
+// The bed that the player is holding, and the patch of soil that they're pointing at.
+import ./aim { Held, aim, held_from }
+import ./farm
+import ./grid { Cell }
+import ./seasons
+
+// A bed that's picked up from the field stays in the farm's plan until it's put somewhere else, so
+// nothing is lost if the move is never finished.
+pub var held: Held? = none
+
+pub var pointed_at: Cell? = none
+
+// The patch that was last clicked with an empty hand.
+pub var chosen: Cell? = none
+
+// Why the last thing that the player tried didn't work.
+pub var refusal: Text? = none
+
+// The plan as it's drawn, which leaves out the bed in hand.
+pub live plan = if @held is some(held) { farm.plan.without(held.bed) } else { farm.plan }
+
+// Where the bed in hand would land.
+pub live aimed = if @held is some(held) and @pointed_at is some(soil) {
+  aim(held, soil, seasons.year, @plan, farm.field)
+} else {
+  none
+}
+
+pub fn point_at(soil: Cell?) { @pointed_at = soil }
+
+pub fn hold(bed: Held) {
+  @held = bed
+  @refusal = none
+}
+
+pub fn let_go() {
+  @held = none
+  @refusal = none
+}
+
+pub fn start_over() {
+  let_go()
+  @pointed_at = none
+  @chosen = none
+}
+
+pub fn turn_bed() {
+  bed = @held else return
+  hold(Held { ..bed, turns: (bed.turns + 1) % 4 })
+}
+
+// A bed as it would be if it were taken from the shed now.
+pub fn from_shed(bed: Int) -> Held {
+  Held { bed, turns: if @held is some(held) and held.bed == bed { held.turns } else { 0 } }
+}
+
+// The bed on a patch as it would be if it were picked up there, unless it's staked.
+pub fn from_field(soil: Cell) -> Held? {
+  planting = try farm.plan.planting_on(soil, seasons.year)
+  if farm.field.is_staked(planting.bed) { return none }
+  held_from(planting, soil, seasons.year, farm.field)
+}
+
+pub fn pick_up(soil: Cell) {
+  if from_field(soil) is some(bed) {
+    hold(bed)
+  } else if farm.plan.planting_on(soil, seasons.year) is not none {
+    @refusal = "That bed is staked down, and can't be moved."
+  }
+}
+
+pub fn plant_at(soil: Cell) {
+  bed = @held else return
+  var next = copy @plan
+  if next.plant(aim(bed, soil, seasons.year, next, farm.field)) {
+    farm.change_plan(next)
+    @chosen = none
+  } else {
+    @refusal = "There's no room at {soil.name()}. Turn the bed, or try another patch."
+  }
+}
+
+pub fn return_to_shed() { farm.change_plan(copy @plan) }
+
+pub fn click_bed(bed: Int) {
+  if @held?.bed == bed { turn_bed() } else { hold(from_shed(bed)) }
+}
+
+pub fn click_patch(soil: Cell) {
+  if @held is not none {
+    plant_at(soil)
+  } else if @chosen == soil {
+    pick_up(soil)
+  } else {
+    @chosen = soil
+    @refusal = none
+  }
+}

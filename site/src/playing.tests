@@ -1,0 +1,34 @@
+// Steps and questions that the page tests share.
+import test_tabs { BrowserTab, css }
+
+pub fn bed(number: Int) -> Text { css("#bed-{number}") }
+
+pub fn patch(name: Str) -> Text { css("#patch-{name}") }
+
+pub fn plant(tab: BrowserTab, number: Int, name: Str, turns: Int = 0) {
+  for _ in 0..=turns { tab.click(bed(number)) }
+  tab.click(patch(name))
+}
+
+// The field as a screen reader would hear it, by each crop's first letter, such as "cc../cc../…".
+pub fn picture(tab: BrowserTab, side: Int = 4) -> Text {
+  var rows = List<Text>()
+  for row in 1..=side {
+    var line = ""
+    for column in "ABCDEFG"[..side].chars {
+      contents = tab.name_of(patch("{column}{row}"))[4..]
+      line.add(if contents.starts_with("bare") { "." } else { contents[..1] })
+    }
+
+    rows.push(line)
+  }
+
+  rows.join("/")
+}
+
+pub fn advice(tab: BrowserTab) -> Text { tab.texts(css(".advice")).join("") }
+
+// In the first field, the beds in the shed are these.
+pub const beans = 0
+pub const wheat = 1
+pub const roots = 2
