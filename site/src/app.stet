@@ -3,6 +3,7 @@ import router
 import widgets/tabs
 import widgets/toasts
 import ./board { Board }
+import ./drag { CarriedBed }
 import ./farm
 import ./shed { Shed }
 import ./years { Years }
@@ -38,6 +39,7 @@ view Page() {
       </div>
       <div class="right"></div>
     </main>
+    <CarriedBed/>
     <toasts.ToastList/>
   </div>
 }

@@ -1,5 +1,6 @@
 // The field that's open, and the player's plan for it.
 import ./almanac { Entry }
+import ./drag
 import ./hand
 import ./plan { Plan }
 import ./seasons
@@ -18,6 +19,7 @@ pub live loose_beds =
 pub fn open(id: Str) -> Bool {
   @entry = almanac.find(id) else return false
   @plan = @entry.field.start
+  drag.forget()
   hand.start_over()
   seasons.start_over()
   true

@@ -9,3 +9,6 @@
 .patch::after { content: ""; position: absolute; inset: 1px; border-radius: 16% }
 .patch.is-chosen::after { box-shadow: 0 0 0 2px #241a0e, inset 0 0 0 3px white }
 .patch:focus-visible::after { outline: 3px dashed white; outline-offset: -7px }
+
+/* A finger can still scroll the page from any other patch. */
+.patch.can-drag { cursor: grab; touch-action: none }

@@ -1,4 +1,5 @@
 // An unseen button over each patch of soil, which takes the clicks and speaks to screen readers.
+import ./drag
 import ./farm
 import ./grid { Cell, cells_of }
 import ./hand
@@ -17,12 +18,19 @@ pub view Patches() {
 }
 
 view Patch(soil: Cell) {
+  live grabbed = if hand.held is none { hand.from_field(soil) } else { hand.held }
+
   <button
     id="patch-{soil.name()}"
     class="patch"
     class.is-chosen={hand.chosen == soil and hand.held is none}
+    class.can-drag={@grabbed is not none}
     aria-label={description(soil)}
-    on.click={hand.click_patch(soil)}
+    on.click={if drag.is_real_click(event) { hand.click_patch(soil) }}
+    on.pointerdown={drag.start(event, @grabbed)}
+    on.pointermove={drag.move(event)}
+    on.pointerup={drag.finish(event)}
+    on.pointercancel={drag.cancel(event)}
     on.pointerenter={hand.point_at(soil)}
     on.pointerleave={hand.point_at(none)}
   ></button>

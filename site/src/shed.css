@@ -10,7 +10,15 @@ header { display: flex; align-items: baseline; justify-content: space-between }
   gap: 0.15rem;
 }
 
-.place { width: auto; padding: 0.3rem; border: 2px solid transparent; border-radius: 12px; cursor: grab }
+.place {
+  width: auto;
+  padding: 0.3rem;
+  border: 2px solid transparent;
+  border-radius: 12px;
+  cursor: grab;
+  touch-action: none;
+}
+
 .place:hover { background: var(--paper) }
 .place[aria-pressed=true] { border-color: var(--primary); background: var(--paper) }
 .place.is-planted svg { opacity: 0.22; filter: grayscale(0.7) }

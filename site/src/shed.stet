@@ -2,6 +2,7 @@
 import icons { Icon }
 import ./art { PlantedBed }
 import ./beds { bounds_of }
+import ./drag
 import ./farm
 import ./grid { Turns }
 import ./hand
@@ -36,7 +37,11 @@ fn advice() -> Text {
     return "Choose a patch for the {farm.field.beds[held.bed].crop.name}."
   }
 
-  if farm.plan.is_full() { "Every patch is planted." } else { "Choose a bed, and then a patch." }
+  if farm.plan.is_full() {
+    "Every patch is planted."
+  } else {
+    "Drag a bed onto the field, or choose a bed and then a patch."
+  }
 }
 
 view Place(bed: Int) {
@@ -51,7 +56,11 @@ view Place(bed: Int) {
     class.is-planted={@is_planted}
     aria-label="{@crop.title} bed of {@size} patches{if @is_planted { ", planted" } else { "" }}"
     aria-pressed={@is_held}
-    on.click={hand.click_bed(bed)}
+    on.click={if drag.is_real_click(event) { hand.click_bed(bed) }}
+    on.pointerdown={drag.start(event, hand.from_shed(bed))}
+    on.pointermove={drag.move(event)}
+    on.pointerup={drag.finish(event)}
+    on.pointercancel={drag.cancel(event)}
   >
     <LooseBed bed={bed} turns={hand.from_shed(bed).turns}/>
   </button>

@@ -60,7 +60,7 @@ fn sow(edit plots: List<Plot>, shapes: [List<Cell>], side: Side, edit rng: Rng) 
   rng.shuffle(edit crops)
   crops.push(:clover)
   for crop in crops {
-    plot = Plot { crop, cells }
+    plot = Plot { crop, cells: copy cells }
     plots.push(plot)
     is_healthy = plots.all(other => may_follow(plot, other, side) and may_follow(other, plot, side))
     if is_healthy and sow(edit plots, shapes, side, edit rng) { return true }
@@ -93,6 +93,6 @@ fn water_for(plots: [Plot], side: Side, edit rng: Rng) -> Ground {
 }
 
 fn crop_on(soil: Cell, year: Year, plots: [Plot], side: Side) -> Crop {
-  plot = plots.first_where(plot => plot.cells.any(cell => cell.turned(year.turns, side) == soil))
-  plot?.crop else panic("the plots cover the square")
+  at = plots.find_where(plot => plot.cells.any(cell => cell.turned(year.turns, side) == soil))
+  plots[at else panic("the plots cover the square")].crop
 }
