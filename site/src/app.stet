@@ -5,6 +5,8 @@ import widgets/toasts
 import ./board { Board }
 import ./drag { CarriedBed }
 import ./farm
+import ./hand
+import ./keys
 import ./shed { Shed }
 import ./years { Years }
 
@@ -16,8 +18,16 @@ task follow_address {
   if not farm.open(@wanted_field else "1") { toasts.show("There's no such field.", kind: :warning) }
 }
 
+fn turn_by_right_click(event: PointerEvent) {
+  if hand.held is none { return }
+  event.prevent_default()
+
+  // A finger that rests during a drag asks for the menu too.
+  if not event.touch { hand.turn_bed() }
+}
+
 view Page() {
-  <div class="page">
+  <div class="page" on.keydown={keys.press(event)} on.contextmenu={turn_by_right_click(event)}>
     <title>"{farm.entry.name} · The Turning Field Plan"</title>
     <header>
       <h1><img src="/icon.svg" alt=""/>"The Turning Field Plan"</h1>

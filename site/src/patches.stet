@@ -5,6 +5,36 @@ import ./grid { Cell, cells_of }
 import ./hand
 import ./seasons
 
+// The one patch that Tab stops at. The arrow keys move it.
+var cursor = Cell { column: 0, row: 0 }
+
+live tab_stop = if @cursor.is_inside(farm.side) { @cursor } else { Cell { column: 0, row: 0 } }
+
+pub fn take_focus() {
+  Window.focus("patch-{@tab_stop.name()}")
+  hand.point_at(@tab_stop)
+}
+
+fn focus_on(soil: Cell) {
+  @cursor = soil
+  hand.point_at(soil)
+}
+
+table step_for(key: Str) -> Cell? {
+  "ArrowLeft"  => Cell { column: -1, row: 0 }
+  "ArrowRight" => Cell { column: 1, row: 0 }
+  "ArrowUp"    => Cell { column: 0, row: -1 }
+  "ArrowDown"  => Cell { column: 0, row: 1 }
+  else         => none
+}
+
+fn move_focus(event: KeyEvent, from: Cell) {
+  if event.alt or event.meta { return }
+  next = from.plus(step_for(event.key) else return)
+  event.prevent_default()
+  if next.is_inside(farm.side) { Window.focus("patch-{next.name()}") }
+}
+
 pub view Patches() {
   <div
     class="patches"
@@ -25,12 +55,16 @@ view Patch(soil: Cell) {
     class="patch"
     class.is-chosen={hand.chosen == soil and hand.held is none}
     class.can-drag={@grabbed is not none}
+    tabindex={if @tab_stop == soil { 0 } else { -1 }}
     aria-label={description(soil)}
     on.click={if drag.is_real_click(event) { hand.click_patch(soil) }}
     on.pointerdown={drag.start(event, @grabbed)}
     on.pointermove={drag.move(event)}
     on.pointerup={drag.finish(event)}
     on.pointercancel={drag.cancel(event)}
+    on.keydown={move_focus(event, soil)}
+    on.focus={focus_on(soil)}
+    on.blur={if hand.pointed_at == soil { hand.point_at(none) }}
     on.pointerenter={hand.point_at(soil)}
     on.pointerleave={hand.point_at(none)}
   ></button>

@@ -7,6 +7,7 @@ import ./farm
 import ./grid { Turns }
 import ./hand
 import ./outline { cell_size }
+import ./patches
 
 pub view Shed() {
   live waiting = farm.loose_beds.count(bed => not hand.plan.has_bed(bed))
@@ -44,6 +45,12 @@ fn advice() -> Text {
   }
 }
 
+// Someone who takes a bed by the keyboard is brought to the field, to put it down.
+fn click_bed(event: PointerEvent, bed: Int) {
+  if drag.is_real_click(event) { hand.click_bed(bed) }
+  if event.click_count == 0 { patches.take_focus() }
+}
+
 view Place(bed: Int) {
   live is_held = hand.held?.bed == bed
   live is_planted = hand.plan.has_bed(bed)
@@ -56,7 +63,7 @@ view Place(bed: Int) {
     class.is-planted={@is_planted}
     aria-label="{@crop.title} bed of {@size} patches{if @is_planted { ", planted" } else { "" }}"
     aria-pressed={@is_held}
-    on.click={if drag.is_real_click(event) { hand.click_bed(bed) }}
+    on.click={click_bed(event, bed)}
     on.pointerdown={drag.start(event, hand.from_shed(bed))}
     on.pointermove={drag.move(event)}
     on.pointerup={drag.finish(event)}

@@ -1,0 +1,49 @@
+// The keyboard shortcuts. One list gives both what the keys do and what the help says.
+import widgets/shortcuts { Command }
+import ./farm
+import ./grid { year_after }
+import ./hand
+import ./patches
+import ./seasons
+
+pub type Shortcut = next_bed | turn_bed | to_shed | let_go | next_year
+
+pub const commands: List<Command<Shortcut>> = [
+  Command { id: :next_bed, label: "Take the next bed", keys: "n" },
+  Command { id: :turn_bed, label: "Turn the bed", keys: "r" },
+  Command { id: :to_shed, label: "Send the bed to the shed", keys: "backspace" },
+  Command { id: :let_go, label: "Put the bed back where it was", keys: "escape" },
+  Command { id: :next_year, label: "Look at the next year", keys: "y" },
+]
+
+var listener = shortcuts.Listener()
+
+pub fn press(event: KeyEvent) {
+  shortcut = @listener.press(event, commands) else return
+  match shortcut {
+    :next_bed => take_next_bed()
+    :turn_bed => {
+      reach_for_bed()
+      hand.turn_bed()
+    }
+    :to_shed => {
+      reach_for_bed()
+      hand.return_to_shed()
+    }
+    :let_go => hand.let_go()
+    :next_year => seasons.show(year_after(seasons.year))
+  }
+}
+
+// With an empty hand, a key acts on the bed that's being pointed at.
+fn reach_for_bed() {
+  if hand.held is none and hand.pointed_at is some(soil) { hand.pick_up(soil) }
+}
+
+fn take_next_bed() {
+  waiting = farm.loose_beds.filter(bed => not farm.plan.has_bed(bed))
+  current = hand.held?.bed else -1
+  bed = waiting.first_where(it => it > current) else (waiting.first() else return)
+  hand.hold(hand.from_shed(bed))
+  if hand.pointed_at is none { patches.take_focus() }
+}
