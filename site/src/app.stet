@@ -7,6 +7,7 @@ import ./drag { CarriedBed }
 import ./farm
 import ./hand
 import ./keys
+import ./rule_card { RuleCard }
 import ./shed { Shed }
 import ./years { Years }
 
@@ -47,7 +48,9 @@ view Page() {
           <Years/>
         </div>
       </div>
-      <div class="right"></div>
+      <div class="right">
+        <RuleCard/>
+      </div>
     </main>
     <CarriedBed/>
     <toasts.ToastList/>

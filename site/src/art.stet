@@ -81,6 +81,10 @@ pub view WaterSign(water: Water) {
   }
 }
 
+pub view WaterIcon(water: Water) {
+  <svg class="icon-tile" viewBox="-12 -13 24 24" aria-hidden="true"><WaterSign water={water}/></svg>
+}
+
 pub view CropIcon(crop: Crop) {
   <svg class="icon-tile crop-{crop.name}" viewBox="-26 -26 52 52" role="img" aria-label={crop.name}>
     <rect class="bed-top" x="-26" y="-26" width="52" height="52" rx="12"/>

@@ -42,11 +42,6 @@ svg { display: block; width: 100%; overflow: visible }
 @keyframes lift { 40%, 60% { scale: 0.74 } }
 @keyframes settle { from { scale: 1.06; opacity: 0.6 } }
 
-.aimed { opacity: 0.92; filter: drop-shadow(0 3px 3px #0008) }
-.aimed .rim { fill: none; stroke: white; stroke-width: 2 }
-.aimed.has-no-room { opacity: 0.6 }
-.aimed.has-no-room .rim { fill: #c6282866; stroke: #ff5a4a; stroke-width: 3 }
-
 .puddle {
   fill: var(--water);
   fill-opacity: 0;

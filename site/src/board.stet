@@ -1,9 +1,10 @@
 // The field itself: the soil, the plan that lies on it, and the water that shows through.
-import ./art { BedShape, Plant, PlantedBed, Stakes, WaterSign }
+import ./art { BedShape, Plant, Stakes, WaterSign }
 import ./farm
 import ./grid { cells_of, column_letter }
 import ./hand
-import ./outline { cell_size, outline, to_middle_of }
+import ./marks { AimedBed, Crosses, Visits, followed_bed }
+import ./outline { cell_size, to_middle_of }
 import ./patches { Patches }
 import ./plan { Planting }
 import ./seasons
@@ -24,6 +25,7 @@ pub view Board() {
         <TurningPlan key={farm.entry.id}/>
         if hand.aimed is some(planting) { <AimedBed planting={planting}/> }
         <Waters/>
+        if not seasons.is_turning { <Marks/> }
       </svg>
       <Patches/>
     </div>
@@ -62,13 +64,9 @@ view GrowingBed(planting: Planting) {
   </g>
 }
 
-view AimedBed(planting: Planting) {
-  live cells = planting.soil_in(seasons.year, farm.side)
-
-  <g class="aimed" class.has-no-room={not hand.plan.has_room_for(planting.cells)}>
-    <PlantedBed crop={planting.crop} cells={@cells}/>
-    <path class="rim" d={outline(@cells, 2)}/>
-  </g>
+view Marks() {
+  if followed_bed() is some(planting) { <Visits planting={planting}/> }
+  if hand.held is some(held) { <Crosses bed={held.bed}/> }
 }
 
 // Water is drawn over the beds, so that a bed never hides it.

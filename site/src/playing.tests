@@ -1,5 +1,6 @@
 // Steps and questions that the page tests share.
 import test_tabs { BrowserTab, css }
+import ./grid { cells_of }
 
 pub fn bed(number: Int) -> Text { css("#bed-{number}") }
 
@@ -32,3 +33,9 @@ pub fn advice(tab: BrowserTab) -> Text { tab.texts(css(".advice")).join("") }
 pub const beans = 0
 pub const wheat = 1
 pub const roots = 2
+
+// The patches that have a mark of this class, in reading order.
+pub fn marked(tab: BrowserTab, mark: Str, side: Int = 4) -> Text {
+  names = cells_of(side).map(cell => cell.name())
+  names.filter(name => tab.count(css(".{mark}[data-patch={name}]")) > 0).join(" ")
+}

@@ -1,0 +1,13 @@
+.aimed { opacity: 0.92; filter: drop-shadow(0 3px 3px #0008) }
+.aimed .rim { fill: none; stroke: white; stroke-width: 2 }
+.aimed.has-no-room { opacity: 0.6 }
+.aimed.has-no-room .rim { fill: #c6282866; stroke: #ff5a4a; stroke-width: 3 }
+
+.visit path { fill: none }
+.visit .halo { stroke: #241a0e; stroke-opacity: 0.75; stroke-width: 4.5 }
+.visit .line { stroke: var(--bed); stroke-width: 2.2; stroke-dasharray: 5 4; stroke-linecap: round }
+.tag rect { fill: var(--pale); stroke: var(--edge); stroke-width: 1 }
+.tag text { fill: var(--edge); font-size: 7.5px; font-weight: 700; text-anchor: middle }
+
+.cross circle { fill: #3a1410; fill-opacity: 0.85 }
+.cross path { stroke: #ff9c8f; stroke-width: 2.2; stroke-linecap: round }

@@ -1,0 +1,59 @@
+// The marks on the field that help with planning. Each is drawn where it is on the soil.
+import ./art { PlantedBed }
+import ./beds { middle_of }
+import ./farm
+import ./foresight { unsuited_soil }
+import ./grid { Year }
+import ./hand
+import ./outline { outline, to_middle_of }
+import ./plan { Planting }
+import ./seasons
+
+// The bed whose travels are shown.
+pub fn followed_bed() -> Planting? {
+  if hand.held is none {
+    return hand.plan.planting_on(hand.pointed_at else try hand.chosen, seasons.year)
+  }
+
+  aimed = try hand.aimed
+  if hand.plan.has_room_for(aimed.cells) { aimed } else { none }
+}
+
+// The three other places that a bed visits, each with the number of its year.
+pub view Visits(planting: Planting) {
+  for year in Year.all if year != seasons.year {
+    cells = planting.soil_in(year, farm.side)
+    <g class="visit crop-{planting.crop.name}">
+      <path class="halo" d={outline(cells, 6)}/>
+      <path class="line" d={outline(cells, 6)}/>
+      <g
+        class="tag"
+        transform="{to_middle_of(middle_of(planting.cells).turned(year.turns, farm.side))} translate(-13 -14)"
+      >
+        <rect x="-14" y="-6" width="28" height="12" rx="6"/>
+        <text y="2.6">"Year {year.number}"</text>
+      </g>
+    </g>
+  }
+}
+
+pub view AimedBed(planting: Planting) {
+  live cells = planting.soil_in(seasons.year, farm.side)
+
+  <g class="aimed" class.has-no-room={not hand.plan.has_room_for(planting.cells)}>
+    <PlantedBed crop={planting.crop} cells={@cells}/>
+    <path class="rim" d={outline(@cells, 2)}/>
+  </g>
+}
+
+// A cross on each patch where the crop in hand would cost a harvest.
+pub view Crosses(bed: Int) {
+  live crop = farm.field.beds[bed].crop
+
+  for soil in unsuited_soil(@crop, seasons.year, hand.plan, farm.field.ground) key soil.name() {
+    <g class="cross" data-patch={soil.name()} transform={to_middle_of(soil)}>
+      <circle r="9"/>
+      <path d="M-3.5 -3.5l7 7m0 -7l-7 7"/>
+    </g>
+  }
+}
