@@ -37,6 +37,6 @@ h1, h2, h3 { font-family: var(--font-heading); letter-spacing: 0 }
   background: var(--sheet);
 }
 
-.panel h2 { font-size: 1.15rem }
+.panel h2 { margin: 0; font-size: 1.15rem }
 
 .aside { color: var(--faint-ink); font-size: 0.85rem }

@@ -7,9 +7,10 @@ import ./drag { CarriedBed }
 import ./farm
 import ./hand
 import ./keys
+import ./report { Report }
 import ./rule_card { RuleCard }
 import ./shed { Shed }
-import ./years { Years }
+import ./years { PlayButton, Years }
 
 live wanted_field = router.query("field")
 
@@ -46,10 +47,12 @@ view Page() {
         <tabs.Panel id="years" class="field"><Board/></tabs.Panel>
         <div class="seasons">
           <Years/>
+          <PlayButton/>
         </div>
       </div>
       <div class="right">
         <RuleCard/>
+        <Report/>
       </div>
     </main>
     <CarriedBed/>

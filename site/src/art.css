@@ -5,7 +5,7 @@
 .line { fill: none; stroke: var(--edge); stroke-width: 2.2; stroke-linecap: round }
 .line.thin { stroke-width: 1.4 }
 .grain { fill: var(--pale); stroke: var(--edge); stroke-width: 1.6; stroke-linejoin: round }
-.leaf { fill: #3f6b2a }
+.leaf { fill: var(--leaf, #3f6b2a) }
 .leaflet { fill: var(--edge); stroke: var(--bed); stroke-width: 1 }
 
 .twine { fill: none; stroke: #fffaea; stroke-width: 1.1; stroke-dasharray: 3 1.5 }

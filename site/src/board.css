@@ -1,7 +1,7 @@
 .fence {
   --rail: clamp(1.2rem, 4.5vw, 1.6rem);
   display: grid;
-  grid-template: ". letters ." var(--rail) "numbers soil ." auto ". . ." var(--rail)
+  grid-template: ". letters ." var(--rail) "numbers soil ." auto ". caption ." var(--rail)
     / var(--rail) minmax(0, 1fr) var(--rail);
   border-radius: 20px;
   background: linear-gradient(160deg, #587f3c, #3c6230);
@@ -15,6 +15,8 @@
 .letters, .numbers { display: grid; place-items: center }
 .letters { grid-area: letters; grid-auto-flow: column; grid-auto-columns: 1fr }
 .numbers { grid-area: numbers; grid-auto-rows: 1fr }
+
+.caption { grid-area: caption; place-self: center; margin: 2px 0 0; line-height: 1 }
 
 #soil {
   grid-area: soil;
@@ -32,8 +34,15 @@ svg { display: block; width: 100%; overflow: visible }
 .plan { transform-origin: center; rotate: var(--turn) }
 .upright { rotate: calc(-1 * var(--turn)) }
 
+.is-seedling .plant { scale: 0.4 }
+
+.blight { fill: #4d4238; opacity: 0 }
+.is-lost .blight { opacity: 0.85 }
+.is-lost .plant { --edge: #b3a38c; --pale: #6e6151; --bed: #4d4238; --leaf: #8d8069; rotate: 55deg; scale: 0.8 }
+
 @media (prefers-reduced-motion: no-preference) {
   .plan, .upright { transition: rotate 0.9s ease-in-out }
+  .plant, .blight { transition: scale 0.6s cubic-bezier(0.3, 1.6, 0.5, 1), rotate 0.6s, opacity 0.6s }
   .plan.is-turning { animation: lift 0.9s ease-in-out }
   .bed { animation: settle 0.2s ease-out; transform-box: fill-box; transform-origin: center }
 }

@@ -1,12 +1,14 @@
 // The field itself: the soil, the plan that lies on it, and the water that shows through.
 import ./art { BedShape, Plant, Stakes, WaterSign }
 import ./farm
-import ./grid { cells_of, column_letter }
+import ./grid { Year, cells_of, column_letter }
 import ./hand
-import ./marks { AimedBed, Crosses, Visits, followed_bed }
+import ./harvest { has_failed }
+import ./marks { AimedBed, Crosses, Losses, Visits, followed_bed }
 import ./outline { cell_size, to_middle_of }
 import ./patches { Patches }
 import ./plan { Planting }
+import ./reaping
 import ./seasons
 
 pub view Board() {
@@ -29,7 +31,15 @@ pub view Board() {
       </svg>
       <Patches/>
     </div>
+    <p class="caption">"Year {seasons.year.number} · {how_it_lies(seasons.year)}"</p>
   </div>
+}
+
+table how_it_lies(year: Year) -> Str {
+  :first  => "the plan as it's drawn"
+  :second => "a quarter turn clockwise"
+  :third  => "half a turn"
+  :fourth => "three quarters of a turn"
 }
 
 view Soil() {
@@ -45,6 +55,7 @@ view Soil() {
 view TurningPlan() {
   <g
     class="plan"
+    class.is-seedling={reaping.is_playing and not reaping.is_reaped(seasons.year)}
     class.is-turning={seasons.is_turning}
     style.--turn="{seasons.quarters_turned * 90}deg"
   >
@@ -57,8 +68,13 @@ view GrowingBed(planting: Planting) {
     <BedShape cells={planting.cells}/>
     if farm.field.is_staked(planting.bed) { <Stakes cells={planting.cells}/> }
     for i, cell in planting.cells key i {
-      <g transform={to_middle_of(cell)}>
-        <g class="upright"><Plant crop={planting.crop}/></g>
+      soil = cell.turned(seasons.year.turns, farm.side)
+      <g
+        class.is-lost={has_failed(soil, seasons.year, reaping.known_failures)}
+        transform={to_middle_of(cell)}
+      >
+        <rect class="blight" x="-24" y="-24" width="48" height="48" rx="9"/>
+        <g class="upright"><g class="plant"><Plant crop={planting.crop}/></g></g>
       </g>
     }
   </g>
@@ -66,7 +82,10 @@ view GrowingBed(planting: Planting) {
 
 view Marks() {
   if followed_bed() is some(planting) { <Visits planting={planting}/> }
-  if hand.held is some(held) { <Crosses bed={held.bed}/> }
+  if hand.held is some(held) {
+    if reaping.warns { <Crosses bed={held.bed}/> }
+  }
+  <Losses/>
 }
 
 // Water is drawn over the beds, so that a bed never hides it.

@@ -3,6 +3,7 @@ import ./almanac { Entry }
 import ./drag
 import ./hand
 import ./plan { Plan }
+import ./reaping
 import ./seasons
 
 pub var entry: Entry = almanac.chapter(1) else panic("there's a first field")
@@ -21,11 +22,13 @@ pub fn open(id: Str) -> Bool {
   @plan = @entry.field.start
   drag.forget()
   hand.start_over()
+  reaping.forget()
   seasons.start_over()
   true
 }
 
 pub fn change_plan(next: Plan) {
   hand.let_go()
+  reaping.forget()
   @plan = next
 }

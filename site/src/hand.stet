@@ -2,6 +2,7 @@
 import ./aim { Held, aim, held_from }
 import ./farm
 import ./grid { Cell }
+import ./reaping
 import ./seasons
 
 // A bed that's picked up from the field stays in the farm's plan until it's put somewhere else, so
@@ -28,7 +29,13 @@ pub live aimed = if @held is some(held) and @pointed_at is some(soil) {
 
 pub fn point_at(soil: Cell?) { @pointed_at = soil }
 
+pub fn choose(soil: Cell?) {
+  @chosen = soil
+  @refusal = none
+}
+
 pub fn hold(bed: Held) {
+  reaping.forget()
   @held = bed
   @refusal = none
 }
@@ -80,7 +87,9 @@ pub fn plant_at(soil: Cell) {
   }
 }
 
-pub fn return_to_shed() { farm.change_plan(copy @plan) }
+pub fn return_to_shed() {
+  if @held is not none { farm.change_plan(copy @plan) }
+}
 
 pub fn click_bed(bed: Int) {
   if @held?.bed == bed { turn_bed() } else { hold(from_shed(bed)) }
@@ -92,7 +101,6 @@ pub fn click_patch(soil: Cell) {
   } else if @chosen == soil {
     pick_up(soil)
   } else {
-    @chosen = soil
-    @refusal = none
+    choose(soil)
   }
 }

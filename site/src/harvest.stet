@@ -1,6 +1,6 @@
 // Runs a plan through its four years, and finds each harvest that fails.
 import ./crops { Crop, Rule, succession_rule, wetness_rule }
-import ./grid { Cell, Year, cells_of, year_before }
+import ./grid { Cell, Side, Year, cells_of, year_before }
 import ./ground { Ground }
 import ./plan { Plan, one_crop_each_year }
 
@@ -100,6 +100,11 @@ pub fn yield_of(crop: Crop, plan: Plan, failures: [Failure]) -> Int {
 
 pub fn has_failed(cell: Cell, year: Year, failures: [Failure]) -> Bool {
   failures.any(failure => failure.cell == cell and failure.year == year)
+}
+
+// How many harvests are lost in one year.
+pub fn losses_in(year: Year, side: Side, failures: [Failure]) -> Int {
+  cells_of(side).count(cell => has_failed(cell, year, failures))
 }
 
 // Such as "B3, year 4 → year 1", or "B3, year 2" if only one year is involved.

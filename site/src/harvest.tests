@@ -1,5 +1,4 @@
 import ./beds { Bed, Spot }
-import ./grid { Side }
 import ./plan { Planting }
 
 // A plan of one-cell beds, in reading order.
@@ -51,6 +50,7 @@ test "a cell that breaks two rules names both, and loses one harvest" {
   failures = failures_of(plan, ground)
   expect failures[..2].map(failure => failure.rule) == [:wireworm, :marsh_rot]
   expect Crop.all.map(crop => yield_of(crop, plan, failures)) == [0, 0, 0, 12]
+  expect losses_in(:first, 2, failures) == 1
 }
 
 test "an unfinished plan isn't healthy, though nothing in it has failed" {

@@ -4,9 +4,10 @@ import ./farm
 import ./grid { year_after }
 import ./hand
 import ./patches
+import ./reaping
 import ./seasons
 
-pub type Shortcut = next_bed | turn_bed | to_shed | let_go | next_year
+pub type Shortcut = next_bed | turn_bed | to_shed | let_go | next_year | play
 
 pub const commands: List<Command<Shortcut>> = [
   Command { id: :next_bed, label: "Take the next bed", keys: "n" },
@@ -14,6 +15,7 @@ pub const commands: List<Command<Shortcut>> = [
   Command { id: :to_shed, label: "Send the bed to the shed", keys: "backspace" },
   Command { id: :let_go, label: "Put the bed back where it was", keys: "escape" },
   Command { id: :next_year, label: "Look at the next year", keys: "y" },
+  Command { id: :play, label: "Play the four seasons", keys: "p" },
 ]
 
 var listener = shortcuts.Listener()
@@ -31,7 +33,8 @@ pub fn press(event: KeyEvent) {
       hand.return_to_shed()
     }
     :let_go => hand.let_go()
-    :next_year => seasons.show(year_after(seasons.year))
+    :next_year => reaping.look_at(year_after(seasons.year))
+    :play => reaping.play()
   }
 }
 

@@ -11,3 +11,6 @@
 
 .cross circle { fill: #3a1410; fill-opacity: 0.85 }
 .cross path { stroke: #ff9c8f; stroke-width: 2.2; stroke-linecap: round }
+
+.loss circle { fill: #c0281e; stroke: white; stroke-width: 1.2 }
+.loss path { stroke: white; stroke-width: 2; stroke-linecap: round }

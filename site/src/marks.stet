@@ -3,10 +3,12 @@ import ./art { PlantedBed }
 import ./beds { middle_of }
 import ./farm
 import ./foresight { unsuited_soil }
-import ./grid { Year }
+import ./grid { Year, cells_of }
 import ./hand
+import ./harvest { has_failed }
 import ./outline { outline, to_middle_of }
 import ./plan { Planting }
+import ./reaping
 import ./seasons
 
 // The bed whose travels are shown.
@@ -55,5 +57,17 @@ pub view Crosses(bed: Int) {
       <circle r="9"/>
       <path d="M-3.5 -3.5l7 7m0 -7l-7 7"/>
     </g>
+  }
+}
+
+// A sign on each patch whose harvest fails in the year that's showing.
+pub view Losses() {
+  for soil in cells_of(farm.side) key soil.name() {
+    if has_failed(soil, seasons.year, reaping.known_failures) {
+      <g class="loss" data-patch={soil.name()} transform="{to_middle_of(soil)} translate(17 -17)">
+        <circle r="7"/>
+        <path d="M0 -3.5v3.5m0 3.3v0.1"/>
+      </g>
+    }
   }
 }

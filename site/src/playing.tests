@@ -39,3 +39,23 @@ pub fn marked(tab: BrowserTab, mark: Str, side: Int = 4) -> Text {
   names = cells_of(side).map(cell => cell.name())
   names.filter(name => tab.count(css(".{mark}[data-patch={name}]")) > 0).join(" ")
 }
+
+pub fn plant_healthy(tab: BrowserTab) {
+  plant(tab, wheat, "A3")
+  plant(tab, roots, "C3")
+  plant(tab, beans, "C1")
+}
+
+// The beans follow the clover here, and nothing else is wrong.
+pub fn plant_blighted(tab: BrowserTab) {
+  plant(tab, beans, "A3")
+  plant(tab, wheat, "C3")
+  plant(tab, roots, "C1")
+}
+
+pub fn play_to_end(tab: BrowserTab) {
+  tab.click("Play the seasons")
+  tab.click("Skip to the end")
+}
+
+pub fn summary(tab: BrowserTab) -> Text { tab.texts(css(".summary")).join("") }

@@ -29,7 +29,7 @@ view CropRule(crop: Crop, title: Str, wording: Str) {
     <span class="picture" aria-hidden="true"><CropIcon crop={crop}/></span>
     <strong>{title}</strong>
     <span class="detail" aria-hidden="true">
-      "after"
+      "grows after"
       for previous in Crop.all if crop.may_follow(previous) { <CropIcon crop={previous}/> }
     </span>
     <span class="wording">{wording}</span>

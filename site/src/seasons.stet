@@ -2,7 +2,7 @@
 import ./grid { Year }
 
 // How long the plan takes to turn. board.css has the same time.
-const turning_time = 900ms
+pub const turning_time = 900ms
 
 pub var year = Year.first
 

@@ -39,7 +39,7 @@ fn advice() -> Text {
   }
 
   if farm.plan.is_full() {
-    "Every patch is planted."
+    "Every patch is planted. Play the seasons to see how it does."
   } else {
     "Drag a bed onto the field, or choose a bed and then a patch."
   }

@@ -10,6 +10,7 @@
 .years :global([role=tab]) {
   position: relative;
   display: grid;
+  grid-template-columns: 1fr;
   justify-items: center;
   gap: 0.2rem;
   height: auto;
@@ -27,3 +28,23 @@
 .thumbnail { width: 3.9rem; max-width: 100%; height: auto; border-radius: 5px; background: var(--soil) }
 .wet { fill: var(--deep-water); stroke: #cdeeff; stroke-width: 6 }
 .year-name { font-size: 0.8rem; font-weight: 600 }
+
+.outcome {
+  position: absolute;
+  top: 0.1rem;
+  left: calc(50% + 1rem);
+  display: grid;
+  place-items: center;
+  min-width: 1.35rem;
+  height: 1.35rem;
+  border-radius: 1rem;
+  background: #3c7a2c;
+  box-shadow: 0 0 0 2px var(--sheet);
+  color: white;
+  font-size: 0.75rem;
+  font-weight: 700;
+}
+
+.outcome.is-bad { background: #c0281e }
+
+.play { width: 10.5rem; min-height: 3.2rem; border-radius: 14px; font-weight: 600 }

@@ -1,0 +1,79 @@
+import test_tabs { css, open_tab, wait }
+import ./playing { bed, marked, plant, plant_blighted, plant_healthy, play_to_end, summary, wheat }
+
+with test_tabs
+
+test "the seasons can't be played while any soil is bare" {
+  tab = open_tab("/")
+  tab.press("p")
+  expect tab.is_disabled("Play the seasons")
+  expect summary(tab) == "Nothing that's planted breaks a rule."
+  plant_healthy(tab)
+  expect tab.is_enabled("Play the seasons")
+  tab.click(bed(wheat))
+  expect tab.is_disabled("Play the seasons")
+}
+
+test "the seasons play one at a time, and come back round to the first" {
+  tab = open_tab("/")
+  plant_blighted(tab)
+  tab.click("Play the seasons")
+  wait(100ms)
+  for i, wilted in ["A3 B3 A4 B4", "A1 B1 A2 B2", "C1 D1 C2 D2", "C3 D3 C4 D4"] {
+    expect tab.texts(css("[aria-selected=true] .year-name")) == ["Year {i + 1}"]
+    expect summary(tab) == "{4 * (i + 1)} of {16 * (i + 1)} harvests failed so far."
+    expect marked(tab, "loss") == wilted
+    expect tab.count(css(".crop-beans .is-lost")) == 4 and tab.count(css(".is-lost")) == 4
+    wait(2100ms)
+  }
+
+  expect tab.texts(css(".caption")) == ["Year 1 · the plan as it's drawn"]
+  expect summary(tab) == "16 of 64 harvests failed."
+}
+
+test "a failure names its patch, its years and its rule, and a click shows it" {
+  tab = open_tab("/")
+  plant_blighted(tab)
+  play_to_end(tab)
+  rows = tab.texts(css(".failures li"))
+  expect rows.size == 16
+  expect rows[0] == "A3, year 4 → year 1 Bean blight: beans after clover"
+  expect rows[15] == "D4, year 3 → year 4 Bean blight: beans after clover"
+  tab.click(css(".failures li:last-child button"))
+  expect tab.count(css("#patch-D4.is-chosen")) == 1
+  expect tab.texts(css("[aria-selected=true] .year-name")) == ["Year 4"]
+}
+
+test "a flood's losses are counted against its year alone" {
+  tab = open_tab("/?field=5")
+  plant(tab, 2, "C1")
+  expect summary(tab) == "3 harvests would fail."
+  expect tab.texts(css(".failures li"))[0] == "C3, year 2 Flood water: wheat in a flood"
+  expect tab.count(css(".outcome")) == 1
+  expect tab.texts(css("[role=tab]:nth-child(2) .outcome")) == ["3 lost"]
+}
+
+test "with warnings off, nothing is given away until the harvest" {
+  tab = open_tab("/")
+  tab.click("Warn me")
+  tab.click(bed(0))
+  expect marked(tab, "cross") == ""
+  tab.press("escape")
+  plant_blighted(tab)
+  expect summary(tab) == "You'll find out when you play the seasons."
+  expect tab.count(css(".loss, .is-lost, .outcome, .failures")) == 0
+  play_to_end(tab)
+  expect summary(tab) == "16 of 64 harvests failed."
+}
+
+test "picking up a bed stops the seasons and throws their result away" {
+  tab = open_tab("/")
+  plant_healthy(tab)
+  tab.click("Play the seasons")
+  wait(3s)
+  expect summary(tab) == "All 32 harvests came in so far."
+  tab.click(bed(wheat))
+  wait(20s)
+  expect summary(tab) == "Nothing that's planted breaks a rule."
+  expect tab.texts(css("[aria-selected=true]")) == ["Year 2"]
+}

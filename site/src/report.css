@@ -1,0 +1,26 @@
+header { display: flex; align-items: center; justify-content: space-between }
+label { color: var(--faint-ink); font-size: 0.85rem }
+
+.summary { color: var(--faint-ink); font-size: 0.88rem }
+.summary.is-bad { color: var(--trouble); font-weight: 600 }
+
+.failures { max-height: 9.5rem; margin: -0.3rem -0.4rem; padding: 0; overflow-y: auto; list-style: none }
+li { margin: 0 }
+
+button {
+  display: grid;
+  grid-template: "picture place" "picture cause" / auto 1fr;
+  align-items: center;
+  gap: 0 0.6rem;
+  width: 100%;
+  padding: 0.25rem 0.4rem;
+  border-radius: 8px;
+  font-size: 0.85rem;
+  line-height: 1.25;
+  text-align: start;
+  outline-offset: -2px;
+}
+
+button:hover { background: var(--paper) }
+.picture { grid-area: picture; display: flex }
+.cause { color: var(--faint-ink) }
