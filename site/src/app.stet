@@ -6,6 +6,7 @@ import ./board { Board }
 import ./drag { CarriedBed }
 import ./farm
 import ./hand
+import ./history { History }
 import ./keys
 import ./report { Report }
 import ./rule_card { RuleCard }
@@ -53,6 +54,7 @@ view Page() {
       <div class="right">
         <RuleCard/>
         <Report/>
+        <History/>
       </div>
     </main>
     <CarriedBed/>
