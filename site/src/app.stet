@@ -11,6 +11,7 @@ import ./keys
 import ./report { Report }
 import ./rule_card { RuleCard }
 import ./shed { Shed }
+import ./toolbar { Toolbar }
 import ./years { PlayButton, Years }
 
 live wanted_field = router.query("field")
@@ -43,6 +44,7 @@ view Page() {
           <p class="note">{farm.entry.note}</p>
         </hgroup>
         <Shed/>
+        <Toolbar/>
       </div>
       <div class="middle">
         <tabs.Panel id="years" class="field"><Board/></tabs.Panel>

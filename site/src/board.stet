@@ -83,7 +83,7 @@ view GrowingBed(planting: Planting) {
 view Marks() {
   if followed_bed() is some(planting) { <Visits planting={planting}/> }
   if hand.held is some(held) {
-    if reaping.warns { <Crosses bed={held.bed}/> }
+    if farm.warns { <Crosses bed={held.bed}/> }
   }
   <Losses/>
 }

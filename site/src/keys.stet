@@ -7,7 +7,7 @@ import ./patches
 import ./reaping
 import ./seasons
 
-pub type Shortcut = next_bed | turn_bed | to_shed | let_go | next_year | play
+pub type Shortcut = next_bed | turn_bed | to_shed | let_go | next_year | play | undo | redo
 
 pub const commands: List<Command<Shortcut>> = [
   Command { id: :next_bed, label: "Take the next bed", keys: "n" },
@@ -16,6 +16,8 @@ pub const commands: List<Command<Shortcut>> = [
   Command { id: :let_go, label: "Put the bed back where it was", keys: "escape" },
   Command { id: :next_year, label: "Look at the next year", keys: "y" },
   Command { id: :play, label: "Play the four seasons", keys: "p" },
+  Command { id: :undo, label: "Undo", keys: "mod+z" },
+  Command { id: :redo, label: "Redo", keys: "mod+shift+z" },
 ]
 
 var listener = shortcuts.Listener()
@@ -35,6 +37,8 @@ pub fn press(event: KeyEvent) {
     :let_go => hand.let_go()
     :next_year => reaping.look_at(year_after(seasons.year))
     :play => reaping.play()
+    :undo => farm.undo_change()
+    :redo => farm.redo_change()
   }
 }
 

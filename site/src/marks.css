@@ -4,8 +4,8 @@
 .aimed.has-no-room .rim { fill: #c6282866; stroke: #ff5a4a; stroke-width: 3 }
 
 .visit path { fill: none }
-.visit .halo { stroke: #241a0e; stroke-opacity: 0.75; stroke-width: 4.5 }
-.visit .line { stroke: var(--bed); stroke-width: 2.2; stroke-dasharray: 5 4; stroke-linecap: round }
+.visit .halo { stroke: #241a0e; stroke-opacity: 0.6; stroke-width: 3 }
+.visit .line { stroke: var(--bed); stroke-width: 1.6; stroke-dasharray: 4 3.5; stroke-linecap: round }
 .tag rect { fill: var(--pale); stroke: var(--edge); stroke-width: 1 }
 .tag text { fill: var(--edge); font-size: 7.5px; font-weight: 700; text-anchor: middle }
 

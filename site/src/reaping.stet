@@ -10,9 +10,6 @@ const growing_time = 1200ms
 // How many years have been harvested since the plan was last touched.
 pub var years_reaped = 0
 
-// Whether failures are shown while the plan is being made, or only once their year is harvested.
-pub var warns = true
-
 pub live is_playing = play_out.running
 pub live is_over = @years_reaped == Year.all.size and not @is_playing
 pub live can_play = hand.plan.is_full()
@@ -22,9 +19,7 @@ pub live known_failures = @all_failures.filter(failure => is_known(failure.year)
 
 pub fn is_reaped(year: Year) -> Bool { year.number <= @years_reaped }
 
-pub fn is_known(year: Year) -> Bool { is_reaped(year) or (@warns and not @is_playing) }
-
-pub fn set_warns(is_on: Bool) { @warns = is_on }
+pub fn is_known(year: Year) -> Bool { is_reaped(year) or (farm.warns and not @is_playing) }
 
 pub fn play() {
   if @can_play { play_out() }

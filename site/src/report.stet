@@ -16,8 +16,8 @@ pub view Report() {
         <input
           type="checkbox"
           role="switch"
-          checked={reaping.warns}
-          on.change={reaping.set_warns(checked)}
+          checked={farm.warns}
+          on.change={farm.set_warns(checked)}
         />
         "Warn me"
       </label>
@@ -40,7 +40,7 @@ fn summary() -> Text {
     return "{@lost} of {total} harvests failed{so_far}."
   }
 
-  if not reaping.warns { return "You'll find out when you play the seasons." }
+  if not farm.warns { return "You'll find out when you play the seasons." }
   if @lost == 0 { return "Nothing that's planted breaks a rule." }
   "{@lost.with_noun("harvest", "harvests")} would fail."
 }

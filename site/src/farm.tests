@@ -1,0 +1,67 @@
+import test_tabs { open_blank_tab, open_tab }
+import ./playing { beans, bed, patch, picture, plant, plant_healthy, roots, wheat }
+
+with test_tabs
+
+test "each field's plan, and the choice of warnings, last through a reload" {
+  tab = open_tab("/")
+  plant(tab, wheat, "A3")
+  tab.click("Warn me")
+  tab.visit("/?field=2")
+  plant(tab, 0, "B4", turns: 2)
+  tab.reload()
+  expect picture(tab) == "..cc/..c./.b../bb.." and not tab.is_checked("Warn me")
+  tab.visit("/?field=1")
+  expect picture(tab) == "cc../cc../ww../ww.."
+}
+
+test "a reload in the middle of a move loses no bed" {
+  tab = open_tab("/")
+  plant(tab, wheat, "A3")
+  tab.click(bed(wheat))
+  tab.reload()
+  expect picture(tab) == "cc../cc../ww../ww.."
+}
+
+test "a move is one step to undo, and so is clearing the field" {
+  tab = open_tab("/")
+  expect tab.is_disabled("Undo") and tab.is_disabled("Clear")
+  plant(tab, wheat, "A3")
+  plant(tab, wheat, "C3")
+  tab.click("Clear")
+  expect picture(tab) == "cc../cc../..../...."
+  tab.click("Undo")
+  tab.click(bed(roots))
+  tab.press("ctrl+z")
+  expect picture(tab) == "cc../cc../ww../ww.." and tab.is_disabled("Turn bed")
+  tab.click("Redo")
+  tab.reload()
+  expect picture(tab) == "cc../cc../..ww/..ww"
+}
+
+test "two tabs on one field share a plan, and neither undoes the other's work" {
+  (first, second) = (open_tab("/"), open_tab("/"))
+  plant(first, wheat, "A3")
+  first.click(bed(beans))
+  plant(second, roots, "C3")
+  expect picture(first) == "cc../cc../wwrr/wwrr" and picture(second) == picture(first)
+  expect first.is_disabled("Undo")
+}
+
+test "a tab on another field is left alone" {
+  (first, second) = (open_tab("/"), open_tab("/?field=2"))
+  plant(first, wheat, "A3")
+  first.click(bed(roots))
+  plant(second, 0, "A3")
+  first.click(patch("C3"))
+  expect picture(first) == "cc../cc../wwrr/wwrr" and second.is_enabled("Undo")
+}
+
+test "the game goes on if what's saved is nonsense, or nothing more can be saved" {
+  tab = open_blank_tab()
+  tab.store(:local, "turning-field", "\{\"fields\": 7}")
+  tab.visit("/")
+  tab.set_storage_full(true)
+  plant_healthy(tab)
+  expect picture(tab) == "ccbb/ccbb/wwrr/wwrr"
+}
