@@ -1,26 +1,21 @@
-// The page's frame, and the address that says which field is open.
-import router
+// The page's frame.
+import icons { Icon }
 import widgets/tabs
 import widgets/toasts
 import ./board { Board }
 import ./drag { CarriedBed }
 import ./farm
+import ./field_list { FieldList }
 import ./hand
+import ./harvest_home { HarvestHome }
 import ./history { History }
 import ./keys
+import ./reaping
 import ./report { Report }
 import ./rule_card { RuleCard }
 import ./shed { Shed }
 import ./toolbar { Toolbar }
 import ./years { PlayButton, Years }
-
-live wanted_field = router.query("field")
-
-task follow_address {
-  restart on @wanted_field
-
-  if not farm.open(@wanted_field else "1") { toasts.show("There's no such field.", kind: :warning) }
-}
 
 fn turn_by_right_click(event: PointerEvent) {
   if hand.held is none { return }
@@ -31,10 +26,13 @@ fn turn_by_right_click(event: PointerEvent) {
 }
 
 view Page() {
+  var shows_fields = false
+
   <div class="page" on.keydown={keys.press(event)} on.contextmenu={turn_by_right_click(event)}>
     <title>"{farm.entry.name} · The Turning Field Plan"</title>
     <header>
       <h1><img src="/icon.svg" alt=""/>"The Turning Field Plan"</h1>
+      <button on.click={@shows_fields = true}><Icon name={icons.map}/>"Fields"</button>
     </header>
     <main>
       <div class="left">
@@ -59,6 +57,8 @@ view Page() {
         <History/>
       </div>
     </main>
+    if @shows_fields { <FieldList on.close={@shows_fields = false}/> }
+    if reaping.is_celebrating { <HarvestHome/> }
     <CarriedBed/>
     <toasts.ToastList/>
   </div>

@@ -4,6 +4,7 @@ import extra/undo
 import ./almanac { Entry }
 import ./drag
 import ./hand
+import ./harvest { is_healthy }
 import ./plan { Plan }
 import ./reaping
 import ./records { Record, Records, restore, saved_beds }
@@ -17,7 +18,8 @@ var history = undo.History<Plan>.new()
 
 pub live field = @entry.field
 pub live side = @field.side()
-pub live record = @saved.value.of_field(@entry.id)
+pub live records = @saved.value
+pub live record = @records.of_field(@entry.id)
 pub live can_undo = @history.can_undo()
 pub live can_redo = @history.can_redo()
 
@@ -69,6 +71,14 @@ fn settle() {
   reaping.forget()
   (id, beds) = (copy @entry.id, saved_beds(@plan, @field))
   @saved.change(it => it.fields.get_or_insert(id, Record {}).beds = copy beds)
+}
+
+// Returns false if the plan doesn't deserve it.
+pub fn record_win() -> Bool {
+  if not is_healthy(@plan, @field.ground) { return false }
+  id = copy @entry.id
+  @saved.change(it => it.fields.get_or_insert(id, Record {}).is_won = true)
+  true
 }
 
 pub fn set_warns(is_on: Bool) { @saved.change(it => it.warns = is_on) }

@@ -10,6 +10,8 @@ const growing_time = 1200ms
 // How many years have been harvested since the plan was last touched.
 pub var years_reaped = 0
 
+pub var is_celebrating = false
+
 pub live is_playing = play_out.running
 pub live is_over = @years_reaped == Year.all.size and not @is_playing
 pub live can_play = hand.plan.is_full()
@@ -36,6 +38,7 @@ action play_out() {
   }
 
   await turn_to(:first)
+  bring_harvest_home()
 }
 
 fn turn_to(year: Year) {
@@ -47,8 +50,15 @@ fn turn_to(year: Year) {
 pub fn skip_to_end() {
   if not @is_playing { return }
   play_out.stop()
-  @years_reaped = Year.all.size
+  bring_harvest_home()
 }
+
+fn bring_harvest_home() {
+  @years_reaped = Year.all.size
+  @is_celebrating = farm.record_win()
+}
+
+pub fn stop_celebrating() { @is_celebrating = false }
 
 // Someone who picks a year for themselves has stopped watching.
 pub fn look_at(year: Year) {
@@ -60,4 +70,5 @@ pub fn look_at(year: Year) {
 pub fn forget() {
   play_out.stop()
   @years_reaped = 0
+  @is_celebrating = false
 }

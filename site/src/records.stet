@@ -6,7 +6,7 @@ import ./grid { Cell, Turns }
 import ./plan { Plan }
 
 pub data SavedBed { bed: u8, column: u8, row: u8, turns: Turns }
-pub data Record { beds: List<SavedBed> = [] }
+pub data Record { beds: List<SavedBed> = [], is_won: Bool = false }
 
 // A field's record is under its id.
 pub data Records { fields: Map<Text, Record> = Map(), warns: Bool = true }

@@ -25,8 +25,6 @@
   background: var(--sheet);
 }
 
-.thumbnail { width: 3.9rem; max-width: 100%; height: auto; border-radius: 5px; background: var(--soil) }
-.wet { fill: var(--deep-water); stroke: #cdeeff; stroke-width: 6 }
 .year-name { font-size: 0.8rem; font-weight: 600 }
 
 .outcome {

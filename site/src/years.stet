@@ -1,13 +1,12 @@
 // The row of four years under the field, each with a small picture of how the plan lies then.
 import icons { Icon }
 import widgets/tabs
-import ./art { BedShape }
 import ./farm
 import ./grid { Year }
 import ./harvest { losses_in }
-import ./outline { cell_size, to_middle_of }
 import ./reaping
 import ./seasons
+import ./thumbnail { Thumbnail }
 
 pub view Years() {
   <tabs.Tabs
@@ -19,7 +18,7 @@ pub view Years() {
     on.select={reaping.look_at(value)}
   >
     view label(year) {
-      <Thumbnail year={year}/>
+      <Thumbnail plan={farm.plan} ground={farm.field.ground} year={year}/>
       <span class="year-name">"Year {year.number}"</span>
       <Outcome year={year}/>
     }
@@ -45,21 +44,4 @@ pub view PlayButton() {
     <Icon name={if reaping.is_playing { icons.fast_forward } else { icons.play }}/>
     if reaping.is_playing { "Skip to the end" } else { "Play the seasons" }
   </button>
-}
-
-view Thumbnail(year: Year) {
-  live width = farm.side * cell_size
-
-  <svg class="thumbnail" viewBox="0 0 {@width} {@width}" aria-hidden="true">
-    for planting in farm.plan.plantings key planting.bed {
-      <g class="crop-{planting.crop.name}">
-        <BedShape cells={planting.soil_in(year, farm.side)}/>
-      </g>
-    }
-    for cell, _ in farm.field.ground.water key cell.name() {
-      if farm.field.ground.wetness(cell, year) != :dry {
-        <circle class="wet" transform={to_middle_of(cell)} r="17"/>
-      }
-    }
-  </svg>
 }

@@ -1,0 +1,9 @@
+.thumbnail {
+  width: var(--thumbnail-size, 3.9rem);
+  max-width: 100%;
+  height: auto;
+  border-radius: 8%;
+  background: var(--soil);
+}
+
+.wet { fill: var(--deep-water); stroke: #cdeeff; stroke-width: 6 }

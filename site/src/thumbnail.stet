@@ -1,0 +1,21 @@
+// A small picture of how a plan lies in one year, with a dot on each patch that's wet then.
+import ./art { BedShape }
+import ./grid { Year }
+import ./ground { Ground }
+import ./outline { cell_size, to_middle_of }
+import ./plan { Plan }
+
+pub view Thumbnail(plan: Plan, ground: Ground, year: Year) {
+  live width = plan.side * cell_size
+
+  <svg class="thumbnail" viewBox="0 0 {@width} {@width}" aria-hidden="true">
+    for planting in plan.plantings key planting.bed {
+      <g class="crop-{planting.crop.name}"><BedShape cells={planting.soil_in(year, plan.side)}/></g>
+    }
+    for cell, _ in ground.water key cell.name() {
+      if ground.wetness(cell, year) != :dry {
+        <circle class="wet" transform={to_middle_of(cell)} r="17"/>
+      }
+    }
+  </svg>
+}
