@@ -77,8 +77,13 @@ fn settle() {
 pub fn record_win() -> Bool {
   if not is_healthy(@plan, @field.ground) { return false }
   id = copy @entry.id
-  @saved.change(it => it.fields.get_or_insert(id, Record {}).is_won = true)
+  @saved.change(it => it.fields.get_or_insert(id, Record {}).win())
   true
+}
+
+pub fn record_hint() {
+  id = copy @entry.id
+  @saved.change(it => it.fields.get_or_insert(id, Record {}).has_had_hint = true)
 }
 
 pub fn set_warns(is_on: Bool) { @saved.change(it => it.warns = is_on) }

@@ -42,3 +42,5 @@ p.aside { margin: 0.2rem 0 0.7rem }
   box-shadow: 0 0 0 2px var(--sheet);
   color: white;
 }
+
+.medal.is-gold { background: #f2c130; color: #5a3d00 }

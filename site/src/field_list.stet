@@ -63,7 +63,12 @@ view FieldCard(number: Int, on.choose) {
     <Thumbnail plan={restore(record.beds, entry.field)} ground={entry.field.ground} year={:first}/>
     <span class="name">"{number}. {entry.name}"</span>
     if record.is_won {
-      <span class="medal"><Icon name={icons.check}/><span class="sr-only">" won"</span></span>
+      <span class="medal" class.is-gold={record.is_won_unaided}>
+        <Icon name={if record.is_won_unaided { icons.star } else { icons.check }}/>
+        <span class="sr-only">
+          if record.is_won_unaided { " won without hints" } else { " won" }
+        </span>
+      </span>
     }
   </button>
 }

@@ -14,8 +14,10 @@ pub var pointed_at: Cell? = none
 // The patch that was last clicked with an empty hand.
 pub var chosen: Cell? = none
 
-// Why the last thing that the player tried didn't work.
-pub var refusal: Text? = none
+// What the page has to say about the last thing that the player did.
+pub data Remark { text: Text, is_refusal: Bool = false }
+
+pub var remark: Remark? = none
 
 // The plan as it's drawn, which leaves out the bed in hand.
 pub live plan = if @held is some(held) { farm.plan.without(held.bed) } else { farm.plan }
@@ -27,22 +29,26 @@ pub live aimed = if @held is some(held) and @pointed_at is some(soil) {
   none
 }
 
+pub fn say(text: Text) { @remark = Remark { text } }
+
+fn refuse(text: Text) { @remark = Remark { text, is_refusal: true } }
+
 pub fn point_at(soil: Cell?) { @pointed_at = soil }
 
 pub fn choose(soil: Cell?) {
   @chosen = soil
-  @refusal = none
+  @remark = none
 }
 
 pub fn hold(bed: Held) {
   reaping.forget()
   @held = bed
-  @refusal = none
+  @remark = none
 }
 
 pub fn let_go() {
   @held = none
-  @refusal = none
+  @remark = none
 }
 
 pub fn start_over() {
@@ -72,7 +78,7 @@ pub fn pick_up(soil: Cell) {
   if from_field(soil) is some(bed) {
     hold(bed)
   } else if farm.plan.planting_on(soil, seasons.year) is not none {
-    @refusal = "That bed is staked down, and can't be moved."
+    refuse("That bed is staked down, and can't be moved.")
   }
 }
 
@@ -83,7 +89,7 @@ pub fn plant_at(soil: Cell) {
     farm.change_plan(next)
     @chosen = none
   } else {
-    @refusal = "There's no room at {soil.name()}. Turn the bed, or try another patch."
+    refuse("There's no room at {soil.name()}. Turn the bed, or try another patch.")
   }
 }
 

@@ -20,4 +20,5 @@ p { color: var(--faint-ink) }
 .baskets li { display: grid; flex: 1; justify-items: center; margin: 0; font-size: 0.85rem; line-height: 1.25 }
 .baskets strong { font-family: var(--font-heading); font-size: 1.4rem }
 
+.unaided { margin-bottom: 1rem; color: light-dark(#805a00, #f2c130); font-weight: 600 }
 .choices { display: grid; grid-template-columns: 1fr 1fr; gap: 0.5rem }

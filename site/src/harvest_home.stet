@@ -29,6 +29,9 @@ pub view HarvestHome() {
         </li>
       }
     </ul>
+    if not farm.record.has_had_hint {
+      <p class="unaided"><Icon name={icons.star}/>" Won without hints"</p>
+    }
     <div class="choices">
       <button on.click={reaping.stop_celebrating()}>"Stay and look"</button>
       <button class="primary" autofocus on.click={travel.go_on()}>

@@ -6,7 +6,13 @@ import ./grid { Cell, Turns }
 import ./plan { Plan }
 
 pub data SavedBed { bed: u8, column: u8, row: u8, turns: Turns }
-pub data Record { beds: List<SavedBed> = [], is_won: Bool = false }
+
+pub data Record {
+  beds: List<SavedBed> = [],
+  has_had_hint: Bool = false,
+  is_won: Bool = false,
+  is_won_unaided: Bool = false,
+}
 
 // A field's record is under its id.
 pub data Records { fields: Map<Text, Record> = Map(), warns: Bool = true }
@@ -16,6 +22,14 @@ pub Record is Json
 pub Records is Json
 
 pub fn Records.of_field(self, id: Str) -> Record { @fields.get(id) else Record {} }
+
+// A win without hints is kept, even if the player asks for one later.
+pub fn Record.win(edit self) {
+  claim @is_won and @is_won_unaided == (old @is_won_unaided or not old @has_had_hint)
+
+  @is_won = true
+  if not @has_had_hint { @is_won_unaided = true }
+}
 
 pub fn saved_beds(plan: Plan, field: Field) -> List<SavedBed> {
   plan.plantings.filter(planting => not field.is_staked(planting.bed)).map(planting => SavedBed {

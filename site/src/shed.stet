@@ -20,7 +20,9 @@ pub view Shed() {
     <div class="beds" style.--side={farm.side} key={farm.entry.id}>
       for bed in farm.loose_beds { <Place bed={bed}/> }
     </div>
-    <p class="advice" class.is-refusal={hand.refusal is not none} role="status">{advice()}</p>
+    <p class="advice" class.is-refusal={hand.remark?.is_refusal == true} role="status">
+      {advice()}
+    </p>
     <div class="tools">
       <button class="small" disabled={hand.held is none} on.click={hand.turn_bed()}>
         <Icon name={icons.rotate_cw}/>"Turn bed"
@@ -33,7 +35,7 @@ pub view Shed() {
 }
 
 fn advice() -> Text {
-  if hand.refusal is some(refusal) { return refusal }
+  if hand.remark is some(remark) { return remark.text }
   if hand.held is some(held) {
     return "Choose a patch for the {farm.field.beds[held.bed].crop.name}."
   }

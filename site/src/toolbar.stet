@@ -1,6 +1,34 @@
 // The buttons that act on the whole plan.
 import icons { Icon }
+import ./beds { middle_of }
 import ./farm
+import ./hand
+import ./hints { Hint, hint_for }
+import ./plan { Planting }
+import ./seasons
+
+pub fn give_hint() {
+  hint = hint_for(farm.plan, farm.field) else {
+    hand.let_go()
+    hand.say("This plan is healthy. Play the seasons!")
+    return
+  }
+
+  farm.record_hint()
+  farm.change_plan(hint.applied_to(farm.plan))
+  hand.say(explanation(hint))
+}
+
+fn explanation(hint: Hint) -> Text {
+  match hint {
+    :plant(planting) => "You're on the right track. The farmer adds {bed_name(planting)}."
+    :lift(planting) => "The farmer takes up {bed_name(planting)}, which led to a dead end."
+  }
+}
+
+fn bed_name(planting: Planting) -> Text {
+  "the {planting.crop.name} at {middle_of(planting.soil_in(seasons.year, farm.side)).name()}"
+}
 
 pub view Toolbar() {
   <div class="toolbar">
@@ -13,5 +41,6 @@ pub view Toolbar() {
     <button class="ghost small" disabled={farm.plan == farm.field.start} on.click={farm.clear()}>
       <Icon name={icons.eraser}/>"Clear"
     </button>
+    <button class="ghost small" on.click={give_hint()}><Icon name={icons.lightbulb}/>"Hint"</button>
   </div>
 }

@@ -1,0 +1,51 @@
+import test_tabs { css, open_tab }
+import ./playing { advice, beans, picture, plant, plant_healthy, play_to_end, roots }
+
+with test_tabs
+
+test "a hint takes up the bed that went wrong, and then builds on the rest" {
+  tab = open_tab("/")
+  plant(tab, beans, "A3")
+  plant(tab, roots, "C1")
+  tab.click("Hint")
+  expect advice(tab) == "The farmer takes up the beans at A3, which led to a dead end."
+  expect picture(tab) == "ccrr/ccrr/..../...."
+  tab.click("Hint")
+  expect advice(tab) == "You're on the right track. The farmer adds the wheat at A3."
+  tab.click("Hint")
+  expect picture(tab) == "ccrr/ccrr/wwbb/wwbb"
+  tab.click("Undo")
+  expect picture(tab) == "ccrr/ccrr/ww../ww.."
+}
+
+test "a win that had a hint earns no star, even after a reload" {
+  tab = open_tab("/")
+  tab.click("Hint")
+  tab.click("Clear")
+  tab.reload()
+  plant_healthy(tab)
+  play_to_end(tab)
+  expect not tab.is_visible("Won without hints")
+  tab.click("Stay and look")
+  tab.click("Fields")
+  expect tab.texts(css(".medal")) == ["won"]
+}
+
+test "asking about a healthy plan doesn't cost the star" {
+  tab = open_tab("/")
+  plant_healthy(tab)
+  tab.click("Hint")
+  expect advice(tab) == "This plan is healthy. Play the seasons!"
+  play_to_end(tab)
+  expect tab.is_visible("Won without hints")
+  tab.click("Stay and look")
+  tab.click("Fields")
+  expect tab.texts(css(".medal")) == ["won without hints"]
+}
+
+test "the largest fields can be won by hints alone" {
+  tab = open_tab("/?field={each("12", "wild-7-1")}")
+  while tab.is_disabled("Play the seasons") { tab.click("Hint") }
+  play_to_end(tab)
+  expect tab.texts(css(".summary")) == ["All 196 harvests came in."]
+}
