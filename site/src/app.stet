@@ -8,6 +8,7 @@ import ./farm
 import ./field_list { FieldList }
 import ./hand
 import ./harvest_home { HarvestHome }
+import ./help { Help }
 import ./history { History }
 import ./keys
 import ./reaping
@@ -27,12 +28,18 @@ fn turn_by_right_click(event: PointerEvent) {
 
 view Page() {
   var shows_fields = false
+  var shows_help = false
 
   <div class="page" on.keydown={keys.press(event)} on.contextmenu={turn_by_right_click(event)}>
     <title>"{farm.entry.name} · The Turning Field Plan"</title>
     <header>
       <h1><img src="/icon.svg" alt=""/>"The Turning Field Plan"</h1>
-      <button on.click={@shows_fields = true}><Icon name={icons.map}/>"Fields"</button>
+      <button class="ghost" aria-label="How to play" on.click={@shows_help = true}>
+        <Icon name={icons.circle_question_mark}/><span class="wide-only">"How to play"</span>
+      </button>
+      <button class="ghost" aria-label="Fields" on.click={@shows_fields = true}>
+        <Icon name={icons.map}/><span class="wide-only">"Fields"</span>
+      </button>
     </header>
     <main>
       <div class="left">
@@ -58,6 +65,7 @@ view Page() {
       </div>
     </main>
     if @shows_fields { <FieldList on.close={@shows_fields = false}/> }
+    if @shows_help { <Help on.close={@shows_help = false}/> }
     if reaping.is_celebrating { <HarvestHome/> }
     <CarriedBed/>
     <toasts.ToastList/>

@@ -1,0 +1,58 @@
+// How to play.
+import widgets/dialog
+import widgets/shortcuts
+import ./almanac
+import ./grid { Cell, Year }
+import ./keys
+import ./solver
+import ./thumbnail { Thumbnail }
+
+const top_left = Cell { column: 0, row: 0 }
+
+pub view Help(on.close) {
+  <dialog.Dialog class="help" aria-label="How to play" on.close={on.close()}>
+    <h2 tabindex="-1" autofocus>"How to play"</h2>
+    <div class="parts">
+      <div class="words">
+        <p>
+          "The farmer owns just one planting plan, and gives it a quarter turn clockwise every spring. "
+          "Fill the square with beds so that every patch of soil gets a healthy sequence of crops."
+        </p>
+        <Example/>
+        <p>
+          "Each crop has to be one that may follow last year's, and year 1 follows year 4. "
+          "Marshes and floods stay where they are while the plan turns over them."
+        </p>
+        <p>
+          "Drag a bed from the shed, or choose it and then a patch. To turn it, choose it again, or "
+          "right-click. Beds with pegs and twine are staked down."
+        </p>
+        <p>
+          "Dashed outlines show where a bed will be in the other years. While “Warn me” is on, "
+          "crosses mark the soil where the crop in your hand would cost a harvest."
+        </p>
+      </div>
+      <div>
+        <h3>"Keys"</h3>
+        <p class="aside">"On the field, the arrows move and Enter plants."</p>
+        <shortcuts.Sheet commands={keys.commands}/>
+      </div>
+    </div>
+    <footer><button class="primary" on.click={on.close()}>"Back to the field"</button></footer>
+  </dialog.Dialog>
+}
+
+// One plan in each of its years, with a ring round the same patch of soil.
+view Example() {
+  entry = almanac.chapter(1) else return
+  plan = solver.finish(entry.field.start, entry.field) else return
+
+  <ol class="example" aria-label="What one patch grows">
+    for year in Year.all {
+      <li>
+        <span class="ringed"><Thumbnail plan={plan} ground={entry.field.ground} year={year}/></span>
+        "Year {year.number}: {plan.crop_on(top_left, year)?.name else "bare"}"
+      </li>
+    }
+  </ol>
+}

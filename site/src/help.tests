@@ -1,0 +1,11 @@
+import test_tabs { css, open_tab }
+
+test "the help follows one patch through a healthy plan, and lists the keys" with test_tabs {
+  tab = open_tab("/")
+  tab.click("How to play")
+  expect tab.texts(css(".example li"))
+    == ["Year 1: clover", "Year 2: wheat", "Year 3: roots", "Year 4: beans"]
+  expect tab.is_visible("Take the next bed")
+  tab.click("Back to the field")
+  expect tab.count(css("dialog")) == 0
+}
