@@ -48,8 +48,7 @@ view Page() {
           <h2>{farm.entry.name}</h2>
           <p class="note">{farm.entry.note}</p>
         </hgroup>
-        <Shed/>
-        <Toolbar/>
+        <div class="shed-place"><Shed/><Toolbar/></div>
       </div>
       <div class="middle">
         <tabs.Panel id="years" class="field"><Board/></tabs.Panel>
@@ -59,9 +58,9 @@ view Page() {
         </div>
       </div>
       <div class="right">
-        <RuleCard/>
-        <Report/>
-        <History/>
+        <div class="rules-place"><RuleCard/></div>
+        <div class="report-place"><Report/></div>
+        <div class="history-place" class.is-open={hand.chosen is not none}><History/></div>
       </div>
     </main>
     if @shows_fields { <FieldList on.close={@shows_fields = false}/> }

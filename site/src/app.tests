@@ -1,4 +1,5 @@
 import test_tabs { css, open_tab }
+import ./playing { patch }
 
 with test_tabs
 
@@ -13,4 +14,26 @@ test "an address with no such field says so, and shows the first" {
   tab = open_tab("/?field=99")
   expect tab.is_visible("There's no such field.")
   expect tab.texts(css(".intro h2")) == ["Four Corners"]
+}
+
+test "the largest field fits a phone, a tablet and a laptop" {
+  tab = open_tab("/?field=12")
+  tab.click(patch("G7"))
+  for width in [340, 720, 1060, 1280] {
+    tab.resize(width, 800)
+    expect not tab.overflows_horizontally(css("html"))
+  }
+}
+
+test "on a phone, a patch's history comes into view" {
+  tab = open_tab("/")
+  tab.resize(390, 700)
+  tab.click(patch("A1"))
+  history = tab.bounding_box(css("#history"))
+  expect history.y + history.height <= 700.0
+}
+
+test "nothing that's done at random breaks the page" {
+  set_time_limit(120s)
+  open_tab("/?field=3").run_random_steps(60)
 }

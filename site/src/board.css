@@ -28,6 +28,13 @@
 
 svg { display: block; width: 100%; overflow: visible }
 
+/* An arrow in each corner of the fence shows which way the plan turns. */
+.corner { fill: none; stroke: #d6e8b5; stroke-width: 1.6; stroke-linecap: round; stroke-linejoin: round }
+.corner-0 { grid-area: 1 / 1 }
+.corner-1 { grid-area: 1 / 3; rotate: 90deg }
+.corner-2 { grid-area: 3 / 3; rotate: 180deg }
+.corner-3 { grid-area: 3 / 1; rotate: 270deg }
+
 .earth { fill: var(--soil) }
 .furrows { stroke: var(--furrow); stroke-width: 4; stroke-linecap: round }
 
@@ -42,7 +49,8 @@ svg { display: block; width: 100%; overflow: visible }
 
 @media (prefers-reduced-motion: no-preference) {
   .plan, .upright { transition: rotate 0.9s ease-in-out }
-  .plant, .blight { transition: scale 0.6s cubic-bezier(0.3, 1.6, 0.5, 1), rotate 0.6s, opacity 0.6s }
+  .blight { transition: opacity 0.6s }
+  .plant { transition: scale 0.6s cubic-bezier(0.3, 1.6, 0.5, 1) var(--delay), rotate 0.6s }
   .plan.is-turning { animation: lift 0.9s ease-in-out }
   .bed { animation: settle 0.2s ease-out; transform-box: fill-box; transform-origin: center }
 }

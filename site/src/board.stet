@@ -21,6 +21,11 @@ pub view Board() {
     <div class="numbers" aria-hidden="true">
       for row in 1..=farm.side { <span>"{row}"</span> }
     </div>
+    for corner in 0..4 {
+      <svg class="corner corner-{corner}" viewBox="0 0 20 20" aria-hidden="true">
+        <path d="M7 18Q7 7 18 7m-3.5 -3l3.5 3l-3 3.5"/>
+      </svg>
+    }
     <div id="soil">
       <svg viewBox="0 0 {@width} {@width}" aria-hidden="true">
         <Soil/>
@@ -70,6 +75,7 @@ view GrowingBed(planting: Planting) {
     for i, cell in planting.cells key i {
       soil = cell.turned(seasons.year.turns, farm.side)
       <g
+        style.--delay="{(soil.column + soil.row) * 35}ms"
         class.is-lost={has_failed(soil, seasons.year, reaping.known_failures)}
         transform={to_middle_of(cell)}
       >

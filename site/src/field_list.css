@@ -2,7 +2,7 @@
 
 header { display: flex; align-items: center; gap: 0.8rem }
 header h2 { margin: 0; font-size: 1.6rem }
-header .aside { flex: 1 }
+header .aside { flex: 1; text-align: end }
 h3 { margin: 1rem 0 0; font-size: 1.2rem }
 p.aside { margin: 0.2rem 0 0.7rem }
 

@@ -43,6 +43,7 @@ pub fn choose(soil: Cell?) {
 pub fn hold(bed: Held) {
   reaping.forget()
   @held = bed
+  @chosen = none
   @remark = none
 }
 
@@ -87,7 +88,6 @@ pub fn plant_at(soil: Cell) {
   var next = copy @plan
   if next.plant(aim(bed, soil, seasons.year, next, farm.field)) {
     farm.change_plan(next)
-    @chosen = none
   } else {
     refuse("There's no room at {soil.name()}. Turn the bed, or try another patch.")
   }

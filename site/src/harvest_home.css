@@ -1,6 +1,6 @@
 .harvest-home { width: 26rem; background: var(--sheet); text-align: center }
 h2 { margin: 0.8rem 0 0.4rem; font-size: 2rem }
-p { color: var(--faint-ink) }
+.harvest-home p { margin-top: 0.5rem }
 
 .wheel { --thumbnail-size: 7rem; display: flex; width: 7rem; margin: 1.2rem auto 1.6rem }
 

@@ -4,6 +4,7 @@ import widgets/dialog
 import ./art { CropIcon }
 import ./crops { Crop }
 import ./farm
+import ./ground { Ground }
 import ./harvest { yield_of }
 import ./reaping
 import ./thumbnail { Thumbnail }
@@ -15,7 +16,7 @@ pub view HarvestHome() {
     aria-label="Harvest home"
     on.close={reaping.stop_celebrating()}
   >
-    <div class="wheel"><Thumbnail plan={farm.plan} ground={farm.field.ground} year={:first}/></div>
+    <div class="wheel"><Thumbnail plan={farm.plan} ground={Ground {}} year={:first}/></div>
     <h2>"Harvest home!"</h2>
     <p>
       "Every patch of {farm.entry.name} stayed healthy, and this plan can go on turning for ever."

@@ -13,7 +13,7 @@ pub view History() {
     if hand.chosen is some(soil) {
       <PatchHistory soil={soil}/>
     } else {
-      <p class="aside">"Choose any patch of the field to see its four-year history."</p>
+      <p class="aside">"Choose any patch to see what grows there in each of the four years."</p>
     }
   </section>
 }

@@ -1,4 +1,4 @@
-.rules { display: grid; gap: 0.4rem; margin: 0; padding: 0; list-style: none }
+.rules { display: grid; gap: 0.55rem; margin: 0; padding: 0; list-style: none }
 
 li {
   display: grid;
@@ -19,5 +19,6 @@ li {
   align-items: center;
   gap: 3px;
   color: var(--faint-ink);
-  font-size: 0.75rem;
+  font-size: 0.72rem;
+  white-space: nowrap;
 }

@@ -6,4 +6,5 @@
   background: var(--soil);
 }
 
+.furrow { stroke: #4a3220; stroke-width: 4 }
 .wet { fill: var(--deep-water); stroke: #cdeeff; stroke-width: 6 }

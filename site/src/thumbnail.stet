@@ -9,6 +9,9 @@ pub view Thumbnail(plan: Plan, ground: Ground, year: Year) {
   live width = plan.side * cell_size
 
   <svg class="thumbnail" viewBox="0 0 {@width} {@width}" aria-hidden="true">
+    for line in 1..plan.side {
+      <path class="furrow" d="M{line * cell_size} 0V{@width}M0 {line * cell_size}H{@width}"/>
+    }
     for planting in plan.plantings key planting.bed {
       <g class="crop-{planting.crop.name}"><BedShape cells={planting.soil_in(year, plan.side)}/></g>
     }

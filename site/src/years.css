@@ -45,4 +45,4 @@
 
 .outcome.is-bad { background: #c0281e }
 
-.play { width: 10.5rem; min-height: 3.2rem; border-radius: 14px; font-weight: 600 }
+.play { min-width: 10.5rem; min-height: 3.2rem; border-radius: 14px; font-weight: 600 }
