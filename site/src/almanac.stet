@@ -6,7 +6,7 @@ import ./wild
 
 pub data Entry { id: Text, label: Text, name: Text, note: Text, field: Field }
 
-// Smaller wild fields can't hold all four crops, and larger ones take too long to make.
+// Wild fields come in the same sizes as the farm's.
 pub type WildSide = Int where 4 <= it <= 7
 
 const wild_owners = ["Badger's", "Hare's", "Crow's", "Tinker's", "Widow's", "Drover's", "Otter's"]
@@ -41,7 +41,7 @@ fn wild_entry(side: WildSide, seed: Int) -> Entry {
     id: wild_id(side, seed),
     label: "Wild field no. {seed}",
     name: "{owner} {place}",
-    note: "This field was made up just now, and it has a healthy plan. Its address is its own, so "
+    note: "This field grew wild, but it does have a healthy plan. Its address is its own, so "
       + "you can send it to a friend.",
     field: wild.field(side, seed),
   }

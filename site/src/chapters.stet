@@ -6,8 +6,8 @@ pub data Chapter { name: Text, note: Text, picture: Text }
 pub const chapters: List<Chapter> = [
   Chapter {
     name: "Four Corners",
-    note: "Fit the beds into the square. Each spring the whole plan turns clockwise, so every "
-      + "bed grows where another grew the year before.",
+    note: "Fit the beds round the staked clover. Each spring the whole plan turns clockwise, "
+      + "so every bed grows where another grew the year before.",
     picture: """
       C1 C1 b1 b1
       C1 C1 b1 b1
@@ -96,8 +96,8 @@ pub const chapters: List<Chapter> = [
   },
   Chapter {
     name: "Mill Race",
-    note: "A bed that lands on its own soil next year has to be clover. Keep the others off the "
-      + "middle.",
+    note: "A bed that lands on any of its own soil next year follows itself there, and only "
+      + "clover can do that.",
     picture: """
       r1 r1 r1 w1 w1 W2 | . . . . . .
       r1 r1 r1 w1 W2 W2 | . . . . . .

@@ -65,3 +65,15 @@ test "the game goes on if what's saved is nonsense, or nothing more can be saved
   plant_healthy(tab)
   expect picture(tab) == "ccbb/ccbb/wwrr/wwrr"
 }
+
+test "a bed that's put back where it was leaves nothing to undo" {
+  tab = open_tab("/")
+  tab.click(bed(wheat))
+  tab.click("To the shed")
+  expect tab.is_disabled("Undo")
+  plant(tab, wheat, "A3")
+  plant(tab, roots, "C3")
+  plant(tab, wheat, "A3")
+  tab.click("Undo")
+  expect picture(tab) == "cc../cc../ww../ww.."
+}

@@ -31,6 +31,8 @@ pub live aimed = if @held is some(held) and @pointed_at is some(soil) {
 
 pub fn say(text: Text) { @remark = Remark { text } }
 
+pub fn drop_remark() { @remark = none }
+
 fn refuse(text: Text) { @remark = Remark { text, is_refusal: true } }
 
 pub fn point_at(soil: Cell?) { @pointed_at = soil }
@@ -85,8 +87,11 @@ pub fn pick_up(soil: Cell) {
 
 pub fn plant_at(soil: Cell) {
   bed = @held else return
+  planting = aim(bed, soil, seasons.year, @plan, farm.field)
   var next = copy @plan
-  if next.plant(aim(bed, soil, seasons.year, next, farm.field)) {
+  if farm.plan.planting_of(bed.bed) == planting {
+    let_go()
+  } else if next.plant(planting) {
     farm.change_plan(next)
   } else {
     refuse("There's no room at {soil.name()}. Turn the bed, or try another patch.")

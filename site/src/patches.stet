@@ -3,6 +3,8 @@ import ./drag
 import ./farm
 import ./grid { Cell, cells_of }
 import ./hand
+import ./harvest { has_failed }
+import ./reaping
 import ./seasons
 
 // The one patch that Tab stops at. The arrow keys move it.
@@ -81,5 +83,6 @@ fn description(soil: Cell) -> Text {
     none => {}
   }
 
+  if has_failed(soil, seasons.year, reaping.known_failures) { text.add(", harvest fails") }
   text
 }

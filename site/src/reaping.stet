@@ -18,6 +18,7 @@ pub live can_play = hand.plan.is_full()
 
 live all_failures = failures_of(hand.plan, farm.field.ground)
 pub live known_failures = @all_failures.filter(failure => is_known(failure.year))
+pub live has_won = @is_over and @all_failures.is_empty()
 
 pub fn is_reaped(year: Year) -> Bool { year.number <= @years_reaped }
 
@@ -30,6 +31,7 @@ pub fn play() {
 action play_out() {
   skip if running
 
+  hand.drop_remark()
   @years_reaped = 0
   for year in Year.all {
     await turn_to(year)
@@ -64,6 +66,9 @@ pub fn stop_celebrating() { @is_celebrating = false }
 pub fn look_at(year: Year) {
   skip_to_end()
   seasons.show(year)
+
+  // A remark may name a patch, which is another patch once the plan has turned.
+  hand.drop_remark()
 }
 
 // A harvest says nothing about a plan that has changed since.

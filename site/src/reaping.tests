@@ -1,5 +1,7 @@
 import test_tabs { css, open_tab, wait }
-import ./playing { bed, marked, plant, plant_blighted, plant_healthy, play_to_end, summary, wheat }
+import ./playing {
+  advice, bed, marked, patch, plant, plant_blighted, plant_healthy, play_to_end, summary, wheat,
+}
 
 with test_tabs
 
@@ -35,6 +37,8 @@ test "a failure names its patch, its years and its rule, and a click shows it" {
   tab = open_tab("/")
   plant_blighted(tab)
   play_to_end(tab)
+  expect advice(tab) == "Some harvests failed. Move a bed or two, and try again."
+  expect tab.name_of(patch("A3")) == "A3: beans, harvest fails"
   rows = tab.texts(css(".failures li"))
   expect rows.size == 16
   expect rows[0] == "A3, year 4 → year 1 Bean blight: beans after clover"

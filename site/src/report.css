@@ -7,7 +7,7 @@ label { color: var(--faint-ink); font-size: 0.85rem }
 .failures { max-height: 9.5rem; margin: -0.3rem -0.4rem; padding: 0; overflow-y: auto; list-style: none }
 li { margin: 0 }
 
-button {
+li button {
   display: grid;
   grid-template: "picture place" "picture cause" / auto 1fr;
   align-items: center;
@@ -21,6 +21,6 @@ button {
   outline-offset: -2px;
 }
 
-button:hover { background: var(--paper) }
+li button:hover { background: var(--paper) }
 .picture { grid-area: picture; display: flex }
 .cause { color: var(--faint-ink) }

@@ -5,6 +5,7 @@ import ./grid { Year }
 import ./hand
 import ./harvest { Failure, losses_in }
 import ./reaping
+import ./travel
 
 live lost = Year.all.sum(year => losses_in(year, farm.side, reaping.known_failures))
 
@@ -23,6 +24,9 @@ pub view Report() {
       </label>
     </header>
     <p class="summary" class.is-bad={@lost > 0} role="status">{summary()}</p>
+    if reaping.has_won {
+      <button on.click={travel.go_on()}>"On to the next field"</button>
+    }
     if @lost > 0 {
       <ul class="failures">
         for i, failure in reaping.known_failures key i { <FailureRow failure={failure}/> }

@@ -8,6 +8,7 @@ import ./grid { Turns }
 import ./hand
 import ./outline { cell_size }
 import ./patches
+import ./reaping
 
 pub view Shed() {
   live waiting = farm.loose_beds.count(bed => not hand.plan.has_bed(bed))
@@ -38,6 +39,12 @@ fn advice() -> Text {
   if hand.remark is some(remark) { return remark.text }
   if hand.held is some(held) {
     return "Choose a patch for the {farm.field.beds[held.bed].crop.name}."
+  }
+
+  if reaping.is_playing { return "The seasons are turning." }
+  if reaping.has_won { return "The harvest is in, and every patch is healthy." }
+  if reaping.is_over {
+    return "Some harvests failed. Move a bed or two, and try again."
   }
 
   if farm.plan.is_full() {

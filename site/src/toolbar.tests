@@ -49,3 +49,12 @@ test "the largest fields can be won by hints alone" {
   play_to_end(tab)
   expect tab.texts(css(".summary")) == ["All 196 harvests came in."]
 }
+
+test "a hint names the patch in the year that's showing, and goes when the plan turns" {
+  tab = open_tab("/")
+  tab.click("Year 3")
+  tab.click("Hint")
+  expect advice(tab) == "You're on the right track. The farmer adds the wheat at D2."
+  tab.click("Year 4")
+  expect advice(tab) == "Drag a bed onto the field, or choose a bed and then a patch."
+}

@@ -78,3 +78,13 @@ test "today's field goes by the date" {
   tab.click("Today's field")
   expect tab.address() == "/?field=wild-6-20270301"
 }
+
+test "someone who stays to look can still go on" {
+  tab = open_tab("/")
+  plant_healthy(tab)
+  expect not tab.is_visible("On to the next field")
+  play_to_end(tab)
+  tab.click("Stay and look")
+  tab.click("On to the next field")
+  expect tab.address() == "/?field=2"
+}

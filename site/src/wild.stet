@@ -17,7 +17,6 @@ pub fn field(side: Side, seed: Int) -> Field {
 }
 
 // Clover would grow everywhere and make a dull puzzle, so this tries until it gets a good mix.
-// About one try in ten does.
 fn varied_plots(side: Side, edit rng: Rng) -> List<Plot> {
   loop {
     shapes = cut_up(side, edit rng)
