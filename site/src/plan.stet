@@ -34,10 +34,22 @@ pub fn Plan.is_bare(self, cell: Cell) -> Bool {
 }
 
 pub fn Plan.has_room_for(self, cells: [Cell]) -> Bool {
+  claim result == every cell in cells {
+    cell.is_inside(@side) and every planting in @plantings { not planting.cells.has(cell) }
+  }
+
   cells.all(cell => cell.is_inside(@side) and @is_bare(cell))
 }
 
-pub fn Plan.is_full(self) -> Bool { cells_of(@side).all(cell => not @is_bare(cell)) }
+pub fn Plan.is_full(self) -> Bool {
+  claim result == every cell: Cell {
+    if cell.is_inside(@side) {
+      any planting in @plantings { planting.cells.has(cell) }
+    }
+  }
+
+  cells_of(@side).all(cell => not @is_bare(cell))
+}
 
 // Returns false if there's no room for the bed, or if it's in the plan already.
 pub fn Plan.plant(edit self, planting: Planting) -> Bool {

@@ -10,6 +10,9 @@ import ./plan { Plan, Planting }
 // that it adds come last, starting with the one that had the fewest choices.
 pub fn finish(plan: Plan, field: Field) -> Plan? {
   claim if result is some(finished) { is_healthy(finished, field.ground) }
+  claim if result is some(finished) {
+    every kept in plan.plantings { finished.plantings.has(kept) }
+  }
 
   var finished = copy plan
   for planting in try endings(plan, field, 1).first() {
