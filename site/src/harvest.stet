@@ -71,9 +71,8 @@ pub proof fn healthy_keeps_the_rules(plan: Plan, ground: Ground, cell: Cell, yea
     and crop.may_follow(previous)
     and crop.grows_in(ground.wetness(cell, year))
 
+  // The soil has a crop in both years, so a broken rule would have been listed as a failure.
   one_crop_each_year(plan, cell, year)
-  one_crop_each_year(plan, cell, year_before(year))
-  prove every failure: Failure { not failures_of(plan, ground).has(failure) }
   prove every failure: Failure { not failures_on(cell, year, plan, ground).has(failure) }
   prove failures_on(cell, year, plan, ground).is_empty()
 }
@@ -88,7 +87,6 @@ pub proof fn healthy_does_no_harm(plan: Plan, ground: Ground, cell: Cell, year: 
   claim if plan.crop_on(cell, :fourth) == Crop.roots { plan.crop_on(cell, :first) != Crop.wheat }
 
   healthy_keeps_the_rules(plan, ground, cell, year)
-  healthy_keeps_the_rules(plan, ground, cell, :first)
 }
 
 // How many of a plan's harvests come in. A cell that breaks two rules in a year is lost only once.

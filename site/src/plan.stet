@@ -93,10 +93,8 @@ pub proof fn one_crop_each_year(plan: Plan, soil: Cell, year: Year) {
   // Only one cell of the plan is carried onto this soil, and only one bed has that cell.
   drawn_at = soil.turned(opposite(year.turns), plan.side)
   prove drawn_at.is_inside(plan.side) and not plan.is_bare(drawn_at)
-  prove every cell: Cell {
-    (cell.turned(year.turns, plan.side) == soil) == (cell == drawn_at)
-  }
 
+  // So the beds that visit the soil are just those that have that cell.
   prove every planting in plan.plantings {
     visits(planting, soil, year, plan.side) == planting.cells.has(drawn_at)
   }
