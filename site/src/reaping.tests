@@ -81,3 +81,12 @@ test "picking up a bed stops the seasons and throws their result away" {
   expect summary(tab) == "Nothing that's planted breaks a rule."
   expect tab.texts(css("[aria-selected=true]")) == ["Year 2"]
 }
+
+test "a harvest that breaks two rules is listed twice and counted once" {
+  tab = open_tab("/?field=3")
+
+  // The roots at C3 and C4 follow clover every year, and those at C3 reach the marsh twice.
+  plant(tab, 2, "C3")
+  expect tab.count(css(".failures li")) == 10
+  expect summary(tab) == "8 harvests would fail."
+}

@@ -88,3 +88,19 @@ test "someone who stays to look can still go on" {
   tab.click("On to the next field")
   expect tab.address() == "/?field=2"
 }
+
+test "the list of fields pictures each plan as it was left" {
+  tab = open_tab("/")
+  plant(tab, 1, "A3")
+  tab.click("Fields")
+  expect tab.count(css(".field-card:first-child .crop-wheat")) == 1
+  expect tab.count(css(".field-card:nth-child(2) .crop-wheat")) == 0
+}
+
+test "after the last field comes a wild one" {
+  tab = open_tab("/?field=12")
+  while tab.is_disabled("Play the seasons") { tab.click("Hint") }
+  play_to_end(tab)
+  tab.click("Next field")
+  expect tab.address().starts_with("/?field=wild-7-")
+}

@@ -1,0 +1,70 @@
+import test_tabs { BoundingBox, BrowserTab, css, open_blank_tab, wait }
+import ./playing { bed, patch, plant }
+
+with test_tabs
+
+// Nothing moves in this tab, so each drawing is where it will end up.
+fn still_tab(address: Str) -> BrowserTab {
+  tab = open_blank_tab()
+  tab.set_reduced_motion(true)
+  tab.visit(address)
+  tab
+}
+
+// The patch of a 4 by 4 field that the middle of each match is drawn on, in alphabetical order.
+fn patches_under(tab: BrowserTab, selector: Str) -> Text {
+  soil = tab.bounding_box(css("#soil"))
+  tab.bounding_boxes(css(selector)).map(box => patch_under(box, soil)).sorted().join(" ")
+}
+
+fn patch_under(box: BoundingBox, soil: BoundingBox) -> Text {
+  column = ((box.x + box.width / 2.0 - soil.x) * 4.0 / soil.width).floor().to_int_clamped(0, 3)
+  row = ((box.y + box.height / 2.0 - soil.y) * 4.0 / soil.height).floor().to_int_clamped(0, 3)
+  "{"ABCD"[column..column + 1]}{row + 1}"
+}
+
+test "the fence's letters and numbers line up with the patches that they name" {
+  tab = still_tab("/")
+  expect tab.texts(css(".letters span, .numbers span")).join("") == "ABCD1234"
+  expect patches_under(tab, ".letters span, .numbers span") == "A1 A1 A2 A3 A4 B1 C1 D1"
+  expect patches_under(tab, "#patch-C2") == "C2"
+}
+
+test "the water stays where it is while the beds turn" {
+  tab = still_tab("/?field=3")
+  expect patches_under(tab, ".water") == "B2 C2"
+  expect patches_under(tab, ".plant") == "A3 B2 B3"
+  tab.click("Year 2")
+  expect patches_under(tab, ".water") == "B2 C2"
+  expect patches_under(tab, ".plant") == "B1 B2 C2"
+}
+
+test "in a later year, an aimed bed and its marks are drawn on the right soil" {
+  tab = still_tab("/?field=2")
+  tab.click("Year 2")
+  wait(1s)
+  tab.click(bed(0))
+  tab.hover(patch("A1"))
+  expect patches_under(tab, ".aimed g[transform^=translate]") == "A1 A2 B1"
+  expect tab.texts(css(".visit text")) == ["Year 1", "Year 3", "Year 4"]
+  expect patches_under(tab, ".visit .tag") == "A4 D1 D4"
+  expect patches_under(tab, ".cross") == "C1 C2 D1"
+}
+
+test "the plants that wilt are those on the patches that fail" {
+  tab = still_tab("/?field=5")
+  plant(tab, 2, "C1")
+  tab.click(css(".year-name", text: "Year 2"))
+  wait(1s)
+  expect patches_under(tab, ".loss") == "C3 D3 D4"
+  expect patches_under(tab, ".is-lost .blight") == "C3 D3 D4"
+}
+
+test "the shed shows which way the bed in hand is facing" {
+  tab = still_tab("/?field=2")
+  tab.click(bed(4))
+  flat = tab.bounding_box(css("#bed-4 .bed-edge"))
+  tab.click("Turn bed")
+  upright = tab.bounding_box(css("#bed-4 .bed-edge"))
+  expect flat.width > flat.height and upright.width < upright.height
+}
