@@ -31,6 +31,15 @@ main {
 .seasons { display: grid; grid-template-columns: 1fr auto; align-items: center; gap: 0.75rem }
 .shed-place { display: grid; gap: 0.4rem }
 
+/* An open history stays on the screen, even if its place is further down. */
+.history-place.is-open {
+  position: sticky;
+  bottom: 0.5rem;
+  z-index: 2;
+  border-radius: 14px;
+  box-shadow: 0 2px 18px #0004;
+}
+
 /* On a tablet, the panels share one column beside the field. */
 @media (max-width: 66rem) {
   main {
@@ -66,12 +75,4 @@ main {
   .report-place { grid-area: report }
   .rules-place { grid-area: rules }
   .history-place { grid-area: history }
-
-  .history-place.is-open {
-    position: sticky;
-    bottom: 0.5rem;
-    z-index: 2;
-    border-radius: 14px;
-    box-shadow: 0 2px 18px #0006;
-  }
 }

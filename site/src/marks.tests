@@ -30,7 +30,8 @@ test "the rule card shows what each crop may follow, and only this field's water
   expect tab.texts(css(".rules strong"))
     == ["Bean blight", "Hungry wheat", "Wireworm", "Easy clover", "Marsh rot"]
   expect tab.count(css(".rules li:first-child .detail :is(.crop-wheat, .crop-roots)")) == 2
-  expect tab.count(css(".rules .detail svg")) == 10
+  expect tab.count(css(".rules .detail svg")) == 6
+  expect tab.texts(css(".rules .detail"))[3] == "grows after any crop"
   tab.visit("/?field=5")
   expect tab.texts(css(".rules strong"))[4..] == ["Flood water"]
 }

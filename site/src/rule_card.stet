@@ -25,12 +25,18 @@ pub view RuleCard() {
 }
 
 view CropRule(crop: Crop, title: Str, wording: Str) {
+  live allowed = Crop.all.filter(previous => crop.may_follow(previous))
+
   <li>
     <span class="picture" aria-hidden="true"><CropIcon crop={crop}/></span>
     <strong>{title}</strong>
     <span class="detail" aria-hidden="true">
       "grows after"
-      for previous in Crop.all if crop.may_follow(previous) { <CropIcon crop={previous}/> }
+      if @allowed.size == Crop.all.size {
+        " any crop"
+      } else {
+        for previous in @allowed { <CropIcon crop={previous}/> }
+      }
     </span>
     <span class="wording">{wording}</span>
   </li>
