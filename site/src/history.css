@@ -34,5 +34,5 @@ li {
 .arrow { position: absolute; top: 50%; left: 0; display: flex; translate: -50% -50%; font-size: 0.85rem }
 .arrow.is-bad { color: var(--trouble) }
 
-.trouble { font-size: 0.82rem; line-height: 1.3 }
+.trouble { margin: -0.15rem 0; font-size: 0.82rem; line-height: 1.3 }
 .trouble strong { color: var(--trouble) }
