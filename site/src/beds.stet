@@ -44,3 +44,31 @@ pub fn bounds_of(cells: [Cell]) -> Bounds {
   height = (rows.max() else -1) + 1 - corner.row
   Bounds { corner, width, height }
 }
+
+// Twice the area of a triangle of cells. It's negative if they go round anticlockwise, so a mirror
+// would change its sign.
+spec fn winding(a: Cell, b: Cell, c: Cell) -> Int {
+  (b.column - a.column) * (c.row - a.row) - (b.row - a.row) * (c.column - a.column)
+}
+
+spec fn gap_squared(a: Cell, b: Cell) -> Int {
+  (a.column - b.column) * (a.column - b.column) + (a.row - b.row) * (a.row - b.row)
+}
+
+// Wherever a bed is put, it has all of its blocks, as far apart as they were, and isn't flipped.
+pub proof fn a_bed_keeps_its_shape(bed: Bed, spot: Spot, i: Int, j: Int, k: Int) {
+  require 0 <= i < bed.shape.size, 0 <= j < bed.shape.size, 0 <= k < bed.shape.size
+
+  spec shape = bed.shape
+  spec cells = bed.cells_at(spot)
+  claim cells.size == shape.size
+  claim gap_squared(cells[i], cells[j]) == gap_squared(shape[i], shape[j])
+  claim winding(cells[i], cells[j], cells[k]) == winding(shape[i], shape[j], shape[k])
+}
+
+// A bed with no turns lies as its shape does, and each turn takes it round as a year does the plan.
+pub proof fn a_bed_turns_as_the_plan_does(bed: Bed, spot: Spot, turns: Turns, side: Side, i: Int) {
+  require 0 <= i < bed.shape.size
+  claim if spot.turns == 0 { bed.cells_at(spot)[i] == spot.handle.plus(bed.shape[i]) }
+  claim bed.cells_at(spot.turned(turns, side))[i] == bed.cells_at(spot)[i].turned(turns, side)
+}

@@ -100,3 +100,24 @@ pub proof fn turning_loses_nothing(cell: Cell, turns: Turns, side: Side) {
   claim cell.turned(turns, side).is_inside(side)
   claim cell.turned(turns, side).turned(opposite(turns), side) == cell
 }
+
+// A step is a quarter turn clockwise as it's seen on the screen. The top left corner goes to the
+// top right, what was to the right of a cell ends up below it, and what was below ends up to its
+// left. No other way of moving the cells does all three.
+pub proof fn a_step_is_clockwise(cell: Cell, side: Side) {
+  require cell.is_inside(side)
+
+  spec moved = cell.turned(1, side)
+  claim Cell { column: 0, row: 0 }.turned(1, side) == Cell { column: side - 1, row: 0 }
+  claim Cell { ..cell, column: cell.column + 1 }.turned(1, side)
+    == Cell { ..moved, row: moved.row + 1 }
+  claim Cell { ..cell, row: cell.row + 1 }.turned(1, side)
+    == Cell { ..moved, column: moved.column - 1 }
+}
+
+// The years come in the order of their numbers, and the first has the square as it's drawn.
+pub proof fn years_are_as_numbered(cell: Cell, year: Year, side: Side) {
+  claim Year.all.map(it => it.number) == [1, 2, 3, 4]
+  claim year_after(year).number == year.number % 4 + 1
+  claim if year.number == 1 { cell.turned(year.turns, side) == cell }
+}

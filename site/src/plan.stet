@@ -1,7 +1,7 @@
 // The planting plan: a square in which beds never overlap or stick out.
 import ./beds { Bed, Spot }
 import ./crops { Crop }
-import ./grid { Cell, Side, Year, cells_of, opposite }
+import ./grid { Cell, Side, Year, cells_of, opposite, year_after }
 
 // A bed that's in the plan. `bed` is its number among its field's beds.
 pub data Planting { bed: Int, crop: Crop, spot: Spot, cells: List<Cell> }
@@ -100,4 +100,16 @@ pub proof fn one_crop_each_year(plan: Plan, soil: Cell, year: Year) {
   }
 
   prove plan.plantings.count(planting => planting.cells.has(drawn_at)) == 1
+}
+
+// What a farmer sees each spring: the beds of the top row, from left to right, have gone to the
+// right column, from top to bottom, and each row below it has gone to the next column in.
+pub proof fn each_spring_turns_the_plan_clockwise(plan: Plan, soil: Cell, year: Year) {
+  require soil.is_inside(plan.side)
+
+  spec next_soil = Cell { column: plan.side - 1 - soil.row, row: soil.column }
+  claim plan.planting_on(next_soil, year_after(year)) == plan.planting_on(soil, year)
+  claim every planting in plan.plantings {
+    (plan.planting_on(soil, :first) == planting) == planting.cells.has(soil)
+  }
 }
