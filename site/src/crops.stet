@@ -45,6 +45,17 @@ pub proof fn succession_is_as_worded(previous: Crop) {
   claim Crop.clover.may_follow(previous)
 }
 
+// A failure is blamed on the rule whose wording it breaks.
+pub proof fn the_right_rule_is_blamed(crop: Crop, previous: Crop, wetness: Wetness) {
+  claim if succession_rule(crop, previous) is some(rule) {
+    (crop, rule) is (:beans, :bean_blight) | (:wheat, :hungry_wheat) | (:roots, :wireworm)
+  }
+
+  claim if wetness_rule(crop, wetness) is some(rule) {
+    (wetness, rule) is (:marshy, :marsh_rot) | (:flooded, :flood_water)
+  }
+}
+
 pub proof fn wetness_is_as_worded(crop: Crop) {
   claim crop.grows_in(:dry)
   claim crop.grows_in(:marshy) == (crop != :roots)

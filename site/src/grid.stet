@@ -74,14 +74,35 @@ pub fn Cell.turned(self, turns: Turns, side: Side) -> Cell {
 // The turns that undo these ones.
 pub fn opposite(turns: Turns) -> Turns { (4 - turns) % 4 }
 
-// Every cell of a field, in reading order.
+pub spec fn is_read_before(a: Cell, b: Cell) -> Bool {
+  a.row < b.row or (a.row == b.row and a.column < b.column)
+}
+
+spec fn is_in_reading_order(cells: [Cell]) -> Bool {
+  every j in 0..cells.size {
+    every i in 0..j { is_read_before(cells[i], cells[j]) }
+  }
+}
+
+// Every cell of a field, once each, in reading order.
 pub fn cells_of(side: Side) -> List<Cell> {
   claim every cell: Cell { result.has(cell) == cell.is_inside(side) }
   claim result.size == side * side
+  claim is_in_reading_order(result)
 
   var cells = List<Cell>()
   for row in 0..side {
-    for column in 0..side { cells.push(Cell { column, row }) }
+    invariant cells.size == row * side and is_in_reading_order(cells)
+    invariant every cell: Cell { cells.has(cell) == (cell.is_inside(side) and cell.row < row) }
+
+    for column in 0..side {
+      invariant cells.size == row * side + column and is_in_reading_order(cells)
+      invariant every cell: Cell {
+        cells.has(cell) == (cell.is_inside(side) and is_read_before(cell, Cell { column, row }))
+      }
+
+      cells.push(Cell { column, row })
+    }
   }
 
   cells

@@ -1,6 +1,6 @@
 // Runs a plan through its four years, and finds each harvest that fails.
 import ./crops { Crop, Rule, succession_rule, wetness_rule }
-import ./grid { Cell, Side, Year, cells_of, year_before }
+import ./grid { Cell, Side, Year, cells_of, is_read_before, year_before }
 import ./ground { Ground }
 import ./plan { Plan, one_crop_each_year }
 
@@ -19,10 +19,26 @@ spec fn is_real(failure: Failure, plan: Plan, ground: Ground) -> Bool {
   }
 }
 
+// A patch that breaks two rules in a year has the one about the crop before listed first.
+spec fn is_listed_before(a: Failure, b: Failure) -> Bool {
+  if a.year != b.year { return a.year.number < b.year.number }
+  if a.cell != b.cell { return is_read_before(a.cell, b.cell) }
+  a.previous is not none and b.previous is none
+}
+
+// Nothing comes before itself, so a list that's in order has no failure twice.
+spec fn is_in_order(failures: [Failure]) -> Bool {
+  every j in 0..failures.size {
+    every i in 0..j { is_listed_before(failures[i], failures[j]) }
+  }
+}
+
 // Every failure, year by year and then in reading order. Soil that's bare in an unfinished plan
 // breaks no rule, so this also warns of trouble while the plan is being made.
 pub fn failures_of(plan: Plan, ground: Ground) -> List<Failure> {
   claim every failure: Failure { result.has(failure) == is_real(failure, plan, ground) }
+  claim is_in_order(result)
+  claim result.all_distinct(failure => failure)
 
   Year.all.flat_map(year => failures_in(year, plan, ground))
 }
@@ -32,7 +48,23 @@ fn failures_in(year: Year, plan: Plan, ground: Ground) -> List<Failure> {
     result.has(failure) == (failure.year == year and is_real(failure, plan, ground))
   }
 
-  cells_of(plan.side).flat_map(cell => failures_on(cell, year, plan, ground))
+  claim is_in_order(result)
+
+  cells = cells_of(plan.side)
+  var failures = List<Failure>()
+  for at, cell in cells {
+    invariant is_in_order(failures)
+    invariant every failure: Failure {
+      failures.has(failure)
+        == (cells[..at].has(failure.cell)
+          and failure.year == year
+          and is_real(failure, plan, ground))
+    }
+
+    failures.append(failures_on(cell, year, plan, ground))
+  }
+
+  failures
 }
 
 fn failures_on(cell: Cell, year: Year, plan: Plan, ground: Ground) -> List<Failure> {
@@ -41,6 +73,8 @@ fn failures_on(cell: Cell, year: Year, plan: Plan, ground: Ground) -> List<Failu
     result.has(failure)
       == (failure.cell == cell and failure.year == year and is_real(failure, plan, ground))
   }
+
+  claim is_in_order(result)
 
   crop = plan.crop_on(cell, year) else return []
   var failures = List<Failure>()
