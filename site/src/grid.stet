@@ -89,6 +89,8 @@ pub fn cells_of(side: Side) -> List<Cell> {
   claim every cell: Cell { result.has(cell) == cell.is_inside(side) }
   claim result.size == side * side
   claim is_in_reading_order(result)
+  claim never panics
+  claim terminates
 
   var cells = List<Cell>()
   for row in 0..side {

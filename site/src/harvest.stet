@@ -9,7 +9,7 @@ import ./plan { Plan, one_crop_each_year }
 pub data Failure { cell: Cell, year: Year, crop: Crop, previous: Crop?, rule: Rule }
 
 // Whether all that a failure says is true of this plan.
-spec fn is_real(failure: Failure, plan: Plan, ground: Ground) -> Bool {
+pub spec fn is_real(failure: Failure, plan: Plan, ground: Ground) -> Bool {
   opaque
   (cell, year, crop) = (failure.cell, failure.year, failure.crop)
   cell.is_inside(plan.side) and plan.crop_on(cell, year) == crop and match failure.previous {
@@ -123,20 +123,24 @@ pub proof fn healthy_does_no_harm(plan: Plan, ground: Ground, cell: Cell, year: 
   healthy_keeps_the_rules(plan, ground, cell, year)
 }
 
-// How many of a plan's harvests come in. A cell that breaks two rules in a year is lost only once.
-pub fn yield_of(crop: Crop, plan: Plan, failures: [Failure]) -> Int {
-  Year.all.sum(year => cells_of(plan.side).count(cell => {
-    plan.crop_on(cell, year) == crop and not has_failed(cell, year, failures)
-  }))
+// Whether the harvest on this soil is lost. It's worded from the farm's rules, and not from the
+// list of failures, so that the marks and the counts can be checked against it.
+pub spec fn is_lost(cell: Cell, year: Year, plan: Plan, ground: Ground) -> Bool {
+  crop = plan.crop_on(cell, year) else return false
+  (plan.crop_on(cell, year_before(year)) is some(previous) and not crop.may_follow(previous))
+    or not crop.grows_in(ground.wetness(cell, year))
 }
 
 pub fn has_failed(cell: Cell, year: Year, failures: [Failure]) -> Bool {
   failures.any(failure => failure.cell == cell and failure.year == year)
 }
 
-// How many harvests are lost in one year.
-pub fn losses_in(year: Year, side: Side, failures: [Failure]) -> Int {
-  cells_of(side).count(cell => has_failed(cell, year, failures))
+// A patch is marked as failed just when its harvest is lost.
+pub proof fn the_lost_patches_are_marked(plan: Plan, ground: Ground, cell: Cell, year: Year) {
+  require cell.is_inside(plan.side)
+  claim has_failed(cell, year, failures_of(plan, ground)) == is_lost(cell, year, plan, ground)
+
+  prove failures_on(cell, year, plan, ground).is_empty() == not is_lost(cell, year, plan, ground)
 }
 
 // Such as "B3, year 4 → year 1", or "B3, year 2" if only one year is involved.

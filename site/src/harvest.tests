@@ -1,5 +1,6 @@
 import ./beds { Bed, Spot }
 import ./plan { Planting }
+import ./tally { losses_in, total_losses, yield_of }
 
 // A plan of one-cell beds, in reading order.
 fn plan_of(side: Side, crops: [Crop?]) -> Plan {
@@ -50,7 +51,7 @@ test "a cell that breaks two rules names both, and loses one harvest" {
   failures = failures_of(plan, ground)
   expect failures[..2].map(failure => failure.rule) == [:wireworm, :marsh_rot]
   expect Crop.all.map(crop => yield_of(crop, plan, failures)) == [0, 0, 0, 12]
-  expect losses_in(:first, 2, failures) == 1
+  expect losses_in(:first, 2, failures) == 1 and total_losses(2, failures) == 4
 }
 
 test "an unfinished plan isn't healthy, though nothing in it has failed" {

@@ -5,8 +5,8 @@ import ./art { CropIcon }
 import ./crops { Crop }
 import ./farm
 import ./ground { Ground }
-import ./harvest { yield_of }
 import ./reaping
+import ./tally { yield_of }
 import ./thumbnail { Thumbnail }
 import ./travel
 

@@ -1,13 +1,13 @@
 // The harvest report, which names the patch, the years and the rule behind each failure.
 import ./art { CropIcon }
 import ./farm
-import ./grid { Year }
 import ./hand
-import ./harvest { Failure, losses_in }
+import ./harvest { Failure }
 import ./reaping
+import ./tally { total_losses }
 import ./travel
 
-live lost = Year.all.sum(year => losses_in(year, farm.side, reaping.known_failures))
+live lost = total_losses(farm.side, reaping.known_failures)
 
 pub view Report() {
   <section id="report" class="panel" aria-label="Harvest report">

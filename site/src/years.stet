@@ -3,9 +3,9 @@ import icons { Icon }
 import widgets/tabs
 import ./farm
 import ./grid { Year }
-import ./harvest { losses_in }
 import ./reaping
 import ./seasons
+import ./tally { losses_in }
 import ./thumbnail { Thumbnail }
 
 pub view Years() {
