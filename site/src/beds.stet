@@ -20,6 +20,8 @@ pub fn middle_of(cells: [Cell]) -> Cell {
 }
 
 pub fn Bed.cells_at(self, spot: Spot) -> List<Cell> {
+  claim @lies_on(result, spot)
+
   @shape.map(offset => spot.handle.plus(offset.spun(spot.turns)))
 }
 
@@ -45,6 +47,21 @@ pub fn bounds_of(cells: [Cell]) -> Bounds {
   Bounds { corner, width, height }
 }
 
+// Whether these cells are the bed's blocks, one for one, when it's at this spot.
+pub spec fn Bed.lies_on(self, cells: [Cell], spot: Spot) -> Bool {
+  cells.size == @shape.size and every i in 0..cells.size { lands_on(@shape[i], cells[i], spot) }
+}
+
+spec fn lands_on(block: Cell, cell: Cell, spot: Spot) -> Bool {
+  (right, down) = (cell.column - spot.handle.column, cell.row - spot.handle.row)
+  match spot.turns {
+    0 => right == block.column and down == block.row
+    1 => down == block.column and right == -block.row
+    2 => right == -block.column and down == -block.row
+    else => down == -block.column and right == block.row
+  }
+}
+
 // Twice the area of a triangle of cells. It's negative if they go round anticlockwise, so a mirror
 // would change its sign.
 spec fn winding(a: Cell, b: Cell, c: Cell) -> Int {
@@ -56,11 +73,11 @@ spec fn gap_squared(a: Cell, b: Cell) -> Int {
 }
 
 // Wherever a bed is put, it has all of its blocks, as far apart as they were, and isn't flipped.
-pub proof fn a_bed_keeps_its_shape(bed: Bed, spot: Spot, i: Int, j: Int, k: Int) {
+pub proof fn a_bed_keeps_its_shape(bed: Bed, cells: [Cell], spot: Spot, i: Int, j: Int, k: Int) {
+  require bed.lies_on(cells, spot)
   require 0 <= i < bed.shape.size, 0 <= j < bed.shape.size, 0 <= k < bed.shape.size
 
   spec shape = bed.shape
-  spec cells = bed.cells_at(spot)
   claim cells.size == shape.size
   claim gap_squared(cells[i], cells[j]) == gap_squared(shape[i], shape[j])
   claim winding(cells[i], cells[j], cells[k]) == winding(shape[i], shape[j], shape[k])

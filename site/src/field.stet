@@ -6,7 +6,26 @@ import ./ground { Ground }
 import ./plan { Plan, Planting }
 
 // `start` has the beds that the farmer has staked down, which can't be moved.
-pub data Field { ground: Ground, beds: List<Bed>, start: Plan }
+pub type Field {
+  pub readonly ground: Ground,
+  pub readonly beds: List<Bed>,
+  pub readonly start: Plan,
+}
+  claim every staked in @start.plantings { is_one_of(staked, @beds) }
+
+// Whether a planting has the crop and the shape of the bed whose number it bears.
+pub spec fn is_one_of(planting: Planting, beds: [Bed]) -> Bool {
+  bed = beds.get(planting.bed) else return false
+  planting.crop == bed.crop and bed.lies_on(planting.cells, planting.spot)
+}
+
+// Whether a plan is one for this field. It has the field's size, its staked beds where they were
+// staked, and no beds but the field's own.
+pub spec fn Field.allows(self, plan: Plan) -> Bool {
+  plan.side == @start.side
+    and (every staked in @start.plantings { plan.plantings.has(staked) })
+    and (every planting in plan.plantings { is_one_of(planting, @beds) })
+}
 
 // One bed of a finished plan, from which a field is made.
 pub data Plot { crop: Crop, cells: List<Cell>, is_staked: Bool = false }
@@ -15,7 +34,11 @@ pub fn Field.side(self) -> Side { @start.side }
 
 pub fn Field.is_staked(self, bed: Int) -> Bool { @start.has_bed(bed) }
 
-pub fn Field.planting(self, bed: Int, spot: Spot) -> Planting { Planting.of(bed, @beds[bed], spot) }
+pub fn Field.planting(self, bed: Int, spot: Spot) -> Planting {
+  claim result.bed == bed and result.spot == spot and is_one_of(result, @beds)
+
+  Planting.of(bed, @beds[bed], spot)
+}
 
 // The beds are sorted and laid flat, so that neither their order nor the way that they face gives
 // the answer away.

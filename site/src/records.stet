@@ -44,6 +44,7 @@ pub fn saved_beds(plan: Plan, field: Field) -> List<SavedBed> {
 pub fn restore(beds: [SavedBed], field: Field) -> Plan {
   claim result.side == field.start.side
   claim every staked in field.start.plantings { result.plantings.has(staked) }
+  claim field.allows(result)
 
   var plan = copy field.start
   for saved in beds {

@@ -1,7 +1,7 @@
 // Searches for a way to finish a plan. The search only proposes, and the harvest's check decides.
 import ./beds { Spot }
 import ./crops { Crop }
-import ./field { Field }
+import ./field { Field, is_one_of }
 import ./grid { Cell, Side, Year, cells_of }
 import ./harvest { failures_of, is_healthy }
 import ./plan { Plan, Planting }
@@ -14,6 +14,8 @@ pub fn finish(plan: Plan, field: Field) -> Plan? {
     every kept in plan.plantings { finished.plantings.has(kept) }
   }
 
+  claim if field.allows(plan) and result is some(finished) { field.allows(finished) }
+
   var finished = copy plan
   for planting in try endings(plan, field, 1).first() {
     if not finished.plant(planting) { return none }
@@ -24,6 +26,10 @@ pub fn finish(plan: Plan, field: Field) -> Plan? {
 
 // Up to `limit` ways to add the missing beds. Swapping two beds that are alike isn't another way.
 pub fn endings(plan: Plan, field: Field, limit: Int) -> List<List<Planting>> {
+  claim every ending in result {
+    every planting in ending { is_one_of(planting, field.beds) }
+  }
+
   if not failures_of(plan, field.ground).is_empty() { return [] }
   var search = Search.new(field, limit)
   for planting in plan.plantings { search.put(Choice.of(planting, field.side())) }
@@ -44,6 +50,8 @@ fn place_of(cell: Cell, side: Side) -> Int { cell.row * side + cell.column }
 
 // Every way to put down a bed that would be healthy if it were alone in the field.
 fn choices_in(field: Field) -> List<Choice> {
+  claim every choice in result { is_one_of(choice.planting, field.beds) }
+
   var choices = List<Choice>(), seen = Set<(Int, List<Int>)>()
   for bed in 0..field.beds.size {
     for spot in spots_in(field.side()) {
