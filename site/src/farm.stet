@@ -3,19 +3,20 @@ import storage
 import extra/undo
 import ./almanac { Entry }
 import ./drag
+import ./game { Game }
 import ./hand
 import ./harvest { is_healthy }
-import ./plan { Plan }
 import ./reaping
 import ./records { Record, Records, restore, saved_beds }
 import ./seasons
 
 live saved = storage.slot("turning-field", Records {}, on.outside_change: follow_other_tab())
 
-pub var entry: Entry = almanac.chapter(1) else panic("there's a first field")
-pub var plan: Plan = @entry.field.start
-var history = undo.History<Plan>.new()
+pub var game: Game = first_game()
+var history = undo.History<Game>.new()
 
+pub live entry = @game.entry
+pub live plan = @game.plan
 pub live field = @entry.field
 pub live side = @field.side()
 pub live records = @saved.value
@@ -30,16 +31,20 @@ pub live warns = @saved.value.warns
 pub live loose_beds =
   List.filled_by(@field.beds.size, bed => bed).filter(bed => not @field.is_staked(bed))
 
+fn first_game() -> Game {
+  first = almanac.chapter(1) else panic("there's a first field")
+  Game(first, first.field.start)
+}
+
 // Returns false if there's no such field.
 pub fn open(id: Str) -> Bool {
-  @entry = almanac.find(id) else return false
-  load_plan()
+  load_game(almanac.find(id) else return false)
   seasons.start_over()
   true
 }
 
-fn load_plan() {
-  @plan = restore(@record.beds, @field)
+fn load_game(found: Entry) {
+  @game = Game(found, restore(@records.of_field(found.id).beds, found.field))
   @history.clear()
   drag.forget()
   hand.start_over()
@@ -47,22 +52,22 @@ fn load_plan() {
 }
 
 fn follow_other_tab() {
-  if restore(@record.beds, @field) != @plan { load_plan() }
+  if restore(@record.beds, @field) != @plan { load_game(copy @entry.value) }
 }
 
-pub fn change_plan(next: Plan) {
-  @history.change(edit @plan, plan => plan = copy next)
+pub fn change_plan(next: Game) {
+  @history.change(edit @game, game => game = copy next)
   settle()
 }
 
-pub fn clear() { change_plan(copy @field.start) }
+pub fn clear() { change_plan(@game.cleared()) }
 
 pub fn undo_change() {
-  if @history.undo(edit @plan) { settle() }
+  if @history.undo(edit @game) { settle() }
 }
 
 pub fn redo_change() {
-  if @history.redo(edit @plan) { settle() }
+  if @history.redo(edit @game) { settle() }
 }
 
 // Brings everything else into line with a plan that has just changed.

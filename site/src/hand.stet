@@ -20,7 +20,7 @@ pub data Remark { text: Text, is_refusal: Bool = false }
 pub var remark: Remark? = none
 
 // The plan as it's drawn, which leaves out the bed in hand.
-pub live plan = if @held is some(held) { farm.plan.without(held.bed) } else { farm.plan }
+pub live plan = if @held is some(held) { farm.game.without(held.bed).plan } else { farm.plan }
 
 // Where the bed in hand would land.
 pub live aimed = if @held is some(held) and @pointed_at is some(soil) {
@@ -88,10 +88,10 @@ pub fn pick_up(soil: Cell) {
 pub fn plant_at(soil: Cell) {
   bed = @held else return
   planting = aim(bed, soil, seasons.year, @plan, farm.field)
-  var next = copy @plan
+  var next = copy farm.game
   if farm.plan.planting_of(bed.bed) == planting {
     let_go()
-  } else if next.plant(planting) {
+  } else if next.put(bed.bed, planting.spot) {
     farm.change_plan(next)
   } else {
     refuse("There's no room at {soil.name()}. Turn the bed, or try another patch.")
@@ -99,7 +99,7 @@ pub fn plant_at(soil: Cell) {
 }
 
 pub fn return_to_shed() {
-  if @held is not none { farm.change_plan(copy @plan) }
+  if @held is some(held) { farm.change_plan(farm.game.without(held.bed)) }
 }
 
 pub fn click_bed(bed: Int) {

@@ -1,5 +1,7 @@
 // Chooses one step toward a healthy plan, keeping as much of the player's work as it can.
 import ./field { Field }
+import ./game { Game }
+import ./harvest { is_healthy }
 import ./plan { Plan, Planting }
 import ./solver { finish }
 
@@ -7,6 +9,15 @@ pub type Hint = plant(Planting) | lift(Planting)
 
 // This is none if the plan is healthy already.
 pub fn hint_for(plan: Plan, field: Field) -> Hint? {
+  claim if result is none { is_healthy(plan, field.ground) }
+  claim if result is some(:plant(planting)) {
+    not plan.has_bed(planting.bed) and plan.has_room_for(planting.cells)
+  }
+
+  claim if result is some(:lift(planting)) {
+    plan.plantings.has(planting) and not field.is_staked(planting.bed)
+  }
+
   if finish(plan, field) is some(finished) {
     return :plant(try finished.plantings.get(plan.plantings.size))
   }
@@ -23,12 +34,15 @@ pub fn hint_for(plan: Plan, field: Field) -> Hint? {
   panic("every field has a healthy plan")
 }
 
-pub fn Hint.applied_to(self, plan: Plan) -> Plan {
+pub fn Hint.applied_to(self, game: Game) -> Game {
   match self {
-    :lift(planting) => plan.without(planting.bed)
+    :lift(planting) => game.without(planting.bed)
     :plant(planting) => {
-      var next = copy plan
-      if not next.plant(planting) { panic("a hint is for the plan that it was asked about") }
+      var next = copy game
+      if not next.put(planting.bed, planting.spot) {
+        panic("a hint is for the plan that it was asked about")
+      }
+
       next
     }
   }

@@ -1,12 +1,12 @@
+import ./almanac { wild_id }
 import ./beds { Spot }
 import ./grid { Cell, Turns }
-import ./harvest { is_healthy }
-import ./wild
 
 type Place = Int where 0 <= it <= 4
 
 test "hints lead from any muddle to a healthy plan" (seed: u8, moves: List<(Place, Place, Turns)>) {
-  field = wild.field(5, seed)
+  entry = almanac.find(wild_id(5, seed)) else panic("every seed has a field")
+  field = entry.field
   var plan = copy field.start
   for i, move in moves {
     spot = Spot { handle: Cell { column: move.0, row: move.1 }, turns: move.2 }
@@ -14,10 +14,11 @@ test "hints lead from any muddle to a healthy plan" (seed: u8, moves: List<(Plac
   }
 
   // At worst, every bed is lifted and then planted.
+  var game = Game(entry, plan)
   for _ in 0..2 * field.beds.size {
-    if hint_for(plan, field) is some(hint) { plan = hint.applied_to(plan) }
+    if hint_for(game.plan, field) is some(hint) { game = hint.applied_to(game) }
   }
 
-  expect is_healthy(plan, field.ground)
-  expect field.start.plantings.all(staked => plan.plantings.has(staked))
+  expect is_healthy(game.plan, field.ground)
+  expect field.start.plantings.all(staked => game.plan.plantings.has(staked))
 }

@@ -14,6 +14,10 @@ pub fn finish(plan: Plan, field: Field) -> Plan? {
     every kept in plan.plantings { finished.plantings.has(kept) }
   }
 
+  claim if result is some(finished) {
+    finished.side == plan.side and finished.plantings.starts_with(plan.plantings)
+  }
+
   claim if field.allows(plan) and result is some(finished) { field.allows(finished) }
 
   var finished = copy plan

@@ -15,7 +15,7 @@ pub fn give_hint() {
   }
 
   farm.record_hint()
-  farm.change_plan(hint.applied_to(farm.plan))
+  farm.change_plan(hint.applied_to(farm.game))
   hand.say(explanation(hint))
 }
 

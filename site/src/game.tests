@@ -1,0 +1,23 @@
+fn first_game() -> Game {
+  entry = almanac.chapter(1) else panic("there's a first field")
+  Game(entry, entry.field.start)
+}
+
+fn at(column: Int, row: Int) -> Spot { Spot { handle: Cell { column, row }, turns: 0 } }
+
+const wheat = 1
+const staked_clover = 3
+
+test "a staked bed can't be moved or lifted, even if the page asks" {
+  var game = first_game()
+  expect not game.put(staked_clover, at(2, 2))
+  expect game == first_game() and game.without(staked_clover) == game
+}
+
+test "a bed can be moved onto its own soil, and stays where it was if there's no room" {
+  var game = first_game()
+  expect game.put(wheat, at(0, 2)) and game.put(wheat, at(1, 2))
+  expect not game.put(wheat, at(1, 1)) and not game.put(wheat, at(3, 2))
+  expect game.plan.planting_of(wheat)?.spot == at(1, 2)
+  expect game.without(wheat) == first_game() and game.cleared() == first_game()
+}
