@@ -5,12 +5,11 @@ import ./almanac { Entry }
 import ./drag
 import ./game { Game }
 import ./hand
-import ./harvest { is_healthy }
 import ./reaping
-import ./records { Record, Records, restore, saved_beds }
+import ./records { Records, restore }
 import ./seasons
 
-live saved = storage.slot("turning-field", Records {}, on.outside_change: follow_other_tab())
+live saved = storage.slot("turning-field", Records(), on.outside_change: follow_other_tab())
 
 pub var game: Game = first_game()
 var history = undo.History<Game>.new()
@@ -74,21 +73,19 @@ pub fn redo_change() {
 fn settle() {
   hand.let_go()
   reaping.forget()
-  (id, beds) = (copy @entry.id, saved_beds(@plan, @field))
-  @saved.change(it => it.fields.get_or_insert(id, Record {}).beds = copy beds)
+  changed = copy @game
+  @saved.change(it => it.keep_plan(changed))
 }
 
 // Returns false if the plan doesn't deserve it.
 pub fn record_win() -> Bool {
-  if not is_healthy(@plan, @field.ground) { return false }
-  id = copy @entry.id
-  @saved.change(it => it.fields.get_or_insert(id, Record {}).win())
-  true
+  played = copy @game
+  @saved.change(it => it.record_win(played))
 }
 
 pub fn record_hint() {
   id = copy @entry.id
-  @saved.change(it => it.fields.get_or_insert(id, Record {}).has_had_hint = true)
+  @saved.change(it => it.record_hint(id))
 }
 
-pub fn set_warns(is_on: Bool) { @saved.change(it => it.warns = is_on) }
+pub fn set_warns(is_on: Bool) { @saved.change(it => it.set_warns(is_on)) }

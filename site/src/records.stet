@@ -2,33 +2,82 @@
 import json { Json }
 import ./beds { Spot }
 import ./field { Field }
+import ./game { Game }
 import ./grid { Cell, Turns }
+import ./harvest { is_healthy }
 import ./plan { Plan }
 
 pub data SavedBed { bed: u8, column: u8, row: u8, turns: Turns }
 
-pub data Record {
-  beds: List<SavedBed> = [],
-  has_had_hint: Bool = false,
-  is_won: Bool = false,
-  is_won_unaided: Bool = false,
+// Only this file can change a record, so its claims cover all that the page saves.
+pub type Record {
+  pub readonly beds: List<SavedBed> = [],
+  pub readonly has_had_hint: Bool = false,
+  pub readonly is_won: Bool = false,
+  pub readonly is_won_unaided: Bool = false,
 }
 
 // A field's record is under its id.
-pub data Records { fields: Map<Text, Record> = Map(), warns: Bool = true }
+pub type Records { fields: Map<Text, Record> = Map(), pub readonly warns: Bool = true }
+  claim every method except [record_win] { has_same_medals(old self, self) }
+
+spec fn has_same_medals(before: Records, after: Records) -> Bool {
+  every id: Text {
+    after.of_field(id).is_won == before.of_field(id).is_won
+      and after.of_field(id).is_won_unaided == before.of_field(id).is_won_unaided
+  }
+}
+
+spec fn differs_only_in(changed: Str, before: Records, after: Records) -> Bool {
+  after.warns == before.warns
+    and every id: Text { id == changed or after.of_field(id) == before.of_field(id) }
+}
 
 pub SavedBed is Json
 pub Record is Json
 pub Records is Json
 
+pub fn Records.new() -> Records { Records {} }
+
 pub fn Records.of_field(self, id: Str) -> Record { @fields.get(id) else Record {} }
 
-// A win without hints is kept, even if the player asks for one later.
-pub fn Record.win(edit self) {
-  claim @is_won and @is_won_unaided == (old @is_won_unaided or not old @has_had_hint)
+pub fn Records.set_warns(edit self, is_on: Bool) { @warns = is_on }
 
-  @is_won = true
-  if not @has_had_hint { @is_won_unaided = true }
+pub fn Records.keep_plan(edit self, game: Game) {
+  spec id = game.entry.id
+  claim @of_field(id)
+    == Record { ..old @of_field(id), beds: saved_beds(game.plan, game.entry.field) }
+  claim differs_only_in(id, old self, self)
+
+  @fields.get_or_insert(game.entry.id, Record {}).beds = saved_beds(game.plan, game.entry.field)
+}
+
+pub fn Records.record_hint(edit self, id: Str) {
+  claim @of_field(id) == Record { ..old @of_field(id), has_had_hint: true }
+  claim differs_only_in(id, old self, self)
+
+  @fields.get_or_insert(id, Record {}).has_had_hint = true
+}
+
+// Returns false if the plan doesn't deserve it. A win without hints is kept, even if the player
+// asks for one later.
+pub fn Records.record_win(edit self, game: Game) -> Bool {
+  spec id = game.entry.id
+  spec was = old @of_field(id)
+  claim result == is_healthy(game.plan, game.entry.field.ground)
+  claim if not result { identical(self, old self) }
+  claim if result {
+    @of_field(id)
+      == Record { ..was, is_won: true, is_won_unaided: was.is_won_unaided or not was.has_had_hint }
+  }
+
+  claim differs_only_in(id, old self, self)
+
+  if not is_healthy(game.plan, game.entry.field.ground) { return false }
+  edit record = @fields.get_or_insert(game.entry.id, Record {})
+  record.is_won = true
+  if not record.has_had_hint { record.is_won_unaided = true }
+  true
 }
 
 pub fn saved_beds(plan: Plan, field: Field) -> List<SavedBed> {

@@ -1,3 +1,4 @@
+import ./almanac
 import ./solver
 import ./wild
 
@@ -15,4 +16,24 @@ test "beds that are unknown, staked, overlapping or outside are left out" {
   })
 
   expect saved_beds(restore(saved, field), field) == [saved[4]]
+}
+
+fn finished(id: Str) -> Game {
+  entry = almanac.find(id) else panic("there's such a field")
+  Game(entry, solver.finish(entry.field.start, entry.field) else panic("it has an answer"))
+}
+
+test "a win needs a healthy plan, and a star outlasts later hints and changes" {
+  var records = Records()
+  game = finished("1")
+  expect not records.record_win(game.without(0)) and records == Records()
+  expect records.record_win(game)
+  records.record_hint("1")
+  records.record_hint("2")
+  records.keep_plan(game.cleared())
+  expect records.record_win(finished("2")) and records.record_win(game)
+
+  medals =
+    ["1", "2", "3"].map(id => (records.of_field(id).is_won, records.of_field(id).is_won_unaided))
+  expect medals == [(true, true), (true, false), (false, false)]
 }
