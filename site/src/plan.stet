@@ -69,6 +69,31 @@ pub fn Plan.without(self, bed: Int) -> Plan {
   Plan { side: @side, plantings: @plantings.filter(planting => planting.bed != bed) }
 }
 
+// If some of a plan's beds have been planted again, any other one of them still fits.
+pub proof fn the_rest_still_fit(whole: Plan, part: Plan, planting: Planting) {
+  require part.side == whole.side, every kept in part.plantings { whole.plantings.has(kept) }
+  require whole.plantings.has(planting), not part.plantings.has(planting)
+  claim not part.has_bed(planting.bed) and part.has_room_for(planting.cells)
+
+  prove every kept in part.plantings { are_apart(kept, planting) } by {
+    two_are_counted(whole.plantings, kept, planting, it => it.bed == planting.bed)
+    prove every cell in planting.cells { not kept.cells.has(cell) } by {
+      two_are_counted(whole.plantings, kept, planting, it => it.cells.has(cell))
+    }
+  }
+}
+
+spec fn are_apart(a: Planting, b: Planting) -> Bool {
+  a.bed != b.bed and every cell in b.cells { not a.cells.has(cell) }
+}
+
+proof fn two_are_counted(all: [Planting], a: Planting, b: Planting, passes: fn(Planting) -> Bool) {
+  require all.has(a), all.has(b), a != b
+  claim if passes(a) and passes(b) { all.count(passes) >= 2 }
+
+  if all[0] != a and all[0] != b { two_are_counted(all[1..], a, b, passes) }
+}
+
 // The bed that lies on a cell of the soil in some year, once the plan has been turned that far.
 pub fn Plan.planting_on(self, soil: Cell, year: Year) -> Planting? {
   drawn_at = soil.turned(opposite(year.turns), @side)

@@ -1,11 +1,11 @@
 // What's kept in the browser about each field, and how a plan is rebuilt from it.
 import json { Json }
 import ./beds { Spot }
-import ./field { Field }
+import ./field { Field, a_spot_settles_a_planting, is_one_of }
 import ./game { Game }
 import ./grid { Cell, Turns }
 import ./harvest { is_healthy }
-import ./plan { Plan }
+import ./plan { Plan, Planting, the_rest_still_fit }
 
 pub data SavedBed { bed: u8, column: u8, row: u8, turns: Turns }
 
@@ -80,7 +80,21 @@ pub fn Records.record_win(edit self, game: Game) -> Bool {
   true
 }
 
+// Whether a saved bed names this planting's bed and spot.
+spec fn SavedBed.is_of(self, planting: Planting) -> Bool {
+  planting.bed == @bed
+    and planting.spot.handle.column == @column
+    and planting.spot.handle.row == @row
+    and planting.spot.turns == @turns
+}
+
 pub fn saved_beds(plan: Plan, field: Field) -> List<SavedBed> {
+  claim every planting in plan.plantings {
+    field.is_staked(planting.bed) or result.any(saved => saved.is_of(planting))
+  }
+
+  claim every saved in result { plan.plantings.any(planting => saved.is_of(planting)) }
+
   plan.plantings.filter(planting => not field.is_staked(planting.bed)).map(planting => SavedBed {
     bed: u8(planting.bed),
     column: u8(planting.spot.handle.column),
@@ -95,12 +109,61 @@ pub fn restore(beds: [SavedBed], field: Field) -> Plan {
   claim every staked in field.start.plantings { result.plantings.has(staked) }
   claim field.allows(result)
 
+  // It adds no bed that wasn't saved, and leaves one out only if it's unknown or has no room.
+  claim every planting in result.plantings {
+    field.start.plantings.has(planting) or beds.any(saved => saved.is_of(planting))
+  }
+
+  claim every saved in beds { is_planted_if_it_fits(saved, result, field) }
+
   var plan = copy field.start
-  for saved in beds {
+  for at, saved in beds {
+    invariant every done in beds[..at] { is_planted_if_it_fits(done, plan, field) }
+
     if saved.bed >= field.beds.size { continue }
     spot = Spot { handle: Cell { column: saved.column, row: saved.row }, turns: saved.turns }
-    _ = plan.plant(field.planting(saved.bed, spot))
+    planting = field.planting(saved.bed, spot)
+    _ = plan.plant(planting)
+    prove every other: Planting {
+      if saved.is_of(other) and is_one_of(other, field.beds) { identical(other, planting) }
+    } by {
+      a_spot_settles_a_planting(other, planting, field.beds)
+    }
   }
 
   plan
+}
+
+spec fn is_planted_if_it_fits(saved: SavedBed, plan: Plan, field: Field) -> Bool {
+  every planting: Planting {
+    if saved.is_of(planting) and is_one_of(planting, field.beds) {
+      plan.has_bed(planting.bed) or not plan.has_room_for(planting.cells)
+    }
+  }
+}
+
+// Any plan that the page can hold comes back from storage with just the beds that it had, in place.
+pub proof fn no_saved_bed_is_lost(plan: Plan, field: Field, beds: [SavedBed], restored: Plan) {
+  require field.allows(plan)
+  require identical(beds, saved_beds(plan, field)), identical(restored, restore(beds, field))
+  claim every planting in restored.plantings { plan.plantings.has(planting) }
+  claim every planting in plan.plantings { restored.plantings.has(planting) }
+
+  // Whatever is restored was in the plan, so nothing else can have taken a saved bed's room.
+  prove every planting in restored.plantings {
+    every other in plan.plantings {
+      if other.bed == planting.bed and other.spot == planting.spot { identical(other, planting) }
+    }
+  } by {
+    a_spot_settles_a_planting(other, planting, field.beds)
+  }
+
+  prove every planting in restored.plantings { plan.plantings.has(planting) }
+  prove every planting in plan.plantings {
+    restored.has_bed(planting.bed) or not restored.has_room_for(planting.cells)
+  }
+
+  prove every planting in plan.plantings { restored.plantings.has(planting) } by {
+    the_rest_still_fit(plan, restored, planting)
+  }
 }

@@ -37,3 +37,21 @@ test "a win needs a healthy plan, and a star outlasts later hints and changes" {
     ["1", "2", "3"].map(id => (records.of_field(id).is_won, records.of_field(id).is_won_unaided))
   expect medals == [(true, true), (true, false), (false, false)]
 }
+
+type Place = Int where 0 <= it <= 6
+
+// A hint goes by the order of the beds, which the proofs leave out.
+test "any muddle of moves comes back through JSON, in the order that it was planted" (
+  seed: u8,
+  moves: List<(u8, Place, Place, Turns)>,
+) {
+  entry = almanac.find(almanac.wild_id(4 + seed % 4, seed)) else panic("every seed has a field")
+  var game = Game(entry, entry.field.start), records = Records()
+  for (bed, column, row, turns) in moves {
+    _ = game.put(Int(bed) % entry.field.beds.size, Spot { handle: Cell { column, row }, turns })
+    records.keep_plan(game)
+  }
+
+  loaded = json.decode<Records>(json.encode(records))
+  expect restore(loaded.of_field(entry.id).beds, entry.field) == game.plan
+}
