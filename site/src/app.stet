@@ -12,11 +12,15 @@ import ./help { Help }
 import ./history { History }
 import ./keys
 import ./reaping
+import ./records
 import ./report { Report }
 import ./rule_card { RuleCard }
 import ./shed { Shed }
 import ./toolbar { Toolbar }
 import ./years { PlayButton, Years }
+
+// A healthy plan is won only by playing its seasons.
+claim never uses records.Records.record_win except [reaping.bring_harvest_home]
 
 fn turn_by_right_click(event: PointerEvent) {
   if hand.held is none { return }

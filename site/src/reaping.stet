@@ -2,15 +2,18 @@
 import ./farm
 import ./grid { Year }
 import ./hand
-import ./harvest { failures_of }
+import ./harvest { failures_of, is_healthy }
+import ./playthrough { Playthrough }
 import ./seasons
 
 const growing_time = 1200ms
 
-// How many years have been harvested since the plan was last touched.
-pub var years_reaped = 0
+var playthrough: Playthrough? = none
 
 pub var is_celebrating = false
+
+// How many years have been harvested since the plan was last touched.
+pub live years_reaped = @playthrough?.years_reaped_of(hand.plan) else 0
 
 pub live is_playing = play_out.running
 pub live is_over = @years_reaped == Year.all.size and not @is_playing
@@ -20,22 +23,27 @@ live all_failures = failures_of(hand.plan, farm.field.ground)
 pub live known_failures = @all_failures.filter(failure => is_known(failure.year))
 pub live has_won = @is_over and @all_failures.is_empty()
 
+// Whatever lifts a bed or changes the plan has to stop the seasons, and throw their result away.
+tested claim if @is_playing { @playthrough is not none }
+tested claim if @playthrough is some(played) { played.plan == hand.plan and hand.held is none }
+tested claim if @is_celebrating { is_healthy(farm.plan, farm.field.ground) }
+
 pub fn is_reaped(year: Year) -> Bool { year.number <= @years_reaped }
 
 pub fn is_known(year: Year) -> Bool { is_reaped(year) or (farm.warns and not @is_playing) }
 
 pub fn play() {
-  if @can_play { play_out() }
+  if Playthrough.of(hand.plan) is some(begun) { play_out(begun) }
 }
 
-action play_out() {
+action play_out(begun: Playthrough) {
   skip if running
 
   hand.drop_remark()
-  @years_reaped = 0
+  @playthrough = copy begun
   for year in Year.all {
     await turn_to(year)
-    @years_reaped = year.number
+    @playthrough = begun.after(year)
     await sleep(growing_time)
   }
 
@@ -56,7 +64,7 @@ pub fn skip_to_end() {
 }
 
 fn bring_harvest_home() {
-  @years_reaped = Year.all.size
+  @playthrough = @playthrough?.after(:fourth)
   @is_celebrating = farm.record_win()
 }
 
@@ -74,6 +82,6 @@ pub fn look_at(year: Year) {
 // A harvest says nothing about a plan that has changed since.
 pub fn forget() {
   play_out.stop()
-  @years_reaped = 0
+  @playthrough = none
   @is_celebrating = false
 }
