@@ -2,12 +2,9 @@
 import ./chapters { chapters }
 import ./field { Field }
 import ./grid { Side }
-import ./wild
+import ./wild { WildSide }
 
 pub data Entry { id: Text, label: Text, name: Text, note: Text, field: Field }
-
-// Wild fields come in the same sizes as the farm's.
-pub type WildSide = Int where 4 <= it <= 7
 
 const wild_owners = ["Badger's", "Hare's", "Crow's", "Tinker's", "Widow's", "Drover's", "Otter's"]
 const wild_places = ["Acre", "Croft", "Furlong", "Lea", "Patch", "Garth", "Close", "Headland"]

@@ -8,22 +8,34 @@ import ./ground { Ground }
 const steps = [(1, 0), (0, 1), (-1, 0), (0, -1)].map(((column, row)) => Cell { column, row })
 const largest_bed = 6
 
-pub fn field(side: Side, seed: Int) -> Field {
+// A good mix takes about 50 tries on average, so the odds that a seed needs more than this are
+// below 1 in 10^70.
+const most_tries = 10_000
+
+// Wild fields come in the same sizes as the farm's. A smaller square has no room for a good mix.
+pub type WildSide = Int where 4 <= it <= 7
+
+pub fn field(side: WildSide, seed: Int) -> Field {
+  claim terminates
+  claim result.side() == side
+
   var rng = random.new(seed)
-  var plots = varied_plots(side, edit rng)
+  var plots = varied_plots(side, most_tries, edit rng) else panic("some try gives a good mix")
   rng.shuffle(edit plots)
   for edit plot in plots[..max(1, side - 4)] { plot.is_staked = true }
   Field.of(side, water_for(plots, side, edit rng), plots)
 }
 
 // Clover would grow everywhere and make a dull puzzle, so this tries until it gets a good mix.
-fn varied_plots(side: Side, edit rng: Rng) -> List<Plot> {
-  loop {
+fn varied_plots(side: WildSide, tries: Int, edit rng: Rng) -> List<Plot>? {
+  for _ in 0..tries {
     shapes = cut_up(side, edit rng)
     if shapes.any(cells => cells.size == 1) { continue }
     var plots = List<Plot>()
     if sow(edit plots, shapes, side, edit rng) and is_varied(plots, side) { return plots }
   }
+
+  none
 }
 
 fn is_varied(plots: [Plot], side: Side) -> Bool {
@@ -34,7 +46,7 @@ fn is_varied(plots: [Plot], side: Side) -> Bool {
 }
 
 // Divides the square into shapes, each grown from the first cell that's still free.
-fn cut_up(side: Side, edit rng: Rng) -> List<List<Cell>> {
+fn cut_up(side: WildSide, edit rng: Rng) -> List<List<Cell>> {
   var free = cells_of(side), shapes = List<List<Cell>>()
   while not free.is_empty() {
     var shape: List<Cell> = [free.remove(0)]
@@ -54,6 +66,9 @@ fn cut_up(side: Side, edit rng: Rng) -> List<List<Cell>> {
 
 // Gives the remaining shapes crops that may follow one another, trying clover last.
 fn sow(edit plots: List<Plot>, shapes: [List<Cell>], side: Side, edit rng: Rng) -> Bool {
+  decreases max(shapes.size - plots.size, 0)
+  claim result or plots.size == old plots.size
+
   cells = shapes.get(plots.size) else return true
   var crops: List<Crop> = [:beans, :wheat, :roots]
   rng.shuffle(edit crops)
