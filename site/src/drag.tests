@@ -65,3 +65,15 @@ test "a second finger doesn't take over a drag" {
   tab.finger_up()
   expect picture(tab) == "cc../cc../..rr/..rr"
 }
+
+test "a press that barely moves, or another finger's move, lifts nothing" {
+  tab = open_tab("/")
+  plant(tab, roots, "A3")
+  tab.finger_down(css("#soil"), 20.0, 20.0, finger: 2)
+  tab.finger_down(css("#soil"), 20.0, 300.0)
+  tab.finger_move(css("#soil"), 23.0, 300.0)
+  tab.finger_move(css("#soil"), 300.0, 20.0, finger: 2)
+  expect picture(tab) == "cc../cc../rr../rr.."
+  tab.finger_move(css("#soil"), 60.0, 300.0)
+  expect picture(tab) == "cc../cc../..../...."
+}

@@ -77,3 +77,12 @@ test "a bed that's put back where it was leaves nothing to undo" {
   tab.click("Undo")
   expect picture(tab) == "cc../cc../ww../ww.."
 }
+
+test "an undo is saved too" {
+  tab = open_tab("/")
+  plant(tab, wheat, "A3")
+  plant(tab, roots, "C3")
+  tab.click("Undo")
+  tab.reload()
+  expect picture(tab) == "cc../cc../ww../ww.."
+}

@@ -42,3 +42,13 @@ test "a bed can be picked up from its patch's history" {
   tab.click("Pick up its bed")
   expect picture(tab) == "cc../cc../wwrr/wwrr"
 }
+
+test "a patch's trouble is listed whichever year it comes in" {
+  tab = open_tab("/")
+  plant_blighted(tab)
+  for i, name in ["A1", "D1", "D4"] {
+    tab.click(patch(name))
+    expect tab.texts(css(".trouble"))
+      == ["{name}, year {i + 1} → year {i + 2}: Beans follow only wheat or roots."]
+  }
+}

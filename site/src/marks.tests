@@ -1,5 +1,5 @@
 import test_tabs { css, open_tab, wait }
-import ./playing { beans, bed, marked, patch, roots, wheat }
+import ./playing { beans, bed, marked, patch, plant, roots, wheat }
 
 with test_tabs
 
@@ -34,4 +34,11 @@ test "the rule card shows what each crop may follow, and only this field's water
   expect tab.texts(css(".rules .detail"))[3] == "grows after any crop"
   tab.visit("/?field=5")
   expect tab.texts(css(".rules strong"))[4..] == ["Flood water"]
+}
+
+test "a bed that's picked up again isn't crossed out by its own old place" {
+  tab = open_tab("/")
+  plant(tab, beans, "C3")
+  tab.click(bed(beans))
+  expect marked(tab, "cross") == "A3 B3 A4 B4"
 }

@@ -90,3 +90,11 @@ test "a harvest that breaks two rules is listed twice and counted once" {
   expect tab.count(css(".failures li")) == 10
   expect summary(tab) == "8 harvests would fail."
 }
+
+test "a year is ticked as healthy only once it has been harvested" {
+  tab = open_tab("/")
+  plant_healthy(tab)
+  tab.click("Play the seasons")
+  wait(3s)
+  expect tab.texts(css("[role=tab]")) == ["Year 1 healthy", "Year 2 healthy", "Year 3", "Year 4"]
+}

@@ -28,7 +28,7 @@ test "a win that had a hint earns no star, even after a reload" {
   expect not tab.is_visible("Won without hints")
   tab.click("Stay and look")
   tab.click("Fields")
-  expect tab.texts(css(".medal")) == ["won"]
+  expect tab.texts(css(".medal")) == ["won"] and tab.count(css(".medal.is-gold")) == 0
 }
 
 test "asking about a healthy plan doesn't cost the star" {
@@ -40,7 +40,7 @@ test "asking about a healthy plan doesn't cost the star" {
   expect tab.is_visible("Won without hints")
   tab.click("Stay and look")
   tab.click("Fields")
-  expect tab.texts(css(".medal")) == ["won without hints"]
+  expect tab.texts(css(".medal")) == ["won without hints"] and tab.count(css(".medal.is-gold")) == 1
 }
 
 test "the largest fields can be won by hints alone" {

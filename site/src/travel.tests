@@ -104,3 +104,11 @@ test "after the last field comes a wild one" {
   tab.click("Next field")
   expect tab.address().starts_with("/?field=wild-7-")
 }
+
+test "the eleventh field leads on to the last" {
+  tab = open_tab("/?field=11")
+  while tab.is_disabled("Play the seasons") { tab.click("Hint") }
+  play_to_end(tab)
+  tab.click("Next field")
+  expect tab.address() == "/?field=12"
+}
