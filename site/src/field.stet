@@ -40,7 +40,11 @@ pub data Plot { crop: Crop, cells: List<Cell>, is_staked: Bool = false }
 
 pub fn Field.side(self) -> Side { @start.side }
 
-pub fn Field.is_staked(self, bed: Int) -> Bool { @start.has_bed(bed) }
+pub fn Field.is_staked(self, bed: Int) -> Bool {
+  claim result == any staked in @start.plantings { staked.bed == bed }
+
+  @start.has_bed(bed)
+}
 
 pub fn Field.planting(self, bed: Int, spot: Spot) -> Planting {
   claim result.bed == bed and result.spot == spot and is_one_of(result, @beds)

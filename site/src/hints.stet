@@ -35,6 +35,15 @@ pub fn hint_for(plan: Plan, field: Field) -> Hint? {
 }
 
 pub fn Hint.applied_to(self, game: Game) -> Game {
+  claim identical(result.entry, game.entry)
+
+  // It changes no bed but the one that it names.
+  spec bed = match self {
+    :plant(planting) | :lift(planting) => planting.bed
+  }
+
+  claim result.plan.without(bed).plantings == game.plan.without(bed).plantings
+
   match self {
     :lift(planting) => game.without(planting.bed)
     :plant(planting) => {

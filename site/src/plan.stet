@@ -27,7 +27,11 @@ pub fn Plan.planting_of(self, bed: Int) -> Planting? {
   @plantings.first_where(planting => planting.bed == bed)
 }
 
-pub fn Plan.has_bed(self, bed: Int) -> Bool { @plantings.any(planting => planting.bed == bed) }
+pub fn Plan.has_bed(self, bed: Int) -> Bool {
+  claim result == (@plantings.count(planting => planting.bed == bed) == 1)
+
+  @plantings.any(planting => planting.bed == bed)
+}
 
 pub fn Plan.is_bare(self, cell: Cell) -> Bool {
   not @plantings.any(planting => planting.cells.has(cell))
@@ -125,6 +129,21 @@ pub proof fn one_crop_each_year(plan: Plan, soil: Cell, year: Year) {
   }
 
   prove plan.plantings.count(planting => planting.cells.has(drawn_at)) == 1
+}
+
+// The warnings and the history look at unfinished plans too, where soil has a crop just when some
+// bed visits it.
+pub proof fn soil_grows_what_visits_it(plan: Plan, soil: Cell, year: Year) {
+  require soil.is_inside(plan.side)
+  claim match plan.crop_on(soil, year) {
+    some(crop) => plan.plantings.any(it => visits(it, soil, year, plan.side) and it.crop == crop)
+    none => not plan.plantings.any(it => visits(it, soil, year, plan.side))
+  }
+
+  drawn_at = soil.turned(opposite(year.turns), plan.side)
+  prove every planting in plan.plantings {
+    visits(planting, soil, year, plan.side) == planting.cells.has(drawn_at)
+  }
 }
 
 // What a farmer sees each spring: the beds of the top row, from left to right, have gone to the
