@@ -23,8 +23,6 @@ pub spec fn is_one_of(planting: Planting, beds: [Bed]) -> Bool {
 pub proof fn a_spot_settles_a_planting(a: Planting, b: Planting, beds: [Bed]) {
   require is_one_of(a, beds), is_one_of(b, beds), a.bed == b.bed, a.spot == b.spot
   claim identical(a, b)
-
-  prove every i in 0..a.cells.size { a.cells[i] == b.cells[i] }
 }
 
 // Whether a plan is one for this field. It has the field's size, its staked beds where they were

@@ -94,6 +94,7 @@ pub fn cells_of(side: Side) -> List<Cell> {
 
   var cells = List<Cell>()
   for row in 0..side {
+    // The list has just the cells that are read before the next one, in order.
     invariant cells.size == row * side and is_in_reading_order(cells)
     invariant every cell: Cell { cells.has(cell) == (cell.is_inside(side) and cell.row < row) }
 

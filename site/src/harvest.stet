@@ -53,6 +53,7 @@ fn failures_in(year: Year, plan: Plan, ground: Ground) -> List<Failure> {
   cells = cells_of(plan.side)
   var failures = List<Failure>()
   for at, cell in cells {
+    // The list has the failures of the cells so far, which are all read before this one.
     invariant is_in_order(failures)
     invariant every failure: Failure {
       failures.has(failure)

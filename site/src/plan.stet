@@ -78,24 +78,6 @@ pub proof fn the_rest_still_fit(whole: Plan, part: Plan, planting: Planting) {
   require part.side == whole.side, every kept in part.plantings { whole.plantings.has(kept) }
   require whole.plantings.has(planting), not part.plantings.has(planting)
   claim not part.has_bed(planting.bed) and part.has_room_for(planting.cells)
-
-  prove every kept in part.plantings { are_apart(kept, planting) } by {
-    two_are_counted(whole.plantings, kept, planting, it => it.bed == planting.bed)
-    prove every cell in planting.cells { not kept.cells.has(cell) } by {
-      two_are_counted(whole.plantings, kept, planting, it => it.cells.has(cell))
-    }
-  }
-}
-
-spec fn are_apart(a: Planting, b: Planting) -> Bool {
-  a.bed != b.bed and every cell in b.cells { not a.cells.has(cell) }
-}
-
-proof fn two_are_counted(all: [Planting], a: Planting, b: Planting, passes: fn(Planting) -> Bool) {
-  require all.has(a), all.has(b), a != b
-  claim if passes(a) and passes(b) { all.count(passes) >= 2 }
-
-  if all[0] != a and all[0] != b { two_are_counted(all[1..], a, b, passes) }
 }
 
 // The bed that lies on a cell of the soil in some year, once the plan has been turned that far.
@@ -138,11 +120,6 @@ pub proof fn soil_grows_what_visits_it(plan: Plan, soil: Cell, year: Year) {
   claim match plan.crop_on(soil, year) {
     some(crop) => plan.plantings.any(it => visits(it, soil, year, plan.side) and it.crop == crop)
     none => not plan.plantings.any(it => visits(it, soil, year, plan.side))
-  }
-
-  drawn_at = soil.turned(opposite(year.turns), plan.side)
-  prove every planting in plan.plantings {
-    visits(planting, soil, year, plan.side) == planting.cells.has(drawn_at)
   }
 }
 

@@ -118,6 +118,7 @@ pub fn restore(beds: [SavedBed], field: Field) -> Plan {
 
   var plan = copy field.start
   for at, saved in beds {
+    // Planting only takes room away, so a bed that didn't fit in its turn never will.
     invariant every done in beds[..at] { is_planted_if_it_fits(done, plan, field) }
 
     if saved.bed >= field.beds.size { continue }
@@ -126,8 +127,6 @@ pub fn restore(beds: [SavedBed], field: Field) -> Plan {
     _ = plan.plant(planting)
     prove every other: Planting {
       if saved.is_of(other) and is_one_of(other, field.beds) { identical(other, planting) }
-    } by {
-      a_spot_settles_a_planting(other, planting, field.beds)
     }
   }
 
@@ -156,11 +155,6 @@ pub proof fn no_saved_bed_is_lost(plan: Plan, field: Field, beds: [SavedBed], re
     }
   } by {
     a_spot_settles_a_planting(other, planting, field.beds)
-  }
-
-  prove every planting in restored.plantings { plan.plantings.has(planting) }
-  prove every planting in plan.plantings {
-    restored.has_bed(planting.bed) or not restored.has_room_for(planting.cells)
   }
 
   prove every planting in plan.plantings { restored.plantings.has(planting) } by {

@@ -132,6 +132,5 @@ pub proof fn no_losses_means_healthy(plan: Plan, ground: Ground) {
     spec first = failures[0]
     prove failures.has(first) and is_real(first, plan, ground)
     prove cells_of(plan.side).has(first.cell) and has_failed(first.cell, first.year, failures)
-    prove losses_in(first.year, plan.side, failures) > 0
   }
 }
