@@ -44,30 +44,79 @@ one year is listed twice, and loses one harvest.
 
 ## What's proved
 
-- In any plan, no beds overlap, none crosses the fence, and none is planted twice. A bed that isn't
-  in the plan yet is refused only if it would overlap or cross the fence.
-- In a full plan, every patch has exactly one crop in each of the four years. Each year's turn is
-  the last year's and one step more, and the fourth step brings the plan home.
+No proof covers what the page draws. Nor does one cover a call that panics, as it would on a number
+that overflows.
+
+**The plan and its turning**
+
+- In any plan, no beds overlap, none crosses the fence, and none is planted twice.
+- In a full plan, every patch has exactly one crop in each of the four years. In any plan, a patch
+  has a crop just when a bed is turned onto it.
+- Year 1 has the plan as it's drawn. Each spring turns it a quarter turn clockwise, so that its top
+  row becomes its right column, and the fourth turn brings it home.
+- The player's plan, after any move, hint, undo or reload, has the field's staked beds where they
+  were staked. It has no beds but the field's own, each with its own crop and shape, turned and
+  never flipped. So that's true of a won plan too. This is a claim of `Game`, which is what the page
+  holds: a `Plan` by itself, such as one that a test makes up, knows nothing of any field.
+- A move is refused only if the bed is staked, would overlap another or would cross the fence, and
+  then nothing changes. Working out the spot from the pointer is only tested.
+
+**The harvest**
+
+- Which crop may follow which, which can stand water, and which rule is blamed, are as in the table
+  above. The words that the page uses for them are only tested.
 - The list of failures has every broken rule, on every patch and in every year, including the step
   from year 4 to year 1. It has nothing else, so each failure's patch, year, crops and rule are true.
-- Which crop may follow which, and which can stand water, are as in the table above.
+  Each is listed once, by year and then in reading order, with a bad succession before wet ground.
+- Given that list, a patch counts as failed just when it breaks a rule, and the losses and each
+  crop's yield are the right numbers. In a full plan they add up to four harvests for each patch,
+  and the plan is healthy just when none is lost. Holding back the years that haven't been played
+  yet is only tested.
 - A plan that's judged healthy never grows anything but clover twice running on a patch, never has
   roots on wet ground, and never follows year 4's roots with wheat in year 1.
-- Whatever beds were saved, the plan that's rebuilt from them has the field's staked beds.
+- The seasons' harvests are only ever reaped for a full plan, and only count for the plan that was
+  played.
 
-When the solver finishes a plan for a hint, the result is healthy and keeps your beds. Its health
-is checked on every call, and the search itself isn't proved.
+**What's saved**
+
+- Only the step that ends the seasons can ask for a win to be recorded. It's recorded just if the
+  plan is healthy, under that plan's own field, and earns a star just if no hint had been recorded
+  there. Saving a plan or a hint changes no win or star. That the page does ask, and records each
+  hint, is only tested. A win that's been written into the browser's storage by hand is believed.
+- A plan that's rebuilt from its saved beds has just the beds that it had, where they were. Their
+  order, and the trip through JSON and the browser's storage, are only tested.
+- Whatever beds were saved, the rebuilt plan has the staked beds and nothing else that wasn't saved.
+  It leaves a saved bed out only if that's unknown, is planted already or has no room.
+
+**Hints and wild fields**
+
+- A hint adds a bed that has room, or takes up one that isn't staked, and changes no other. There's
+  no hint only if the plan is healthy. When the solver finishes a plan, it keeps your beds in place.
+- Making a wild field always ends, and gives one of the size that was asked for. The proof rests on
+  a limit of 10,000 tries for a good mix of crops, after which it would panic.
+
+## What's checked at run time
+
+- That a plan which the solver finishes is healthy, on every call. The search itself isn't proved.
+- That a field's staked beds don't overlap, as the field is made.
 
 ## What's only tested
 
-- That a step of the plan is a quarter turn clockwise, which cells a turned bed covers, and which
-  rule's name goes with each kind of failure.
-- That the solver misses no answer. It's compared with trying everything, on small fields.
-- That each of the twelve fields can be won, that wild fields can, and that hints lead to a win.
+- That an address opens the same puzzle as it always has. site/src/addresses.tests pins the beds,
+  stakes and water of the twelve fields and of over 200 wild and daily ones, and a plan that the
+  first version saved. Links and saved plans depend on those, so don't update them to suit a change.
+- That a field's beds, stakes and water are those of its picture.
+- That each of the twelve fields can be won, and wild ones of all four sizes, using all of their
+  beds. That at least one try in 100 gives a good mix, so no seed is expected to reach the limit.
+- That the solver misses no answer. It's compared with trying everything, on small fields, both
+  empty and begun.
+- That hints lead to a win, and that the bed taken up is the first that led to a dead end.
 - That the crosses mark just the soil where a crop would cost a harvest.
-- Everything on the page: that the seasons only play for a full plan, that staked beds stay put, the
-  drawings, the wording and totals of the report, the history, dragging, touch, keys, undo, saving,
-  and two tabs at once.
+- That lifting a bed or changing the plan stops the seasons, and that only a healthy plan is
+  celebrated. These are `tested claim`s, checked after every event of every page test, including
+  long random sessions in two tabs.
+- Everything else on the page: the drawings, the wording of the report, the history, dragging,
+  touch, keys, which plan an undo brings back, when things are saved, and two tabs at once.
 
 The animations and the colors have no tests.
 
@@ -77,7 +126,7 @@ It's all in site/src. A file's tests and styles are beside it.
 
 | Part | Files |
 |-|-|
-| The rules, with no vars or views | crops, grid, beds, plan, ground, harvest, foresight, aim, records |
+| The rules, with no vars or views | crops, grid, beds, plan, ground, harvest, tally, foresight, aim, game, playthrough, records |
 | The puzzles, likewise | field, chapters, wild, almanac, solver, hints |
 | The state | farm, hand, drag, seasons, reaping, travel, keys |
 | The field | board, patches, marks, art, outline, thumbnail |
