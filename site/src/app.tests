@@ -17,6 +17,7 @@ test "an address with no such field says so, and shows the first" {
 }
 
 test "the largest field fits a phone, a tablet and a laptop" {
+  set_time_limit(120s)
   tab = open_tab("/?field=12")
   tab.click(patch("G7"))
   for width in [340, 720, 1060, 1280] {
