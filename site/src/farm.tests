@@ -1,5 +1,5 @@
-import test_tabs { open_blank_tab, open_tab }
-import ./playing { beans, bed, patch, picture, plant, plant_healthy, roots, wheat }
+import test_tabs { css, open_blank_tab, open_tab, wait }
+import ./playing { beans, bed, miss_a_save, patch, picture, plant, plant_healthy, roots, wheat }
 
 with test_tabs
 
@@ -55,6 +55,31 @@ test "a tab on another field is left alone" {
   plant(second, 0, "A3")
   first.click(patch("C3"))
   expect picture(first) == "cc../cc../wwrr/wwrr" and second.is_enabled("Undo")
+}
+
+test "a tab that missed a save doesn't plant over it" {
+  tab = open_tab("/")
+  miss_a_save(tab, field: "1")
+  plant(tab, beans, "C1")
+  expect picture(tab) == "cc../cc../..ww/..ww"
+  tab.reload()
+  expect picture(tab) == "cc../cc../..ww/..ww"
+}
+
+test "a missed save of another field costs no move, and no undo" {
+  tab = open_tab("/")
+  miss_a_save(tab, field: "2")
+  plant(tab, beans, "C1")
+  expect picture(tab) == "ccbb/ccbb/..../...." and tab.is_enabled("Undo")
+}
+
+test "seasons that end after a missed save don't celebrate the other tab's plan" {
+  tab = open_tab("/")
+  plant_healthy(tab)
+  tab.click("Play the seasons")
+  miss_a_save(tab, field: "1")
+  wait(10s)
+  expect picture(tab) == "cc../cc../..ww/..ww" and tab.count(css(".harvest-home")) == 0
 }
 
 test "the game goes on if what's saved is nonsense, or nothing more can be saved" {

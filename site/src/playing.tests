@@ -1,6 +1,11 @@
 // Steps and questions that the page tests share.
+import json
 import test_tabs { BrowserTab, css }
-import ./grid { cells_of }
+import ./almanac
+import ./beds { Spot }
+import ./game { Game }
+import ./grid { Cell, cells_of }
+import ./records { Records }
 
 pub fn bed(number: Int) -> Text { css("#bed-{number}") }
 
@@ -59,3 +64,15 @@ pub fn play_to_end(tab: BrowserTab) {
 }
 
 pub fn summary(tab: BrowserTab) -> Text { tab.texts(css(".summary")).join("") }
+
+pub fn saved_text(tab: BrowserTab) -> Text { tab.stored(:local, "turning-field") else "\{}" }
+
+// Saves a plan for the first or second field, with just its wheat at C3, as another tab would. This
+// tab isn't told.
+pub fn miss_a_save(tab: BrowserTab, field: Str) {
+  entry = almanac.find(field) else panic("there's such a field")
+  var game = Game(entry, entry.field.start), records = json.decode<Records>(saved_text(tab))
+  expect game.put(wheat, Spot { handle: Cell { column: 2, row: 2 }, turns: 0 })
+  records.keep_plan(game)
+  tab.store(:local, "turning-field", json.encode(records), is_heard: false)
+}
