@@ -30,6 +30,9 @@ pub live warns = @saved.value.warns
 pub live loose_beds =
   List.filled_by(@field.beds.size, bed => bed).filter(bed => not @field.is_staked(bed))
 
+// A reload would bring back the plan that's on the screen.
+tested claim @plan == restore(@record.beds, @field)
+
 fn first_game() -> Game {
   first = almanac.chapter(1) else panic("there's a first field")
   Game(first, first.field.start)

@@ -2,7 +2,9 @@
 // step. These also give the tested claims in reaping.stet their odd orders of events.
 import random
 import test_tabs { BrowserTab, css, open_tab, wait }
-import ./playing { beans, bed, patch, plant_blighted, plant_healthy, summary, wheat }
+import ./playing {
+  beans, bed, miss_a_save, patch, plant_blighted, plant_healthy, saved_text, summary, wheat,
+}
 
 with test_tabs
 
@@ -83,9 +85,7 @@ fn looks_healthy(tab: BrowserTab) -> Bool {
   not has_bare_soil(tab) and (twice.contains("cbrw") or twice.contains("crbw"))
 }
 
-fn is_saved_as_won(tab: BrowserTab) -> Bool {
-  (tab.stored(:local, "turning-field") else "").contains(`"is_won":true`)
-}
+fn is_saved_as_won(tab: BrowserTab) -> Bool { saved_text(tab).contains(`"is_won":true`) }
 
 // Opening a tab is slow, so these are a few long sessions and not many generated ones.
 test "no session moves the stakes, plays bare soil or wins unfairly" {
@@ -146,4 +146,41 @@ test "a plan that's mended while its seasons play has to be played again" {
   tab.press("p")
   wait(20s)
   expect is_saved_as_won(tab)
+}
+
+// A tab in which most steps would save something: its seasons are playing, or else it has a bed in
+// hand, a move to undo and a move to redo.
+fn busy_tab(is_playing: Bool, browser: Str = "tab") -> BrowserTab {
+  tab = open_tab("/", browser: browser)
+  plant_healthy(tab)
+  if is_playing {
+    tab.press("p")
+  } else {
+    take_step(tab, :undo)
+    take_step(tab, :take_beans)
+  }
+
+  tab
+}
+
+test "no step saves anything over a plan that its tab hasn't seen" {
+  set_time_limit(120s)
+  tab = busy_tab(each(false, true))
+  miss_a_save(tab, field: "1")
+  unseen = saved_text(tab)
+  take_step(tab, each(Step.all))
+  wait(10s)
+  expect saved_text(tab) == unseen
+}
+
+test "a missed save of another field makes no difference to any step" {
+  set_time_limit(120s)
+  (is_playing, step) = (each(false, true), each(Step.all))
+  (behind, up_to_date) = (busy_tab(is_playing), busy_tab(is_playing, browser: "other"))
+  miss_a_save(behind, field: "2")
+  miss_a_save(up_to_date, field: "2")
+  up_to_date.store(:local, "turning-field", saved_text(up_to_date))
+  for tab in [behind, up_to_date] { take_step(tab, step) }
+  wait(10s)
+  expect behind.screen() == up_to_date.screen() and saved_text(behind) == saved_text(up_to_date)
 }
