@@ -57,7 +57,16 @@ fn follow_other_tab() {
   if restore(@record.beds, @field) != @plan { load_game(copy @entry.value) }
 }
 
+// News of another tab's save can come late, so this asks for it. Returns false if the plan has been
+// replaced, and then whatever the player meant for the old one has to be dropped.
+pub fn catch_up() -> Bool {
+  seen = copy @plan
+  @saved.read_again()
+  @plan == seen
+}
+
 pub fn change_plan(next: Game) {
+  if not catch_up() { return }
   @history.change(edit @game, game => game = copy next)
   settle()
 }
@@ -65,11 +74,11 @@ pub fn change_plan(next: Game) {
 pub fn clear() { change_plan(@game.cleared()) }
 
 pub fn undo_change() {
-  if @history.undo(edit @game) { settle() }
+  if catch_up() and @history.undo(edit @game) { settle() }
 }
 
 pub fn redo_change() {
-  if @history.redo(edit @game) { settle() }
+  if catch_up() and @history.redo(edit @game) { settle() }
 }
 
 // Brings everything else into line with a plan that has just changed.
@@ -80,8 +89,9 @@ fn settle() {
   @saved.change(it => it.keep_plan(changed))
 }
 
-// Returns false if the plan doesn't deserve it.
+// Returns false if the plan doesn't deserve it, or another tab has replaced it.
 pub fn record_win() -> Bool {
+  if not catch_up() { return false }
   played = copy @game
   @saved.change(it => it.record_win(played))
 }

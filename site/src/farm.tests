@@ -91,6 +91,16 @@ test "the game goes on if what's saved is nonsense, or nothing more can be saved
   expect picture(tab) == "ccbb/ccbb/wwrr/wwrr"
 }
 
+test "moves that couldn't be saved stay on the screen when another tab saves its own field" {
+  (first, second) = (open_tab("/"), open_tab("/?field=2"))
+  first.set_storage_full(true)
+  plant(first, wheat, "A3")
+  first.set_storage_full(false)
+  plant(second, 0, "A3")
+  plant(first, roots, "C3")
+  expect picture(first) == "cc../cc../wwrr/wwrr" and picture(second) == "..cc/..c./bb../b..."
+}
+
 test "a bed that's put back where it was leaves nothing to undo" {
   tab = open_tab("/")
   tab.click(bed(wheat))

@@ -8,6 +8,7 @@ import ./plan { Planting }
 import ./seasons
 
 pub fn give_hint() {
+  if not farm.catch_up() { return }
   hint = hint_for(farm.plan, farm.field) else {
     hand.let_go()
     hand.say("This plan is healthy. Play the seasons!")
