@@ -34,6 +34,14 @@ test "on a phone, a patch's history comes into view" {
   expect history.y + history.height <= 700.0
 }
 
+test "so it does on a phone that's held sideways" {
+  tab = open_tab("/?field=12")
+  tab.resize(844, 390)
+  tab.click(patch("A1"))
+  history = tab.bounding_box(css("#history"))
+  expect history.y + history.height <= 390.0
+}
+
 test "nothing that's done at random breaks the page" {
   set_time_limit(120s)
   open_tab("/?field=3").run_random_steps(60)
