@@ -42,6 +42,23 @@ test "so it does on a phone that's held sideways" {
   expect history.y + history.height <= 390.0
 }
 
+// The widths are those on either side of each change of layout, and this field has a tall shed.
+test "in every layout, all of a patch's history is on the screen once the patch is chosen" {
+  set_time_limit(120s)
+  tab = open_tab("/?field=wild-7-582")
+  for width in [340, 704, 705, 1056, 1057] {
+    for height in [360, 700] {
+      tab.resize(width, height)
+      for name in ["G7", "A1"] {
+        tab.click(patch(name))
+        history = tab.bounding_box(css("#history"))
+        expect 0.0 <= history.y and history.y + history.height <= F64(height)
+        tab.click("Close the history")
+      }
+    }
+  }
+}
+
 test "nothing that's done at random breaks the page" {
   set_time_limit(120s)
   open_tab("/?field=3").run_random_steps(60)
