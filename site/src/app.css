@@ -40,18 +40,22 @@ main {
   box-shadow: 0 2px 18px #0004;
 }
 
-/* On a tablet, the panels share one column beside the field. */
+/* On a tablet, the panels share one column beside the field. Each has its own place in main, since
+   an open history can rise no higher than the top of its parent. */
 @media (max-width: 66rem) {
   main {
-    grid-template: "intro intro" auto "middle shed" auto "middle right" 1fr / minmax(0, 36rem) minmax(17rem, 22rem);
+    grid-template: "intro intro" "middle shed" "middle rules" "middle report" "middle history" 1fr
+      / minmax(0, 36rem) minmax(17rem, 22rem);
     gap: 0.75rem 1rem;
   }
 
-  .left { display: contents }
+  .left, .right { display: contents }
   .intro { grid-area: intro }
   .shed-place { grid-area: shed }
   .middle { grid-area: middle; position: sticky; top: 0.5rem }
-  .right { grid-area: right }
+  .rules-place { grid-area: rules }
+  .report-place { grid-area: report }
+  .history-place { grid-area: history }
   .seasons { grid-template-columns: 1fr }
 }
 
@@ -67,12 +71,9 @@ main {
     gap: 0.6rem;
   }
 
-  .middle, .right { display: contents }
+  .middle { display: contents }
   .intro h2 { font-size: 1.5rem }
   .intro .note { font-size: 0.85rem; line-height: 1.3 }
   .field { grid-area: field }
   .seasons { grid-area: seasons }
-  .report-place { grid-area: report }
-  .rules-place { grid-area: rules }
-  .history-place { grid-area: history }
 }
