@@ -15,6 +15,14 @@ test "a whole field can be planted by the keyboard" {
   expect picture(tab) == "ccrr/ccrr/wwbb/wwbb"
 }
 
+test "N, the arrows and Enter plant a bed while the mouse rests on the field" {
+  tab = open_tab("/")
+  tab.click("Hint")
+  tab.hover(patch("C1"))
+  press_all(tab, "n down down enter")
+  expect picture(tab) == "cc../cc../wwbb/wwbb"
+}
+
 test "R and a right click each turn the bed in hand" {
   tab = open_tab("/?field=2")
   press_all(tab, "n r")
