@@ -23,6 +23,32 @@ test "N, the arrows and Enter plant a bed while the mouse rests on the field" {
   expect picture(tab) == "cc../cc../wwbb/wwbb"
 }
 
+type Taking = next_key | turn_key | from_shed | from_field | from_history
+
+test "however a key takes a bed, it's shown at the focus, and the arrows and Enter plant it" {
+  tab = open_tab("/")
+  plant(tab, wheat, "A3")
+  tab.click(patch("A3"))
+  tab.click(css("[role=tab]:first-child"))
+  taking = each(Taking.all)
+  is_mouse_on_field = each(true, false)
+  tab.hover(if is_mouse_on_field { patch("A3") } else { css("h1") })
+  match taking {
+    :next_key => tab.press("n")
+    :turn_key => {
+      if not is_mouse_on_field { tab.focus(patch("A3")) }
+      tab.press("r")
+    }
+    :from_shed => tab.press_in(bed(wheat), "enter")
+    :from_field => tab.press_in(patch("A3"), "enter")
+    :from_history => tab.press_in("Pick up its bed", "enter")
+  }
+
+  expect tab.is_focused(patch("A3")) and tab.count(css(".aimed")) == 1
+  press_all(tab, "right right right down enter")
+  expect tab.is_disabled("Turn bed") and not tab.name_of(patch("D4")).contains("bare")
+}
+
 test "R and a right click each turn the bed in hand" {
   tab = open_tab("/?field=2")
   press_all(tab, "n r")
