@@ -44,7 +44,10 @@ pub fn press(event: KeyEvent) {
 
 // With an empty hand, a key acts on the bed that's being pointed at.
 fn reach_for_bed() {
-  if hand.held is none and hand.pointed_at is some(soil) { hand.pick_up(soil) }
+  if hand.held is none and hand.pointed_at is some(soil) {
+    hand.pick_up(soil)
+    patches.take_focus()
+  }
 }
 
 fn take_next_bed() {
@@ -52,5 +55,5 @@ fn take_next_bed() {
   current = hand.held?.bed else -1
   bed = waiting.first_where(it => it > current) else (waiting.first() else return)
   hand.hold(hand.from_shed(bed))
-  if hand.pointed_at is none { patches.take_focus() }
+  patches.take_focus()
 }

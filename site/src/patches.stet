@@ -12,9 +12,12 @@ var cursor = Cell { column: 0, row: 0 }
 
 live tab_stop = if @cursor.is_inside(farm.side) { @cursor } else { Cell { column: 0, row: 0 } }
 
+// Someone who takes a bed by the keyboard is brought to the field, to put it down. If the mouse is
+// resting there, they start from its patch, since that's where the bed is shown.
 pub fn take_focus() {
-  Window.focus("patch-{@tab_stop.name()}")
-  hand.point_at(@tab_stop)
+  soil = hand.pointed_at else @tab_stop
+  Window.focus("patch-{soil.name()}")
+  hand.point_at(soil)
 }
 
 fn focus_on(soil: Cell) {

@@ -54,7 +54,6 @@ fn advice() -> Text {
   }
 }
 
-// Someone who takes a bed by the keyboard is brought to the field, to put it down.
 fn click_bed(event: PointerEvent, bed: Int) {
   if drag.is_real_click(event) { hand.click_bed(bed) }
   if event.click_count == 0 { patches.take_focus() }
