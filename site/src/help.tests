@@ -9,3 +9,13 @@ test "the help follows one patch through a healthy plan, and lists the keys" wit
   tab.click("Back to the field")
   expect tab.count(css("dialog")) == 0
 }
+
+// At some of these widths, one caption fits on a line while the others take two.
+test "on a phone, the example's four plans are square" with test_tabs {
+  tab = open_tab("/")
+  tab.click("How to play")
+  for width in 320..=400 by 20 {
+    tab.resize(width, 700)
+    expect tab.bounding_boxes(css(".example .thumbnail")).all(box => box.width == box.height)
+  }
+}
