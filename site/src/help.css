@@ -6,7 +6,7 @@ h3 { margin: 0 0 0.2rem; font-size: 1.1rem }
 .parts > * { flex: 1 15rem; font-size: 0.88rem }
 .parts > .words { flex: 3 22rem; display: grid; gap: 0.7rem; font-size: 0.95rem }
 
-.example { --thumbnail-size: 4rem; display: flex; margin: 0.3rem 0; padding: 0; list-style: none }
+.example { --thumbnail-size: 4rem; display: flex; align-items: start; margin: 0.3rem 0; padding: 0; list-style: none }
 .example li { display: grid; flex: 1; justify-items: center; gap: 0.3rem; margin: 0; font-size: 0.78rem; text-align: center }
 
 .ringed { position: relative; display: flex }
