@@ -1,4 +1,7 @@
 // Makes up a field from a seed. It starts from a healthy plan, so there's always an answer.
+//
+// An address has to give the same field for ever, so this draws only by `below`, `sample` and
+// `shuffle`, whose results Stet promises not to change.
 import random { Rng }
 import ./crops { Crop }
 import ./field { Field, Plot }
@@ -6,6 +9,9 @@ import ./grid { Cell, Side, Year, cells_of }
 import ./ground { Ground }
 
 const steps = [(1, 0), (0, 1), (-1, 0), (0, -1)].map(((column, row)) => Cell { column, row })
+
+// A bed is smaller than this only if it's hemmed in.
+const smallest_bed = 3
 const largest_bed = 6
 
 // A good mix takes about 50 tries on average, so the odds that a seed needs more than this are
@@ -50,10 +56,12 @@ fn cut_up(side: WildSide, edit rng: Rng) -> List<List<Cell>> {
   var free = cells_of(side), shapes = List<List<Cell>>()
   while not free.is_empty() {
     var shape: List<Cell> = [free.remove(0)]
-    for _ in 1..rng.between(3, min(side, largest_bed)) {
+    wanted_size = smallest_bed + rng.below(min(side, largest_bed) - smallest_bed + 1)
+    for _ in 1..wanted_size {
       // A cell that touches the shape twice is listed twice, which makes for blockier beds.
       edge = shape.flat_map(cell => steps.map(step => cell.plus(step))).filter(it => free.has(it))
-      next = rng.choice(edge) else break
+      if edge.is_empty() { break }
+      next = edge[rng.below(edge.size)]
       free.retain(cell => cell != next)
       shape.push(next)
     }
