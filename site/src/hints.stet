@@ -14,6 +14,15 @@ pub fn hint_for(plan: Plan, field: Field) -> Hint? {
     not plan.has_bed(planting.bed) and plan.has_room_for(planting.cells)
   }
 
+  // The page says that the player is on the right track, so there has to be a way on from there.
+  claim if result is some(:plant(planting)) {
+    any finished: Plan {
+      is_healthy(finished, field.ground)
+        and finished.plantings.starts_with(plan.plantings)
+        and finished.plantings.has(planting)
+    }
+  }
+
   claim if result is some(:lift(planting)) {
     plan.plantings.has(planting) and not field.is_staked(planting.bed)
   }
@@ -36,6 +45,12 @@ pub fn hint_for(plan: Plan, field: Field) -> Hint? {
 
 pub fn Hint.applied_to(self, game: Game) -> Game {
   claim identical(result.entry, game.entry)
+  claim match self {
+    :plant(planting) =>
+      result.plan.plantings.any(it => it.bed == planting.bed and it.spot == planting.spot)
+    :lift(planting) =>
+      game.entry.field.is_staked(planting.bed) or not result.plan.has_bed(planting.bed)
+  }
 
   // It changes no bed but the one that it names.
   spec bed = match self {
