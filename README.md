@@ -12,6 +12,20 @@ tried in Chromium.
     stet prove --thorough && stet test --thorough --scripts
     stet release        # writes the site to site/dist
 
+## Open questions for the owner
+
+The spec says nothing about saving. Each of these can cost a player some work.
+
+1. Should the list of fields show the wild ones that have been begun? Their plans and wins are
+   saved, but only the address leads back to a random field, or to an earlier day's.
+2. Should Clear ask first? Undo brings the plan back, but not after a reload or a visit to another
+   field.
+3. Should saves outlast a browser that's killed? It can lose up to a minute of them. Stet's
+   `:unsent` storage would keep them, but today's saves would have to be moved there.
+4. Should the page rescue the rest of a save that has one unreadable value, such as a bed with four
+   turns? It starts afresh without a word, and keeps the old text under "turning-field.unread". The
+   page writes no such value itself.
+
 ## How to play
 
 - Drag a bed from the shed, or choose it and then a patch. To turn it, choose it again, right-click
@@ -24,7 +38,8 @@ tried in Chromium.
 - A hint plants one bed, or takes up the first one that led to a dead end. Winning a field before
   you've ever had a hint on it earns a star.
 
-Plans and wins are saved in the browser. Each field has its own address, which you can share.
+Plans and wins are saved in the browser. Each field has its own address, which you can share. Two
+tabs on one field share its plan, and a move that's made on an out-of-date plan is dropped.
 
 ## The rules
 
@@ -58,8 +73,8 @@ that overflows.
   were staked. It has no beds but the field's own, each with its own crop and shape, turned and
   never flipped. So that's true of a won plan too. This is a claim of `Game`, which is what the page
   holds: a `Plan` by itself, such as one that a test makes up, knows nothing of any field.
-- A move is refused only if the bed is staked, would overlap another or would cross the fence, and
-  then nothing changes. Working out the spot from the pointer is only tested.
+- The rules refuse a move only if the bed is staked, would overlap another or would cross the fence,
+  and then nothing changes. Turning a click or a key into that move is only tested.
 
 **The harvest**
 
@@ -81,23 +96,27 @@ that overflows.
 
 - Only the step that ends the seasons can ask for a win to be recorded. It's recorded just if the
   plan is healthy, under that plan's own field, and earns a star just if no hint had been recorded
-  there. Saving a plan or a hint changes no win or star. That the page does ask, and records each
-  hint, is only tested. A win that's been written into the browser's storage by hand is believed.
+  there. It's only tested that this step comes just when the seasons have been played or skipped,
+  and that each hint is recorded.
+- Saving a plan or a hint changes no win or star. The proof starts from whatever was read from the
+  browser: a win that was written there by hand is believed, and an unreadable save has none.
 - A plan that's rebuilt from its saved beds has just the beds that it had, where they were. Their
   order, and the trip through JSON and the browser's storage, are only tested.
-- Whatever beds were saved, the rebuilt plan has the staked beds and nothing else that wasn't saved.
-  It leaves a saved bed out only if that's unknown, is planted already or has no room.
+- Whatever beds are read from a save, the rebuilt plan has the staked beds and nothing else that
+  wasn't saved. It leaves a saved bed out only if that's unknown, is planted already or has no room.
 
 **Hints and wild fields**
 
-- A hint adds a bed that has room, or takes up one that isn't staked, and changes no other. There's
-  no hint only if the plan is healthy. When the solver finishes a plan, it keeps your beds in place.
+- A hint adds a bed, or takes up one that isn't staked, and changes no other. If it adds one, some
+  healthy plan has that bed and all of yours, where they are.
+- A hint calls a plan healthy only if it is.
 - Making a wild field always ends, and gives one of the size that was asked for. The proof rests on
   a limit of 10,000 tries for a good mix of crops, after which it would panic.
 
 ## What's checked at run time
 
-- That a plan which the solver finishes is healthy, on every call. The search itself isn't proved.
+- That a plan which the solver finishes is healthy, on every call. The search itself isn't proved,
+  and a hint would panic if it found no answer even from the staked beds alone.
 - That a field's staked beds don't overlap, as the field is made.
 
 ## What's only tested
@@ -112,9 +131,12 @@ that overflows.
   empty and begun.
 - That hints lead to a win, and that the bed taken up is the first that led to a dead end.
 - That the crosses mark just the soil where a crop would cost a harvest.
-- That lifting a bed or changing the plan stops the seasons, and that only a healthy plan is
-  celebrated. These are `tested claim`s, checked after every event of every page test, including
-  long random sessions in two tabs.
+- That lifting a bed or changing the plan stops the seasons, that only a healthy plan is celebrated,
+  and that the plan on the screen is the one that's saved, or was to be if the storage is full.
+  These are `tested claim`s, checked after every event of every page test, including long random
+  sessions in two tabs.
+- That a tab which hasn't heard of another's save never writes over it. Browsers have no lock on
+  this storage, so two saves within a few milliseconds can still lose one.
 - Everything else on the page: the drawings, the wording of the report, the history, dragging,
   touch, keys, which plan an undo brings back, when things are saved, and two tabs at once.
 

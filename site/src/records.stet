@@ -9,7 +9,7 @@ import ./plan { Plan, Planting, the_rest_still_fit }
 
 pub data SavedBed { bed: u8, column: u8, row: u8, turns: Turns }
 
-// Only this file can change a record, so its claims cover all that the page saves.
+// Only this file can change a record, so its claims cover every change that the page makes to one.
 pub type Record {
   pub readonly beds: List<SavedBed> = [],
   pub readonly has_had_hint: Bool = false,
