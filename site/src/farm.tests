@@ -1,5 +1,7 @@
 import test_tabs { css, open_blank_tab, open_tab, wait }
-import ./playing { beans, bed, miss_a_save, patch, picture, plant, plant_healthy, roots, wheat }
+import ./playing {
+  beans, bed, miss_a_save, own_beds, patch, picture, plant, plant_healthy, roots, wheat,
+}
 
 with test_tabs
 
@@ -99,6 +101,44 @@ test "moves that couldn't be saved stay on the screen when another tab saves its
   plant(second, 0, "A3")
   plant(first, roots, "C3")
   expect picture(first) == "cc../cc../wwrr/wwrr" and picture(second) == "..cc/..c./bb../b..."
+}
+
+const unsaved_notice = "Your changes couldn't be saved on this device."
+
+test "once there's room, a move saves the whole plan, and keeps what another tab saved" {
+  (first, second) = (open_tab("/?field=8"), open_tab("/?field=2"))
+  first.click("Hint")
+  first.set_storage_full(true)
+  first.click("Hint")
+  expect first.is_visible(unsaved_notice)
+  first.set_storage_full(false)
+  second.click("Hint")
+  for _ in 0..2 { first.click("Hint") }
+  expect not first.is_visible(unsaved_notice)
+  for tab in [first, second] { tab.reload() }
+  expect own_beds(first) == 4 and own_beds(second) == 1
+}
+
+test "a plan that another tab has saved since wins over one that couldn't be saved" {
+  (first, second) = (open_tab("/?field=8"), open_tab("/?field=8"))
+  first.click("Hint")
+  first.set_storage_full(true)
+  first.click("Hint")
+  first.set_storage_full(false)
+  second.click("Clear")
+  expect own_beds(first) == 0
+  first.click("Hint")
+  for tab in [first, second] { tab.reload() }
+  expect own_beds(first) == 1 and own_beds(second) == 1
+}
+
+test "once there's room, a reload keeps the plan on the screen without another move" {
+  tab = open_tab("/")
+  tab.set_storage_full(true)
+  plant(tab, wheat, "A3")
+  tab.set_storage_full(false)
+  tab.reload()
+  expect picture(tab) == "cc../cc../ww../ww.."
 }
 
 test "a bed that's put back where it was leaves nothing to undo" {

@@ -32,6 +32,11 @@ pub fn picture(tab: BrowserTab, side: Int = 4) -> Text {
   rows.join("/")
 }
 
+// How many beds are on the field besides the staked ones.
+pub fn own_beds(tab: BrowserTab) -> Int {
+  tab.count(css(".plan .bed")) - tab.count(css(".plan .twine"))
+}
+
 pub fn advice(tab: BrowserTab) -> Text { tab.texts(css(".advice")).join("") }
 
 // In the first field, the beds in the shed are these.
