@@ -85,8 +85,8 @@ pub fn redo_change() {
 fn settle() {
   hand.let_go()
   reaping.forget()
-  changed = copy @game
-  @saved.change(it => it.keep_plan(changed))
+  (changed, now) = (copy @game, Clock.now())
+  @saved.change(it => it.keep_plan(changed, now.ms()))
 }
 
 // Returns false if the plan doesn't deserve it, or another tab has replaced it.

@@ -78,6 +78,6 @@ pub fn miss_a_save(tab: BrowserTab, field: Str) {
   entry = almanac.find(field) else panic("there's such a field")
   var game = Game(entry, entry.field.start), records = json.decode<Records>(saved_text(tab))
   expect game.put(wheat, Spot { handle: Cell { column: 2, row: 2 }, turns: 0 })
-  records.keep_plan(game)
+  records.keep_plan(game, now_ms: 0)
   tab.store(:local, "turning-field", json.encode(records), is_heard: false)
 }

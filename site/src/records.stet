@@ -12,6 +12,8 @@ pub data SavedBed { bed: u8, column: u8, row: u8, turns: Turns }
 // Only this file can change a record, so its claims cover every change that the page makes to one.
 pub type Record {
   pub readonly beds: List<SavedBed> = [],
+  // When the beds last changed, in milliseconds since 1970. Older saves don't say, and have 0.
+  pub readonly changed_at: Int = 0,
   pub readonly has_had_hint: Bool = false,
   pub readonly is_won: Bool = false,
   pub readonly is_won_unaided: Bool = false,
@@ -43,13 +45,27 @@ pub fn Records.of_field(self, id: Str) -> Record { @fields.get(id) else Record {
 
 pub fn Records.set_warns(edit self, is_on: Bool) { @warns = is_on }
 
-pub fn Records.keep_plan(edit self, game: Game) {
+pub fn Records.keep_plan(edit self, game: Game, now_ms: Int) {
   spec id = game.entry.id
-  claim @of_field(id)
-    == Record { ..old @of_field(id), beds: saved_beds(game.plan, game.entry.field) }
+  spec was = old @of_field(id)
+  spec planted = saved_beds(game.plan, game.entry.field)
+  claim @of_field(id) == Record { ..was, beds: planted, changed_at: @of_field(id).changed_at }
   claim differs_only_in(id, old self, self)
 
-  @fields.get_or_insert(game.entry.id, Record {}).beds = saved_beds(game.plan, game.entry.field)
+  // A plan that has changed is the newest of all, even if the clock has been put back.
+  claim if planted == was.beds {
+    identical(self, old self)
+  } else {
+    every other: Text { old @of_field(other).changed_at < @of_field(id).changed_at }
+  }
+
+  beds = saved_beds(game.plan, game.entry.field)
+  if beds == @of_field(game.entry.id).beds { return }
+  var latest = 0
+  for _, other in @fields { latest = max(latest, other.changed_at) }
+  edit record = @fields.get_or_insert(game.entry.id, Record {})
+  record.beds = beds
+  record.changed_at = max(now_ms, latest + 1)
 }
 
 pub fn Records.record_hint(edit self, id: Str) {

@@ -30,12 +30,20 @@ test "a win needs a healthy plan, and a star outlasts later hints and changes" {
   expect records.record_win(game)
   records.record_hint("1")
   records.record_hint("2")
-  records.keep_plan(game.cleared())
+  records.keep_plan(game.cleared(), now_ms: 0)
   expect records.record_win(finished("2")) and records.record_win(game)
 
   medals =
     ["1", "2", "3"].map(id => (records.of_field(id).is_won, records.of_field(id).is_won_unaided))
   expect medals == [(true, true), (true, false), (false, false)]
+}
+
+test "a plan is dated when it changes, and after all others even if the clock goes back" {
+  var records = Records()
+  records.keep_plan(finished("1"), now_ms: 500)
+  records.keep_plan(finished("2"), now_ms: 100)
+  records.keep_plan(finished("1"), now_ms: 900)
+  expect ["1", "2"].map(id => records.of_field(id).changed_at) == [500, 501]
 }
 
 type Place = Int where 0 <= it <= 6
@@ -49,7 +57,7 @@ test "any muddle of moves comes back through JSON, in the order that it was plan
   var game = Game(entry, entry.field.start), records = Records()
   for (bed, column, row, turns) in moves {
     _ = game.put(Int(bed) % entry.field.beds.size, Spot { handle: Cell { column, row }, turns })
-    records.keep_plan(game)
+    records.keep_plan(game, now_ms: 0)
   }
 
   loaded = json.decode<Records>(json.encode(records))
