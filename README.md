@@ -41,6 +41,11 @@ The spec says nothing about saving. Each of these can cost a player some work.
 Plans and wins are saved in the browser. Each field has its own address, which you can share. Two
 tabs on one field share its plan, and a move that's made on an out-of-date plan is dropped.
 
+If the browser's storage is full, a notice says so and the game goes on. Once there's room, the
+tab's next move saves all that was refused, on every field, and so does reloading or closing it.
+Whatever other tabs have saved meanwhile is kept. If one has saved a plan for the same field, that
+plan wins, and the hints, wins and stars of both tabs count.
+
 ## The rules
 
 | Rule | What it says |
@@ -150,7 +155,7 @@ It's all in site/src. A file's tests and styles are beside it.
 |-|-|
 | The rules, with no vars or views | crops, grid, beds, plan, ground, harvest, tally, foresight, aim, game, playthrough, records |
 | The puzzles, likewise | field, chapters, wild, almanac, solver, hints |
-| The state | farm, hand, drag, seasons, reaping, travel, keys |
+| The state | farm, saves, hand, drag, seasons, reaping, travel, keys |
 | The field | board, patches, marks, art, outline, thumbnail |
 | The rest of the page | app, shed, toolbar, years, rule_card, report, history, field_list, harvest_home, help |
 

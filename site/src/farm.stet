@@ -1,15 +1,13 @@
-// The field that's open, the player's plan for it, and all that's saved.
-import storage
+// The field that's open, and the player's plan for it.
 import extra/undo
 import ./almanac { Entry }
 import ./drag
 import ./game { Game }
 import ./hand
 import ./reaping
-import ./records { Records, restore }
+import ./records { restore }
+import ./saves
 import ./seasons
-
-live saved = storage.slot("turning-field", Records(), on.outside_change: follow_other_tab())
 
 pub var game: Game = first_game()
 var history = undo.History<Game>.new()
@@ -18,19 +16,19 @@ pub live entry = @game.entry
 pub live plan = @game.plan
 pub live field = @entry.field
 pub live side = @field.side()
-pub live records = @saved.value
+pub live records = saves.records
 pub live record = @records.of_field(@entry.id)
 pub live can_undo = @history.can_undo()
 pub live can_redo = @history.can_redo()
 
 // Whether failures are shown while the plan is being made, or only once their year is harvested.
-pub live warns = @saved.value.warns
+pub live warns = @records.warns
 
 // The beds that the player has to place, which is all of them but the staked ones.
 pub live loose_beds =
   List.filled_by(@field.beds.size, bed => bed).filter(bed => not @field.is_staked(bed))
 
-// A reload would bring back the plan that's on the screen.
+// The plan that's on the screen is the one that's saved, or will be once there's room.
 tested claim @plan == restore(@record.beds, @field)
 
 fn first_game() -> Game {
@@ -53,7 +51,7 @@ fn load_game(found: Entry) {
   reaping.forget()
 }
 
-fn follow_other_tab() {
+pub fn follow_other_tab() {
   if restore(@record.beds, @field) != @plan { load_game(copy @entry.value) }
 }
 
@@ -61,7 +59,7 @@ fn follow_other_tab() {
 // replaced, and then whatever the player meant for the old one has to be dropped.
 pub fn catch_up() -> Bool {
   seen = copy @plan
-  @saved.read_again()
+  saves.read_again()
   @plan == seen
 }
 
@@ -86,19 +84,19 @@ fn settle() {
   hand.let_go()
   reaping.forget()
   (changed, now) = (copy @game, Clock.now())
-  @saved.change(it => it.keep_plan(changed, now.ms()))
+  saves.change(it => it.keep_plan(changed, now.ms()))
 }
 
 // Returns false if the plan doesn't deserve it, or another tab has replaced it.
 pub fn record_win() -> Bool {
   if not catch_up() { return false }
   played = copy @game
-  @saved.change(it => it.record_win(played))
+  saves.change(it => it.record_win(played))
 }
 
 pub fn record_hint() {
   id = copy @entry.id
-  @saved.change(it => it.record_hint(id))
+  saves.change(it => it.record_hint(id))
 }
 
-pub fn set_warns(is_on: Bool) { @saved.change(it => it.set_warns(is_on)) }
+pub fn set_warns(is_on: Bool) { saves.change(it => it.set_warns(is_on)) }

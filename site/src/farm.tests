@@ -141,6 +141,50 @@ test "once there's room, a reload keeps the plan on the screen without another m
   expect picture(tab) == "cc../cc../ww../ww.."
 }
 
+test "a plan that's saved unheard wins over an unsaved one, and another field's costs no move" {
+  tab = open_tab("/")
+  tab.set_storage_full(true)
+  plant(tab, roots, "A3")
+  tab.set_storage_full(false)
+  (id, expected) = each(("1", "cc../cc../..ww/..ww"), ("2", "ccbb/ccbb/rr../rr.."))
+  miss_a_save(tab, field: id)
+  plant(tab, beans, "C1")
+  expect picture(tab) == expected
+  tab.reload()
+  tab.visit("/?field={id}")
+  expect own_beds(tab) == 1
+}
+
+test "making room by emptying the storage doesn't cost the plan on the screen" {
+  tab = open_tab("/")
+  plant(tab, wheat, "A3")
+  tab.set_storage_full(true)
+  plant(tab, roots, "C3")
+  tab.set_storage_full(false)
+  tab.store(:local, "turning-field", none)
+  plant(tab, beans, "C1")
+  tab.reload()
+  expect picture(tab) == "ccbb/ccbb/wwrr/wwrr"
+}
+
+test "a choice of warnings that couldn't be saved outlasts another tab's save" {
+  (first, second) = (open_tab("/"), open_tab("/?field=2"))
+  first.set_storage_full(true)
+  first.click("Warn me")
+  first.set_storage_full(false)
+  second.click("Hint")
+  first.click("Hint")
+  expect not first.is_checked("Warn me") and not second.is_checked("Warn me")
+}
+
+test "a save that can't be read is set aside, and not just written over" {
+  tab = open_blank_tab()
+  tab.store(:local, "turning-field", "nonsense")
+  tab.visit("/")
+  plant(tab, wheat, "A3")
+  expect tab.stored(:local, "turning-field.unread") == "nonsense"
+}
+
 test "a bed that's put back where it was leaves nothing to undo" {
   tab = open_tab("/")
   tab.click(bed(wheat))

@@ -96,6 +96,54 @@ pub fn Records.record_win(edit self, game: Game) -> Bool {
   true
 }
 
+// Whether `later` has a plan for this field that was saved after `earlier` was. A tab that still
+// runs an older version saves no times, and a storage that's been emptied has no plan at all.
+fn has_new_plan(id: Str, earlier: Records, later: Records) -> Bool {
+  record = later.fields.get(id) else return false
+  record.changed_at > earlier.of_field(id).changed_at or record.beds != earlier.of_field(id).beds
+}
+
+// The storage once held `base`. This tab has since made that into `mine` but couldn't save it, and
+// other tabs have saved `theirs`. If both have changed a field's plan, the saved one wins.
+pub fn merged(base: Records, mine: Records, theirs: Records) -> Records {
+  claim every id: Text { is_merged(id, result, base, mine, theirs) }
+  claim result.warns == if theirs.warns == base.warns { mine.warns } else { theirs.warns }
+
+  // Another tab's plan is never lost, and nor is this tab's unless it has been replaced.
+  claim every id, saved in theirs.fields {
+    if saved.beds != base.of_field(id).beds { result.of_field(id).beds == saved.beds }
+  }
+
+  claim every id: Text {
+    if theirs.of_field(id) == base.of_field(id) { result.of_field(id).beds == mine.of_field(id).beds }
+  }
+
+  var fields = copy mine.fields
+  for id, saved in theirs.fields {
+    own = mine.of_field(id)
+    winner = if has_new_plan(id, base, theirs) { saved } else { own }
+    fields[id] = Record {
+      ..winner,
+      has_had_hint: own.has_had_hint or saved.has_had_hint,
+      is_won: own.is_won or saved.is_won,
+      is_won_unaided: own.is_won_unaided or saved.is_won_unaided,
+    }
+  }
+
+  Records { fields, warns: if theirs.warns == base.warns { mine.warns } else { theirs.warns } }
+}
+
+// A field has the hints, wins and stars of both tabs and no others, and the plan of one of them.
+spec fn is_merged(id: Str, both: Records, base: Records, mine: Records, theirs: Records) -> Bool {
+  (record, own, saved) = (both.of_field(id), mine.of_field(id), theirs.of_field(id))
+  winner = if has_new_plan(id, base, theirs) { saved } else { own }
+  record.beds == winner.beds
+    and record.changed_at == winner.changed_at
+    and record.has_had_hint == (own.has_had_hint or saved.has_had_hint)
+    and record.is_won == (own.is_won or saved.is_won)
+    and record.is_won_unaided == (own.is_won_unaided or saved.is_won_unaided)
+}
+
 // Whether a saved bed names this planting's bed and spot.
 spec fn SavedBed.is_of(self, planting: Planting) -> Bool {
   planting.bed == @bed

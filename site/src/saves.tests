@@ -1,10 +1,8 @@
 // Two tabs on two fields, while the storage fills and empties, compared with a plain model after
 // each step. Both what the tabs show and what's in the storage have to agree with it.
-import json
 import random
 import test_tabs { BrowserTab, css, open_tab }
 import ./playing { own_beds, plant_healthy, play_to_end, saved_text }
-import ./records { Records }
 
 with test_tabs
 
@@ -102,9 +100,9 @@ test "whenever there's room, a tab saves all that it has, and loses none of the 
     take_step(steps[rng.below(steps.size)], tabs[actor], actor, edit model)
     for at, tab in tabs { expect own_beds(tab) == model.plan_in(at) }
 
-    records = json.decode<Records>(saved_text(tabs[0]))
+    stored = json.decode<Records>(saved_text(tabs[0]))
     for place in Place.all {
-      record = records.of_field(place.id)
+      record = stored.of_field(place.id)
       expect record.beds.size == (model.saved.plans.get(place) else 0)
       expect [record.has_had_hint, record.is_won, record.is_won_unaided]
         == Mark.all.map(mark => model.saved.marks.has((place, mark)))
