@@ -12,20 +12,6 @@ tried in Chromium.
     stet prove --thorough && stet test --thorough --scripts
     stet release        # writes the site to site/dist
 
-## Open questions for the owner
-
-The spec says nothing about saving. Each of these can cost a player some work.
-
-1. Should the list of fields show the wild ones that have been begun? Their plans and wins are
-   saved, but only the address leads back to a random field, or to an earlier day's.
-2. Should Clear ask first? Undo brings the plan back, but not after a reload or a visit to another
-   field.
-3. Should saves outlast a browser that's killed? It can lose up to a minute of them. Stet's
-   `:unsent` storage would keep them, but today's saves would have to be moved there.
-4. Should the page rescue the rest of a save that has one unreadable value, such as a bed with four
-   turns? It starts afresh without a word, and keeps the old text under "turning-field.unread". The
-   page writes no such value itself.
-
 ## How to play
 
 - Drag a bed from the shed, or choose it and then a patch. To turn it, choose it again, right-click
@@ -45,6 +31,29 @@ If the browser's storage is full, a notice says so and the game goes on. Once th
 tab's next move saves all that was refused, on every field, and so does reloading or closing it.
 Whatever other tabs have saved meanwhile is kept. If one has saved a plan for the same field, that
 plan wins, and the hints, wins and stars of both tabs count.
+
+### The list of fields
+
+"Fields" has a card for each of the twelve, and "0 of 12 won" counts only those. Under the buttons
+that make wild fields, there's a card for each wild or daily field that has a bed of yours planted,
+or that you've won.
+
+- A card pictures your plan in year 1, and marks each patch that's wet in any year.
+- A wild field's card also gives its size and number. A 6 × 6 whose number is a real date of eight
+  digits is a daily field, and gives that date instead, as in "7 January 2027".
+- The field whose plan changed last comes first. Opening a field, winning it or putting a bed back
+  where it was changes no plan. Fields from older saves come after the others.
+- Twelve are shown at first. "Show more" adds twelve, and moves the focus to the first of them.
+- A field that you've never won leaves the list when none of your beds is planted there. A hint
+  that you had there still counts against its star.
+
+### Limits
+
+- Clear doesn't ask first. Undo brings the plan back, but not after a reload or a visit to another
+  field.
+- A browser that's killed can lose its last minute of saves.
+- A save that can't be read isn't rescued, since the page never writes one. The page starts afresh,
+  and keeps the old text under "turning-field.unread".
 
 ## The rules
 
