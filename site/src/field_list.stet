@@ -60,7 +60,11 @@ view FieldCard(number: Int, on.choose) {
       on.choose()
     }
   >
-    <Thumbnail plan={restore(record.beds, entry.field)} ground={entry.field.ground} year={:first}/>
+    <Thumbnail
+      plan={restore(record.beds, entry.field)}
+      year={:first}
+      wet={entry.field.ground.ever_wet()}
+    />
     <span class="name">"{number}. {entry.name}"</span>
     if record.is_won {
       <span class="medal" class.is-gold={record.is_won_unaided}>

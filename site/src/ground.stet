@@ -17,3 +17,15 @@ pub fn Ground.wetness(self, cell: Cell, year: Year) -> Wetness {
     else => :dry
   }
 }
+
+pub fn Ground.wet_in(self, year: Year) -> List<Cell> {
+  claim every cell: Cell { result.has(cell) == (@wetness(cell, year) != :dry) }
+
+  @water.keys().filter(cell => @wetness(cell, year) != :dry)
+}
+
+pub fn Ground.ever_wet(self) -> List<Cell> {
+  claim every cell: Cell { result.has(cell) == any year: Year { @wetness(cell, year) != :dry } }
+
+  @water.keys()
+}

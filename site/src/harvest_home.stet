@@ -4,7 +4,6 @@ import widgets/dialog
 import ./art { CropIcon }
 import ./crops { Crop }
 import ./farm
-import ./ground { Ground }
 import ./reaping
 import ./tally { yield_of }
 import ./thumbnail { Thumbnail }
@@ -16,7 +15,7 @@ pub view HarvestHome() {
     aria-label="Harvest home"
     on.close={reaping.stop_celebrating()}
   >
-    <div class="wheel"><Thumbnail plan={farm.plan} ground={Ground {}} year={:first}/></div>
+    <div class="wheel"><Thumbnail plan={farm.plan} year={:first}/></div>
     <h2>"Harvest home!"</h2>
     <p>
       "Every patch of {farm.entry.name} stayed healthy, and this plan can go on turning for ever."

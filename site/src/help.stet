@@ -50,7 +50,7 @@ view Example() {
   <ol class="example" aria-label="What one patch grows">
     for year in Year.all {
       <li>
-        <span class="ringed"><Thumbnail plan={plan} ground={entry.field.ground} year={year}/></span>
+        <span class="ringed"><Thumbnail plan={plan} year={year}/></span>
         "Year {year.number}: {plan.crop_on(top_left, year)?.name else "bare"}"
       </li>
     }

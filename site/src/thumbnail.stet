@@ -1,11 +1,10 @@
-// A small picture of how a plan lies in one year, with a dot on each patch that's wet then.
+// A small picture of how a plan lies in one year, with a dot on each of the `wet` patches.
 import ./art { BedShape }
-import ./grid { Year }
-import ./ground { Ground }
+import ./grid { Cell, Year }
 import ./outline { cell_size, to_middle_of }
 import ./plan { Plan }
 
-pub view Thumbnail(plan: Plan, ground: Ground, year: Year) {
+pub view Thumbnail(plan: Plan, year: Year, wet: [Cell] = []) {
   live width = plan.side * cell_size
 
   <svg class="thumbnail" viewBox="0 0 {@width} {@width}" aria-hidden="true">
@@ -15,10 +14,6 @@ pub view Thumbnail(plan: Plan, ground: Ground, year: Year) {
     for planting in plan.plantings key planting.bed {
       <g class="crop-{planting.crop.name}"><BedShape cells={planting.soil_in(year, plan.side)}/></g>
     }
-    for cell, _ in ground.water key cell.name() {
-      if ground.wetness(cell, year) != :dry {
-        <circle class="wet" transform={to_middle_of(cell)} r="17"/>
-      }
-    }
+    for cell in wet key cell.name() { <circle class="wet" transform={to_middle_of(cell)} r="17"/> }
   </svg>
 }

@@ -18,7 +18,7 @@ pub view Years() {
     on.select={reaping.look_at(value)}
   >
     view label(year) {
-      <Thumbnail plan={farm.plan} ground={farm.field.ground} year={year}/>
+      <Thumbnail plan={farm.plan} year={year} wet={farm.field.ground.wet_in(year)}/>
       <span class="year-name">"Year {year.number}"</span>
       <Outcome year={year}/>
     }
