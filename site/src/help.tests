@@ -1,4 +1,5 @@
 import test_tabs { css, open_tab }
+import ./playing { patch, plant_healthy }
 
 test "the help follows one patch through a healthy plan, and lists the keys" with test_tabs {
   tab = open_tab("/")
@@ -8,6 +9,16 @@ test "the help follows one patch through a healthy plan, and lists the keys" wit
   expect tab.is_visible("Take the next bed")
   tab.click("Back to the field")
   expect tab.count(css("dialog")) == 0
+}
+
+test "the example isn't the first field's answer" with test_tabs {
+  tab = open_tab("/")
+  plant_healthy(tab)
+  tab.click("How to play")
+
+  // These are the patches whose beds come to the top left, year by year.
+  crops = ["A1", "A3", "C3", "C1"].map(name => "{tab.name_of(patch(name))[4..5]}")
+  expect tab.texts(css(".example li")).map(caption => "{caption[8..9]}") != crops
 }
 
 // At some of these widths, one caption fits on a line while the others take two.
