@@ -1,4 +1,7 @@
 import test_tabs { css, open_tab }
+import ./chapters { chapters }
+import ./field { Field }
+import ./outline { outline }
 import ./playing { patch, plant_healthy }
 
 test "the help follows one patch through a healthy plan, and lists the keys" with test_tabs {
@@ -19,6 +22,20 @@ test "the example isn't the first field's answer" with test_tabs {
   // These are the patches whose beds come to the top left, year by year.
   crops = ["A1", "A3", "C3", "C1"].map(name => "{tab.name_of(patch(name))[4..5]}")
   expect tab.texts(css(".example li")).map(caption => "{caption[8..9]}") != crops
+}
+
+test "none of the example's four pictures is an answer to any of the twelve" with test_tabs {
+  tab = open_tab("/")
+  tab.click("How to play")
+  for chapter in chapters {
+    puzzle = Field.drawn(chapter.picture)
+    for answer in solver.endings(puzzle.start, puzzle, 100) {
+      beds = answer.map(bed => ".crop-{bed.crop.name} .bed-top[d='{outline(bed.cells, 4)}']")
+      for year in Year.all {
+        expect beds.any(bed => tab.count(css(".example li:nth-child({year.number}) {bed}")) == 0)
+      }
+    }
+  }
 }
 
 // At some of these widths, one caption fits on a line while the others take two.
