@@ -1,13 +1,21 @@
 // How to play.
 import widgets/dialog
 import widgets/shortcuts
-import ./almanac
+import ./field { Field }
 import ./grid { Cell, Year }
 import ./keys
-import ./solver
 import ./thumbnail { Thumbnail }
 
 const top_left = Cell { column: 0, row: 0 }
+
+// Every bed is staked, so this field starts with its whole plan. Each of the farm's twelve has
+// roots, and this has none, so it answers none of them however it's turned.
+const example = Field.drawn("""
+  B1 B1 W1 W1
+  B1 B1 W1 W1
+  W2 W2 C1 C1
+  W2 W2 C1 C1
+  """)
 
 pub view Help(on.close) {
   <dialog.Dialog class="help" aria-label="How to play" on.close={on.close()}>
@@ -44,8 +52,7 @@ pub view Help(on.close) {
 
 // One plan in each of its years, with a ring round the same patch of soil.
 view Example() {
-  entry = almanac.chapter(1) else return
-  plan = solver.finish(entry.field.start, entry.field) else return
+  plan = example.start
 
   <ol class="example" aria-label="What one patch grows">
     for year in Year.all {

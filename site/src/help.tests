@@ -1,14 +1,17 @@
 import test_tabs { css, open_tab }
 import ./chapters { chapters }
-import ./field { Field }
+import ./harvest { is_healthy }
 import ./outline { outline }
 import ./playing { patch, plant_healthy }
+import ./solver
+
+expect is_healthy(example.start, example.ground)
 
 test "the help follows one patch through a healthy plan, and lists the keys" with test_tabs {
   tab = open_tab("/")
   tab.click("How to play")
   expect tab.texts(css(".example li"))
-    == ["Year 1: clover", "Year 2: wheat", "Year 3: roots", "Year 4: beans"]
+    == ["Year 1: beans", "Year 2: wheat", "Year 3: clover", "Year 4: wheat"]
   expect tab.is_visible("Take the next bed")
   tab.click("Back to the field")
   expect tab.count(css("dialog")) == 0
