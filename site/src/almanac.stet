@@ -1,4 +1,5 @@
 // Finds a field by its id, which is a number such as "3", or a wild field's such as "wild-5-1207".
+import time { Date }
 import ./chapters { chapters }
 import ./field { Field }
 import ./grid { Side }
@@ -6,15 +7,21 @@ import ./wild { WildSide }
 
 pub data Entry { id: Text, label: Text, name: Text, note: Text, field: Field }
 
+// What a wild field grows from.
+pub data Wild { side: WildSide, seed: Int }
+
+const daily_side = 6
 const wild_owners = ["Badger's", "Hare's", "Crow's", "Tinker's", "Widow's", "Drover's", "Otter's"]
 const wild_places = ["Acre", "Croft", "Furlong", "Lea", "Patch", "Garth", "Close", "Headland"]
 
 pub fn find(id: Str) -> Entry? {
-  match id.split('-').list() {
-    [number] => chapter(try number.to_int())
-    ["wild", side, seed] => wild_entry(try WildSide.of(try side.to_int()), try seed.to_int())
-    else => none
-  }
+  if Wild.from_id(id) is some(found) { return wild_entry(found.side, found.seed) }
+  chapter(try id.to_int())
+}
+
+pub fn Wild.from_id(id: Str) -> Wild? {
+  ["wild", side, seed] = id.split('-').list() else return none
+  Wild { side: try WildSide.of(try side.to_int()), seed: try seed.to_int() }
 }
 
 pub fn chapter(number: Int) -> Entry? {
@@ -30,6 +37,27 @@ pub fn chapter(number: Int) -> Entry? {
 }
 
 pub fn wild_id(side: Side, seed: Int) -> Text { "wild-{side}-{seed}" }
+
+// An address may spell its numbers in other ways, but a field is only saved under this one.
+pub fn is_wild_id(id: Str) -> Bool {
+  Wild.from_id(id) is some(found) and wild_id(found.side, found.seed) == id
+}
+
+pub fn daily_id(day: Date) -> Text {
+  wild_id(daily_side, Int(day.year) * 10_000 + Int(day.month) * 100 + day.day)
+}
+
+// The day that this is the field of, if any.
+fn Wild.day(self) -> Date? {
+  if @side != daily_side or not (10_000_000 <= @seed <= 99_999_999) { return none }
+  Date.of(@seed / 10_000, @seed / 100 % 100, @seed % 100)
+}
+
+// Names repeat, and this tells the fields apart.
+pub fn Wild.details(self) -> Text {
+  day = @day() else return "{@side} × {@side}, no. {@seed}"
+  "{@side} × {@side}, {day.day} {time.month_names[day.month - 1]} {day.year}"
+}
 
 fn wild_entry(side: WildSide, seed: Int) -> Entry {
   owner = wild_owners[seed.floor_mod(wild_owners.size)]

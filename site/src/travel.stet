@@ -3,12 +3,11 @@
 import locale
 import router
 import widgets/toasts
-import ./almanac { wild_id }
+import ./almanac { daily_id, wild_id }
 import ./chapters { chapters }
 import ./farm
 import ./grid { Side }
 
-const daily_side = 6
 const wild_seeds = 1_000_000
 
 live wanted_id = router.query("field")
@@ -41,7 +40,7 @@ pub fn go_wild(side: Side) { go_to(wild_id(side, Random.below(wild_seeds))) }
 // Everyone gets the same field on the same date.
 pub fn go_to_todays() {
   today = locale.local_date(Clock.now()) else panic("the clock gives a real date")
-  go_to(wild_id(daily_side, Int(today.year) * 10_000 + Int(today.month) * 100 + today.day))
+  go_to(daily_id(today))
 }
 
 // After the farm's last field, there are wild ones without end.
