@@ -4,6 +4,7 @@ header { display: flex; align-items: center; gap: 0.8rem }
 header h2 { margin: 0; font-size: 1.6rem }
 header .aside { flex: 1; text-align: end }
 h3 { margin: 1rem 0 0; font-size: 1.2rem }
+#begun h3 { margin-bottom: 0.4rem }
 p.aside { margin: 0.2rem 0 0.7rem }
 
 .fields {
@@ -28,6 +29,15 @@ p.aside { margin: 0.2rem 0 0.7rem }
 .field-card:hover { background: var(--paper) }
 .field-card[aria-current=true] { border-color: var(--primary) }
 .name { font-size: 0.8rem; font-weight: 600; line-height: 1.2; text-align: center }
+
+.details {
+  margin-top: -0.2rem;
+  color: var(--faint-ink);
+  font-size: 0.72rem;
+  line-height: 1.2;
+  text-align: center;
+  overflow-wrap: anywhere;
+}
 
 .medal {
   position: absolute;

@@ -1,7 +1,7 @@
 // The dialog in which the player chooses a field.
 import icons { Icon }
 import widgets/dialog
-import ./almanac
+import ./almanac { Entry, Wild }
 import ./chapters { chapters }
 import ./farm
 import ./records { restore }
@@ -21,7 +21,7 @@ pub view FieldList(on.close) {
       </button>
     </header>
     <div class="fields">
-      for number in 1..=chapters.size { <FieldCard number={number} on.choose={on.close()}/> }
+      for number in 1..=chapters.size { <ChapterCard number={number} on.choose={on.close()}/> }
     </div>
     <h3>"Wild fields"</h3>
     <p class="aside">"These are made up on the spot, and each has a healthy plan."</p>
@@ -45,11 +45,42 @@ pub view FieldList(on.close) {
         </button>
       }
     </div>
+    <BegunWildFields on.choose={on.close()}/>
   </dialog.Dialog>
 }
 
-view FieldCard(number: Int, on.choose) {
+view BegunWildFields(on.choose) {
+  live ids = farm.records.wild_fields()
+
+  if not @ids.is_empty() {
+    <section id="begun" aria-labelledby="begun-title">
+      <h3 id="begun-title">"Your wild fields"</h3>
+      <div class="fields">
+        for id in @ids { <WildCard id={id} on.choose={on.choose()}/> }
+      </div>
+    </section>
+  }
+}
+
+view ChapterCard(number: Int, on.choose) {
   entry = almanac.chapter(number) else return
+
+  <FieldCard entry={entry} on.choose={on.choose()}>
+    <span class="name">"{number}. {entry.name}"</span>
+  </FieldCard>
+}
+
+view WildCard(id: Str, on.choose) {
+  entry = almanac.find(id) else return
+  details = Wild.from_id(id)?.details() else return
+
+  <FieldCard entry={entry} on.choose={on.choose()}>
+    <span class="name">{entry.name}</span>
+    <span class="details">" {details}"</span>
+  </FieldCard>
+}
+
+view FieldCard(entry: Entry, children: view(), on.choose) {
   record = farm.records.of_field(entry.id)
 
   <button
@@ -65,7 +96,7 @@ view FieldCard(number: Int, on.choose) {
       year={:first}
       wet={entry.field.ground.ever_wet()}
     />
-    <span class="name">"{number}. {entry.name}"</span>
+    children()
     if record.is_won {
       <span class="medal" class.is-gold={record.is_won_unaided}>
         <Icon name={if record.is_won_unaided { icons.star } else { icons.check }}/>

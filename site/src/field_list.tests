@@ -1,6 +1,8 @@
-import test_tabs { BrowserTab, css, open_tab }
+import test_tabs { BrowserTab, css, open_tab, wait }
 import ./grid { Side, Year, cells_of }
 import ./outline { to_middle_of }
+import ./playing { bed, own_beds, patch, plant, play_to_end }
+import ./solver
 
 with test_tabs
 
@@ -34,4 +36,113 @@ test "every card marks just the patches that are wet in some year" {
     expect wet_patches(tab, ".field-card:nth-child({number})", field.side())
       == wet.map(cell => cell.name()).join(" ")
   }
+}
+
+// What the wild fields' cards say, in order.
+fn wild_cards(tab: BrowserTab) -> List<Text> {
+  tab.click("Fields")
+  cards = tab.texts(css("#begun .field-card"))
+  expect tab.is_visible("Your wild fields") == not cards.is_empty()
+  tab.click("Close")
+  cards
+}
+
+fn choose_card(tab: BrowserTab, place: Int) {
+  tab.click("Fields")
+  tab.click(css("#begun .field-card:nth-child({place})"))
+}
+
+fn begin(tab: BrowserTab, id: Str) {
+  tab.visit("/?field={id}")
+  tab.click("Hint")
+}
+
+fn win_by_hand(tab: BrowserTab, id: Str) {
+  field = (almanac.find(id) else panic("there's such a field")).field
+  answer = solver.finish(field.start, field) else panic("it has an answer")
+  for planting in answer.plantings.filter(it => not field.is_staked(it.bed)) {
+    plant(tab, planting.bed, planting.spot.handle.name(), turns: planting.spot.turns)
+  }
+
+  play_to_end(tab)
+  tab.click("Stay and look")
+}
+
+const lea = "Tinker's Lea 7 × 7, no. 3"
+const headland = "Tinker's Headland 5 × 5, no. 1207"
+
+test "begun wild fields are listed with the latest to change first, and open with their plans" {
+  tab = open_tab("/?field=wild-4-7")
+  expect wild_cards(tab) == []
+  begin(tab, "wild-5-1207")
+  begin(tab, "wild-7-3")
+  tab.reload()
+  expect wild_cards(tab) == [lea, headland]
+  choose_card(tab, 2)
+  expect tab.address() == "/?field=wild-5-1207" and own_beds(tab) == 1
+  expect wild_cards(tab) == [lea, headland]
+  tab.click("Hint")
+  expect wild_cards(tab) == [headland, lea]
+}
+
+test "a wild field's card has its plan and all of its water, and is marked if it's open" {
+  tab = open_tab("/")
+  begin(tab, "wild-7-3")
+  begin(tab, "wild-5-01207")
+  tab.click("Fields")
+  expect tab.texts(css(".field-card[aria-current=true]")) == [headland]
+  expect tab.count(css("#begun .field-card:first-child .bed-top")) == 2
+  expect wet_patches(tab, "#begun .field-card:first-child", 5) == "A2 D2 D4 C5"
+}
+
+test "a bed that goes from the shed straight back to it doesn't change the order" {
+  tab = open_tab("/")
+  begin(tab, "wild-5-1207")
+  begin(tab, "wild-7-3")
+  choose_card(tab, 2)
+  tab.press("n")
+  tab.click("To the shed")
+  expect wild_cards(tab) == [lea, headland]
+}
+
+test "a cleared field leaves the list, but its hint still costs the star" {
+  tab = open_tab("/")
+  begin(tab, "wild-7-3")
+  tab.click("Clear")
+  expect wild_cards(tab) == []
+  tab.click("Undo")
+  expect wild_cards(tab) == [lea]
+  tab.click("Clear")
+  win_by_hand(tab, "wild-7-3")
+  expect wild_cards(tab) == ["{lea} won"]
+}
+
+test "a won field stays in the list when it's cleared, and isn't counted among the twelve" {
+  tab = open_tab("/?field=wild-4-7")
+  win_by_hand(tab, "wild-4-7")
+  tab.click("Clear")
+  expect wild_cards(tab) == ["Badger's Headland 4 × 4, no. 7 won without hints"]
+  tab.click("Fields")
+  expect tab.texts(css("#won")) == ["0 of 12 won"] and tab.count(css("#begun .is-gold")) == 1
+}
+
+test "only a 6 × 6 whose number is a date gives that date" {
+  tab = open_tab("/")
+  for id in ["wild-5-20270107", "wild-6-20271301", "wild-6-20270107"] { begin(tab, id) }
+  tab.click("Fields")
+  expect tab.texts(css(".details"))
+    == ["6 × 6, 7 January 2027", "6 × 6, no. 20271301", "5 × 5, no. 20270107"]
+  expect tab.texts(css("#begun .field-card:first-child .name")) == ["Widow's Lea"]
+}
+
+test "a plan that's saved late is listed by when it changed" {
+  (first, second) = (open_tab("/?field=wild-7-3"), open_tab("/?field=wild-5-1207"))
+  first.set_storage_full(true)
+  for _ in 0..2 { first.click("Hint") }
+  first.set_storage_full(false)
+  wait(1s)
+  second.click("Hint")
+  expect wild_cards(first) == [headland, lea] and wild_cards(second) == [headland]
+  first.click("Warn me")
+  expect wild_cards(second) == [headland, lea]
 }

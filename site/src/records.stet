@@ -1,5 +1,6 @@
 // What's kept in the browser about each field, and how a plan is rebuilt from it.
 import json { Json }
+import ./almanac { is_wild_id }
 import ./beds { Spot }
 import ./field { Field, a_spot_settles_a_planting, is_one_of }
 import ./game { Game }
@@ -42,6 +43,25 @@ pub Records is Json
 pub fn Records.new() -> Records { Records {} }
 
 pub fn Records.of_field(self, id: Str) -> Record { @fields.get(id) else Record {} }
+
+// The ids of the wild and daily fields that are begun or won, with the latest to change first.
+pub fn Records.wild_fields(self) -> List<Text> {
+  claim every id: Text {
+    is_listed = is_wild_id(id) and (@of_field(id).beds.size > 0 or @of_field(id).is_won)
+    result.count(it => it == id) == if is_listed { 1 } else { 0 }
+  }
+
+  claim every at in 1..result.size {
+    @of_field(result[at - 1]).changed_at >= @of_field(result[at]).changed_at
+  }
+
+  ids = @fields.keys().filter(id => is_wild_id(id) and @of_field(id).is_begun_or_won())
+
+  // Fields from older saves all have the same time, and their ids keep them in a steady order.
+  ids.sorted().sorted_by(id => -@of_field(id).changed_at)
+}
+
+fn Record.is_begun_or_won(self) -> Bool { not @beds.is_empty() or @is_won }
 
 pub fn Records.set_warns(edit self, is_on: Bool) { @warns = is_on }
 
@@ -115,7 +135,9 @@ pub fn merged(base: Records, mine: Records, theirs: Records) -> Records {
   }
 
   claim every id: Text {
-    if theirs.of_field(id) == base.of_field(id) { result.of_field(id).beds == mine.of_field(id).beds }
+    if theirs.of_field(id) == base.of_field(id) {
+      result.of_field(id).beds == mine.of_field(id).beds
+    }
   }
 
   var fields = copy mine.fields

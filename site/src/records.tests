@@ -46,6 +46,23 @@ test "a plan is dated when it changes, and after all others even if the clock go
   expect ["1", "2"].map(id => records.of_field(id).changed_at) == [500, 501]
 }
 
+test "wild fields are listed once if they're begun or won, and those from older saves come last" {
+  begun = `{"beds": [{"bed": 0, "column": 1, "row": 1, "turns": 0}]}`
+  older = [
+    ("wild-5-2", begun), ("wild-5-02", begun), ("wild-9-2", begun), ("3", begun),
+    ("wild-4-1", `{"is_won": true}`), ("wild-4-2", `{"has_had_hint": true}`),
+  ]
+
+  fields = older.map(((id, record)) => "\"{id}\": {record}").join(", ")
+  var records = json.decode<Records>("\{\"fields\": \{{fields}}}")
+  expect records.wild_fields() == ["wild-4-1", "wild-5-2"]
+  for id in ["wild-4-8", "wild-4-9", "1", "wild-4-7"] { records.keep_plan(finished(id), now_ms: 0) }
+  records.keep_plan(finished("wild-4-9").cleared(), now_ms: 0)
+  records.record_hint("wild-4-8")
+  expect records.record_win(finished("wild-4-8"))
+  expect records.wild_fields() == ["wild-4-7", "wild-4-8", "wild-4-1", "wild-5-2"]
+}
+
 type Place = Int where 0 <= it <= 6
 
 // A hint goes by the order of the beds, which the proofs leave out.
