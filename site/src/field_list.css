@@ -54,3 +54,5 @@ p.aside { margin: 0.2rem 0 0.7rem }
 }
 
 .medal.is-gold { background: #f2c130; color: #5a3d00 }
+
+.more { display: flex; margin: 0.6rem auto 0 }

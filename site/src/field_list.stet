@@ -8,6 +8,8 @@ import ./records { restore }
 import ./thumbnail { Thumbnail }
 import ./travel
 
+const cards_at_a_time = 12
+
 pub view FieldList(on.close) {
   live won =
     List.filled_by(chapters.size, at => "{at + 1}").count(id => farm.records.of_field(id).is_won)
@@ -49,15 +51,28 @@ pub view FieldList(on.close) {
   </dialog.Dialog>
 }
 
+// A card has to grow its field from the seed, so only a few are drawn at a time.
 view BegunWildFields(on.choose) {
+  var most_cards = cards_at_a_time
   live ids = farm.records.wild_fields()
+
+  // The button is pushed down or goes away, so the focus moves to the first of the new cards.
+  fn show_more() {
+    if @ids.get(@most_cards) is some(id) { Window.focus("card-{id}") }
+    @most_cards += cards_at_a_time
+  }
 
   if not @ids.is_empty() {
     <section id="begun" aria-labelledby="begun-title">
       <h3 id="begun-title">"Your wild fields"</h3>
       <div class="fields">
-        for id in @ids { <WildCard id={id} on.choose={on.choose()}/> }
+        for id in @ids[..min(@most_cards, @ids.size)] {
+          <WildCard id={id} on.choose={on.choose()}/>
+        }
       </div>
+      if @ids.size > @most_cards {
+        <button class="more" on.click={show_more()}>"Show more"</button>
+      }
     </section>
   }
 }
@@ -84,6 +99,7 @@ view FieldCard(entry: Entry, children: view(), on.choose) {
   record = farm.records.of_field(entry.id)
 
   <button
+    id="card-{entry.id}"
     class="plain field-card"
     aria-current={entry.id == farm.entry.id}
     on.click={

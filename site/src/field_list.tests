@@ -1,7 +1,10 @@
-import test_tabs { BrowserTab, css, open_tab, wait }
+import json
+import test_tabs { BrowserTab, css, open_blank_tab, open_tab, wait }
+import ./almanac { wild_id }
 import ./grid { Side, Year, cells_of }
 import ./outline { to_middle_of }
 import ./playing { bed, own_beds, patch, plant, play_to_end }
+import ./records { saved_beds }
 import ./solver
 
 with test_tabs
@@ -145,4 +148,69 @@ test "a plan that's saved late is listed by when it changed" {
   expect wild_cards(first) == [headland, lea] and wild_cards(second) == [headland]
   first.click("Warn me")
   expect wild_cards(second) == [headland, lea]
+}
+
+// A tab with a bed planted on each of these fields, saved as it was before plans had times.
+fn tab_with_older_save(ids: [Text]) -> BrowserTab {
+  saves = ids.map(id => {
+    field = (almanac.find(id) else panic("there's such a field")).field
+    answer = solver.finish(field.start, field) else panic("it has an answer")
+    beds = json.encode(saved_beds(answer, field).first() else panic("it has a loose bed"))
+    "\"{id}\":\{\"beds\":[{beds}]," + `"has_had_hint":true,"is_won":false,"is_won_unaided":false}`
+  })
+
+  tab = open_blank_tab()
+  tab.store(:local, "turning-field", `{"fields":{` + saves.join(",") + `},"warns":true}`)
+  tab.visit("/")
+  tab
+}
+
+// Opens the list, and presses "Show more" until it goes.
+fn all_wild_cards(tab: BrowserTab, total: Int) -> List<Text> {
+  tab.click("Fields")
+  for shown in 12..total by 12 {
+    expect tab.count(css("#begun .field-card")) == shown
+    tab.click("Show more")
+  }
+
+  cards = tab.texts(css("#begun .field-card"))
+  expect cards.size == total and Set.of(cards).size == total and not tab.is_visible("Show more")
+  cards
+}
+
+test "an older save's fields are shown twelve at a time, and keep their order" {
+  total = each(12, 24, 30)
+  tab = tab_with_older_save(List.filled_by(total, seed => wild_id(4, seed)))
+  before = all_wild_cards(tab, total)
+  tab.click(css("#begun .field-card:last-child"))
+  expect own_beds(tab) == 1
+  tab.click("Hint")
+  tab.reload()
+  expect all_wild_cards(tab, total) == before[total - 1..] + before[..total - 1]
+}
+
+test "the list works by keyboard, and \"Show more\" leads to the first new card" {
+  tab = tab_with_older_save(List.filled_by(14, at => wild_id(4, 10 + at)))
+  tab.click("Fields")
+  tab.focus(css("#card-wild-4-21"))
+  tab.press("tab")
+  expect tab.is_focused("Show more")
+  tab.press("enter")
+  expect tab.is_focused(css("#card-wild-4-22"))
+  tab.press("tab")
+  tab.press("enter")
+  expect tab.address() == "/?field=wild-4-23" and own_beds(tab) == 1
+}
+
+test "on a phone, the list fits the screen and its last card can be chosen" {
+  set_time_limit(120s)
+  tab = tab_with_older_save(List.filled_by(13, at => wild_id(4, Int.max_value() - at)))
+  tab.resize(320, 600)
+  tab.click("Fields")
+  tab.click("Show more")
+  expect not tab.overflows_horizontally(css("dialog"))
+  boxes = tab.bounding_boxes(css("#begun .details"))
+  expect boxes.size == 13 and boxes.all(box => 0.0 <= box.x and box.x + box.width <= 320.0)
+  tab.click(css("#begun .field-card:last-child"))
+  expect tab.address() == "/?field=wild-4-9223372036854775807"
 }
