@@ -53,10 +53,9 @@ fn Wild.day(self) -> Date? {
   Date.of(@seed / 10_000, @seed / 100 % 100, @seed % 100)
 }
 
-// Names repeat, and this tells the fields apart.
-pub fn Wild.details(self) -> Text {
-  day = @day() else return "{@side} × {@side}, no. {@seed}"
-  "{@side} × {@side}, {day.day} {time.month_names[day.month - 1]} {day.year}"
+pub fn Wild.number_or_date(self) -> Text {
+  day = @day() else return "no. {@seed}"
+  "{day.day} {time.month_names[day.month - 1]} {day.year}"
 }
 
 fn wild_entry(side: WildSide, seed: Int) -> Entry {

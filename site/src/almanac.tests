@@ -24,22 +24,22 @@ test "an id that's made up finds nothing" {
   expect find(each("", "0", "13", "-1", "wild", "wild-3-1", "wild-8-1", "wild-5-x")) is none
 }
 
-fn details_of(id: Str) -> Text {
-  (Wild.from_id(id) else panic("it's a wild field's")).details()
+fn number_or_date_of(id: Str) -> Text {
+  (Wild.from_id(id) else panic("it's a wild field's")).number_or_date()
 }
 
-test details_of {
-  "wild-7-3"         => "7 × 7, no. 3"
-  "wild-6-20270107"  => "6 × 6, 7 January 2027"
-  "wild-6-20280229"  => "6 × 6, 29 February 2028"
-  "wild-6-10000101"  => "6 × 6, 1 January 1000"
-  "wild-6-99991231"  => "6 × 6, 31 December 9999"
-  "wild-6-20270229"  => "6 × 6, no. 20270229"
-  "wild-6-20271301"  => "6 × 6, no. 20271301"
-  "wild-6-20270100"  => "6 × 6, no. 20270100"
-  "wild-6-9991231"   => "6 × 6, no. 9991231"
-  "wild-6-100000101" => "6 × 6, no. 100000101"
-  "wild-5-20270107"  => "5 × 5, no. 20270107"
+test number_or_date_of {
+  "wild-7-3"         => "no. 3"
+  "wild-6-20270107"  => "7 January 2027"
+  "wild-6-20280229"  => "29 February 2028"
+  "wild-6-10000101"  => "1 January 1000"
+  "wild-6-99991231"  => "31 December 9999"
+  "wild-6-20270229"  => "no. 20270229"
+  "wild-6-20271301"  => "no. 20271301"
+  "wild-6-20270100"  => "no. 20270100"
+  "wild-6-9991231"   => "no. 9991231"
+  "wild-6-100000101" => "no. 100000101"
+  "wild-5-20270107"  => "no. 20270107"
 }
 
 test "a day's field gives that day back" (days_on: u16) {

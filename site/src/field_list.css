@@ -39,6 +39,9 @@ p.aside { margin: 0.2rem 0 0.7rem }
   overflow-wrap: anywhere;
 }
 
+/* On a narrow card, the line breaks before the number or the date, and not in the middle of it. */
+.details span { display: inline-block }
+
 .medal {
   position: absolute;
   top: 0.2rem;

@@ -87,11 +87,11 @@ view ChapterCard(number: Int, on.choose) {
 
 view WildCard(id: Str, on.choose) {
   entry = almanac.find(id) else return
-  details = Wild.from_id(id)?.details() else return
+  wild = Wild.from_id(id) else return
 
   <FieldCard entry={entry} on.choose={on.choose()}>
     <span class="name">{entry.name}</span>
-    <span class="details">" {details}"</span>
+    <span class="details">" {wild.side} × {wild.side}, " <span>{wild.number_or_date()}</span></span>
   </FieldCard>
 }
 
