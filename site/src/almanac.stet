@@ -43,6 +43,12 @@ pub fn is_wild_id(id: Str) -> Bool {
   Wild.from_id(id) is some(found) and wild_id(found.side, found.seed) == id
 }
 
+// So whichever wild field an address opens, its plan is saved under an id that can be listed.
+pub proof fn a_wild_id_reads_back(side: WildSide, seed: Int) {
+  require seed >= 0
+  claim is_wild_id(wild_id(side, seed))
+}
+
 pub fn daily_id(day: Date) -> Text {
   wild_id(daily_side, Int(day.year) * 10_000 + Int(day.month) * 100 + day.day)
 }

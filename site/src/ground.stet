@@ -25,7 +25,9 @@ pub fn Ground.wet_in(self, year: Year) -> List<Cell> {
 }
 
 pub fn Ground.ever_wet(self) -> List<Cell> {
-  claim every cell: Cell { result.has(cell) == any year: Year { @wetness(cell, year) != :dry } }
+  claim every cell: Cell {
+    result.has(cell) == any year: Year { @wetness(cell, year) != :dry }
+  }
 
   @water.keys()
 }

@@ -48,14 +48,22 @@ pub fn Records.of_field(self, id: Str) -> Record { @fields.get(id) else Record {
 pub fn Records.wild_fields(self) -> List<Text> {
   claim every id: Text {
     is_listed = is_wild_id(id) and (@of_field(id).beds.size > 0 or @of_field(id).is_won)
-    result.count(it => it == id) == if is_listed { 1 } else { 0 }
+    result.count_of(id) == if is_listed { 1 } else { 0 }
   }
 
   claim every at in 1..result.size {
     @of_field(result[at - 1]).changed_at >= @of_field(result[at]).changed_at
   }
 
-  ids = @fields.keys().filter(id => is_wild_id(id) and @of_field(id).is_begun_or_won())
+  var ids = List<Text>()
+  for id, record in @fields {
+    invariant every other: Text {
+      is_listed = not _rest.has(other) and is_wild_id(other) and @of_field(other).is_begun_or_won()
+      ids.count_of(other) == if is_listed { 1 } else { 0 }
+    }
+
+    if is_wild_id(id) and record.is_begun_or_won() { ids.push(id) }
+  }
 
   // Fields from older saves all have the same time, and their ids keep them in a steady order.
   ids.sorted().sorted_by(id => -@of_field(id).changed_at)

@@ -14,6 +14,8 @@ pub view Thumbnail(plan: Plan, year: Year, wet: [Cell] = []) {
     for planting in plan.plantings key planting.bed {
       <g class="crop-{planting.crop.name}"><BedShape cells={planting.soil_in(year, plan.side)}/></g>
     }
-    for cell in wet key cell.name() { <circle class="wet" transform={to_middle_of(cell)} r="17"/> }
+    for cell in wet key cell.name() {
+      <circle class="wet" transform={to_middle_of(cell)} r="17"/>
+    }
   </svg>
 }
