@@ -1,6 +1,7 @@
 import test_tabs { css, open_blank_tab, open_tab, wait }
 import ./playing {
-  beans, bed, miss_a_save, own_beds, patch, picture, plant, plant_healthy, roots, wheat,
+  beans, bed, miss_a_save, own_beds, patch, picture, plant, plant_healthy, play_to_end, roots,
+  wheat,
 }
 
 with test_tabs
@@ -175,6 +176,26 @@ test "a choice of warnings that couldn't be saved outlasts another tab's save" {
   second.click("Hint")
   first.click("Hint")
   expect not first.is_checked("Warn me") and not second.is_checked("Warn me")
+}
+
+test "a hint or a star that couldn't be saved outlasts another tab's plan for the field" {
+  (first, second) = (open_tab("/"), open_tab("/"))
+  has_hint = each(false, true)
+  first.set_storage_full(true)
+  if has_hint { first.click("Hint") }
+  plant_healthy(first)
+  play_to_end(first)
+  first.set_storage_full(false)
+  plant(second, beans, "A3")
+  first.reload()
+  expect picture(first) == "cc../cc../bb../bb.."
+  second.click("Clear")
+  plant_healthy(second)
+  second.click("Fields")
+  expect second.texts(css(".medal")) == [if has_hint { "won" } else { "won without hints" }]
+  second.click("Close")
+  play_to_end(second)
+  expect second.is_visible("Won without hints") == not has_hint
 }
 
 test "a save that can't be read is set aside, and not just written over" {

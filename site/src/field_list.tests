@@ -189,6 +189,14 @@ test "an older save's fields are shown twelve at a time, and keep their order" {
   expect all_wild_cards(tab, total) == before[total - 1..] + before[..total - 1]
 }
 
+test "with a thousand fields saved, only twelve are drawn at first" {
+  saves = List.filled_by(1000, seed => "\"{wild_id(7, seed)}\":" + `{"is_won":true}`)
+  tab = open_blank_tab()
+  tab.store(:local, "turning-field", `{"fields":{` + saves.join(",") + "}}")
+  tab.visit("/")
+  expect wild_cards(tab).size == 12
+}
+
 test "the list works by keyboard, and \"Show more\" leads to the first new card" {
   tab = tab_with_older_save(List.filled_by(14, at => wild_id(4, 10 + at)))
   tab.click("Fields")
