@@ -52,6 +52,7 @@ or that you've won.
 - Clear doesn't ask first. Undo brings the plan back, but not after a reload or a visit to another
   field.
 - A browser that's killed can lose its last minute of saves.
+- Moves that a full storage refused are lost if the tab is closed or reloaded while it's still full.
 - A save that can't be read isn't rescued, since the page never writes one. The page starts afresh,
   and keeps the old text under "turning-field.unread".
 
@@ -114,10 +115,23 @@ that overflows.
   and that each hint is recorded.
 - Saving a plan or a hint changes no win or star. The proof starts from whatever was read from the
   browser: a win that was written there by hand is believed, and an unreadable save has none.
+- When work that a full storage refused is merged with what other tabs have saved, each field has
+  the hints, wins and stars of both, and no others. A plan that another tab has changed is kept, and
+  so is this tab's plan for a field that no other has touched. When the page merges and saves, and
+  what it takes to have been in the storage before, are only tested.
 - A plan that's rebuilt from its saved beds has just the beds that it had, where they were. Their
   order, and the trip through JSON and the browser's storage, are only tested.
 - Whatever beds are read from a save, the rebuilt plan has the staked beds and nothing else that
   wasn't saved. It leaves a saved bed out only if that's unknown, is planted already or has no room.
+
+**The list of fields**
+
+- The list that the wild cards are drawn from has each wild or daily field that has a saved bed or a
+  win, just once, and nothing else. Any wild field's id is one that it takes.
+- It's in order of when the plans changed, latest first. Saving a changed plan makes it later than
+  every other that the tab knows of. Saving the same plan again, a hint or a win changes no time.
+- The patches that a card is given to mark are just those that are wet in some year. For a small
+  plan under the field, they're just those that are wet in its own.
 
 **Hints and wild fields**
 
@@ -151,6 +165,11 @@ that overflows.
   sessions in two tabs.
 - That a tab which hasn't heard of another's save never writes over it. Browsers have no lock on
   this storage, so two saves within a few milliseconds can still lose one.
+- That a tab saves all that it has once there's room, and loses none of another's work. Random
+  sessions in two tabs, with the storage filling and emptying, are compared with a plain model.
+- The cards themselves: their words, dates and pictures, which field each opens, and "Show more".
+  With 1,000 7 × 7 fields saved, the list was timed by hand, and opened in about 0.2 s.
+- That the example in "How to play" is healthy, and answers none of the twelve in any of its years.
 - Everything else on the page: the drawings, the wording of the report, the history, dragging,
   touch, keys, which plan an undo brings back, when things are saved, and two tabs at once.
 
