@@ -23,6 +23,7 @@ tried in Chromium.
 - "Warn me" shows trouble as you plant. Turn it off to find out only at the harvest.
 - A hint plants one bed, or takes up the first one that led to a dead end. Winning a field before
   you've ever had a hint on it earns a star.
+- The report, the crosses and the hints all say why. Only hints cost the star.
 
 Plans and wins are saved in the browser. Each field has its own address, which you can share. Two
 tabs on one field share its plan, and a move that's made on an out-of-date plan is dropped.
@@ -31,6 +32,40 @@ If the browser's storage is full, a notice says so and the game goes on. Once th
 tab's next move saves all that was refused, on every field, and so does reloading or closing it.
 Whatever other tabs have saved meanwhile is kept. If one has saved a plan for the same field, that
 plan wins, and the hints, wins and stars of both tabs count.
+
+### Mistakes and reasons
+
+A bed is named by its crop and its first patch in reading order, in the year that's showing, as in
+"the staked clover at A1".
+
+**The report lists mistakes.** A mistake is one bed wrongly following one bed, which may be itself,
+or one bed breaking one water rule. It has all the failures that come of that, in the years that
+aren't held back.
+
+- Each gives its rule, its beds and how many harvests it costs. A harvest that fails twice counts
+  in both mistakes, and once in the totals.
+- The costliest comes first. Ties go by their first failures: by year, then in reading order.
+- Choosing one shows its rule's wording and a row for each failure. On the field, the bed that fails
+  gets a solid outline and the tag "Fails", the bed that it follows gets a dotted one and "Before",
+  and the water to blame gets a ring.
+- It stays chosen in other years. Choosing it again, taking a bed in hand, changing the plan or the
+  field, or playing the seasons lets it go. Turning "Warn me" off only hides it with its failures.
+- On a phone or a tablet, the report stays on the screen beside the field while one is chosen.
+
+**A cross says why** when you point at it, by mouse, keys or a dragging finger. It gives the bed
+that the crop can't follow (or itself, on the middle patch), then the bed that can't follow the
+crop, and then each patch and year of water that the crop can't stand, by year. A screen reader
+hears them with the patch. With "Warn me" off there are no crosses, and none of these reasons.
+
+**A hint says why.** A *way* to cover a bare patch is a place for one unplanted bed that has room
+and adds no failure. The same crop on the same patches is one way.
+
+- When it plants a bed, it names the first of its patches that had no other way, if there is one.
+- When it takes one up, it considers just that bed, the staked ones and those planted before it. It
+  gives their first mistake, or else the first bare patch with no way, or else says only that the
+  bed led to a dead end. Moving a bed counts as planting it anew.
+- A hint is asked for and costs the star, so it gives its reason even with "Warn me" off, and counts
+  all four years.
 
 ### The list of fields
 
