@@ -15,6 +15,12 @@ pub fn Planting.soil_in(self, year: Year, side: Side) -> List<Cell> {
   @cells.map(cell => cell.turned(year.turns, side))
 }
 
+// The first of those patches in reading order, which the bed is named by.
+pub fn Planting.first_patch(self, year: Year, side: Side) -> Cell {
+  first = @soil_in(year, side).min_by(cell => (cell.row, cell.column))
+  first else panic("a bed has at least one cell")
+}
+
 pub type Plan { pub readonly side: Side, pub readonly plantings: List<Planting> }
   // No cell is under two beds, no bed is planted twice, and none crosses the fence.
   claim every cell: Cell { @plantings.count(planting => planting.cells.has(cell)) <= 1 }

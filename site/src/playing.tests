@@ -1,10 +1,12 @@
 // Steps and questions that the page tests share.
 import json
+import random
 import test_tabs { BrowserTab, css }
 import ./almanac
 import ./beds { Spot }
 import ./game { Game }
 import ./grid { Cell, cells_of }
+import ./plan { Planting }
 import ./records { Records }
 
 pub fn bed(number: Int) -> Text { css("#bed-{number}") }
@@ -14,6 +16,50 @@ pub fn patch(name: Str) -> Text { css("#patch-{name}") }
 pub fn plant(tab: BrowserTab, number: Int, name: Str, turns: Int = 0) {
   for _ in 0..=turns { tab.click(bed(number)) }
   tab.click(patch(name))
+}
+
+// One of the twelve fields, with beds such as "beans A3 B3 A4 B4" planted in the order given.
+pub fn game_with(number: Int, beds: [Str]) -> Game {
+  entry = almanac.chapter(number) else panic("there's such a field")
+  var game = Game(entry, entry.field.start)
+  for wanted in beds {
+    names = wanted.words().list().map(word => "{word}").sorted()
+    found = places_in(game).first_where(it => {
+      (it.cells.map(cell => cell.name()) + [it.crop.name]).sorted() == names
+    })
+
+    planting = found else panic("there's room for {wanted}")
+    expect game.put(planting.bed, planting.spot)
+  }
+
+  game
+}
+
+// Every place that has room for an unplanted bed.
+pub fn places_in(game: Game) -> List<Planting> {
+  var places = List<Planting>()
+  for number in 0..game.entry.field.beds.size {
+    if game.plan.has_bed(number) { continue }
+    for handle in cells_of(game.plan.side) {
+      for turns in 0..4 {
+        planting = game.entry.field.planting(number, Spot { handle, turns })
+        if game.plan.has_room_for(planting.cells) { places.push(planting) }
+      }
+    }
+  }
+
+  places
+}
+
+// A wild field with up to this many beds planted anywhere that they fit.
+pub fn jumble(side: Int, seed: Int, beds: Int) -> Game {
+  entry = almanac.find(almanac.wild_id(side, seed)) else panic("every seed has a field")
+  var game = Game(entry, entry.field.start), rng = random.new(seed)
+  for _ in 0..beds {
+    for planting in rng.sample(places_in(game), 1) { expect game.put(planting.bed, planting.spot) }
+  }
+
+  game
 }
 
 // The field as a screen reader would hear it, by each crop's first letter, such as "cc../cc../…".

@@ -1,0 +1,31 @@
+// Puts beds and mistakes into words, as they lie in the year that's showing.
+import ./crops { Crop, Rule }
+import ./field { Field }
+import ./grid { Year }
+import ./mistakes { Blame }
+import ./plan { Planting }
+
+// Such as "the staked clover at A1".
+pub fn bed_name(bed: Planting, year: Year, field: Field) -> Text {
+  staked = if field.is_staked(bed.bed) { "staked " } else { "" }
+  "the {staked}{bed.crop.name} at {bed.first_patch(year, field.side()).name()}"
+}
+
+// Beans follow, but wheat follows.
+fn by_number(crop: Crop, plural: Str, singular: Str) -> Text {
+  if crop is :beans | :roots { plural } else { singular }
+}
+
+// Such as "Bean blight: the beans at A3 follow the staked clover at A1".
+pub fn blame_in_words(blame: Blame, year: Year, field: Field) -> Text {
+  crop = blame.bed.crop
+  deed = match blame.followed {
+    some(bed) if bed == blame.bed => by_number(crop, "follow themselves", "follows itself")
+    some(bed) => "{by_number(crop, "follow", "follows")} {bed_name(bed, year, field)}"
+    none => "{by_number(crop, "meet", "meets")} {water_name(blame.rule)}"
+  }
+
+  "{blame.rule.title}: {bed_name(blame.bed, year, field)} {deed}"
+}
+
+fn water_name(rule: Rule) -> Str { if rule == :marsh_rot { "a marsh" } else { "a flood" } }
