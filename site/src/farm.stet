@@ -8,6 +8,7 @@ import ./reaping
 import ./records { restore }
 import ./saves
 import ./seasons
+import ./spotlight
 
 pub var game: Game = first_game()
 var history = undo.History<Game>.new()
@@ -49,6 +50,7 @@ fn load_game(found: Entry) {
   drag.forget()
   hand.start_over()
   reaping.forget()
+  spotlight.let_go()
 }
 
 pub fn follow_other_tab() {
@@ -83,6 +85,7 @@ pub fn redo_change() {
 fn settle() {
   hand.let_go()
   reaping.forget()
+  spotlight.let_go()
   (changed, now) = (copy @game, Clock.now())
   saves.change(it => it.keep_plan(changed, now.ms()))
 }

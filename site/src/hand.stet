@@ -4,6 +4,7 @@ import ./farm
 import ./grid { Cell }
 import ./reaping
 import ./seasons
+import ./spotlight
 
 // A bed that's picked up from the field stays in the farm's plan until it's put somewhere else, so
 // nothing is lost if the move is never finished.
@@ -44,6 +45,7 @@ pub fn choose(soil: Cell?) {
 
 pub fn hold(bed: Held) {
   reaping.forget()
+  if @held?.bed != bed.bed { spotlight.let_go() }
   @held = bed
   @chosen = none
   @remark = none

@@ -9,7 +9,9 @@ fn mistakes_in(game: Game) -> List<Mistake> {
 }
 
 fn report(game: Game, year: Year = :first) -> List<Text> {
-  mistakes_in(game).map(it => "{blame_in_words(it.blame, year, game.entry.field)}, {it.cost()}")
+  mistakes_in(game).map(it => {
+    "{it.blame.rule.title}: {blame_in_words(it.blame, year, game.entry.field)}, {it.cost()}"
+  })
 }
 
 test "a bed that follows another is one mistake, named as the beds lie in each year" {

@@ -1,7 +1,7 @@
 // Steps and questions that the page tests share.
 import json
 import random
-import test_tabs { BrowserTab, css }
+import test_tabs { BrowserTab, css, open_blank_tab }
 import ./almanac
 import ./beds { Spot }
 import ./game { Game }
@@ -12,6 +12,9 @@ import ./records { Records }
 pub fn bed(number: Int) -> Text { css("#bed-{number}") }
 
 pub fn patch(name: Str) -> Text { css("#patch-{name}") }
+
+// The report's mistakes are counted from 1.
+pub fn mistake(number: Int) -> Text { css(".mistakes > li:nth-child({number}) .mistake") }
 
 pub fn plant(tab: BrowserTab, number: Int, name: Str, turns: Int = 0) {
   for _ in 0..=turns { tab.click(bed(number)) }
@@ -33,6 +36,17 @@ pub fn game_with(number: Int, beds: [Str]) -> Game {
   }
 
   game
+}
+
+// A tab that's open at that field, with those beds planted.
+pub fn open_with(number: Int, beds: [Str], warns: Bool = true) -> BrowserTab {
+  var records = Records()
+  records.keep_plan(game_with(number, beds), now_ms: 0)
+  records.set_warns(warns)
+  tab = open_blank_tab()
+  tab.store(:local, "turning-field", json.encode(records))
+  tab.visit("/?field={number}")
+  tab
 }
 
 // Every place that has room for an unplanted bed.

@@ -5,6 +5,7 @@ import ./hand
 import ./harvest { failures_of, is_healthy }
 import ./playthrough { Playthrough }
 import ./seasons
+import ./spotlight
 
 const growing_time = 1200ms
 
@@ -40,6 +41,7 @@ action play_out(begun: Playthrough) {
   skip if running
 
   hand.drop_remark()
+  spotlight.let_go()
   @playthrough = copy begun
   for year in Year.all {
     await turn_to(year)

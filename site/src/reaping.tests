@@ -1,6 +1,7 @@
 import test_tabs { css, open_tab, wait }
 import ./playing {
-  advice, bed, marked, patch, plant, plant_blighted, plant_healthy, play_to_end, summary, wheat,
+  advice, bed, marked, mistake, patch, plant, plant_blighted, plant_healthy, play_to_end, summary,
+  wheat,
 }
 
 with test_tabs
@@ -39,6 +40,7 @@ test "a failure names its patch, its years and its rule, and a click shows it" {
   play_to_end(tab)
   expect advice(tab) == "Some harvests failed. Move a bed or two, and try again."
   expect tab.name_of(patch("A3")) == "A3: beans, harvest fails"
+  tab.click(mistake(1))
   rows = tab.texts(css(".failures li"))
   expect rows.size == 16
   expect rows[0] == "A3, year 4 → year 1 Bean blight: beans after clover"
@@ -52,6 +54,7 @@ test "a flood's losses are counted against its year alone" {
   tab = open_tab("/?field=5")
   plant(tab, 2, "C1")
   expect summary(tab) == "3 harvests would fail."
+  tab.click(mistake(1))
   expect tab.texts(css(".failures li"))[0] == "C3, year 2 Flood water: wheat in a flood"
   expect tab.count(css(".outcome")) == 1
   expect tab.texts(css("[role=tab]:nth-child(2) .outcome")) == ["3 lost"]
@@ -65,7 +68,7 @@ test "with warnings off, nothing is given away until the harvest" {
   tab.press("escape")
   plant_blighted(tab)
   expect summary(tab) == "You'll find out when you play the seasons."
-  expect tab.count(css(".loss, .is-lost, .outcome, .failures")) == 0
+  expect tab.count(css(".loss, .is-lost, .outcome, .mistakes, .failures")) == 0
   play_to_end(tab)
   expect summary(tab) == "16 of 64 harvests failed."
 }
@@ -87,7 +90,12 @@ test "a harvest that breaks two rules is listed twice and counted once" {
 
   // The roots at C3 and C4 follow clover every year, and those at C3 reach the marsh twice.
   plant(tab, 2, "C3")
-  expect tab.count(css(".failures li")) == 10
+  expect tab.count(css(".mistake")) == 2
+  for number, rows in [8, 2] {
+    tab.click(mistake(number + 1))
+    expect tab.count(css(".failures li")) == rows
+  }
+
   expect summary(tab) == "8 harvests would fail."
 }
 

@@ -4,7 +4,8 @@ label { color: var(--faint-ink); font-size: 0.85rem }
 .summary { color: var(--faint-ink); font-size: 0.88rem }
 .summary.is-bad { color: var(--trouble); font-weight: 600 }
 
-.failures { max-height: 9.5rem; margin: -0.3rem -0.4rem; padding: 0; overflow-y: auto; list-style: none }
+.mistakes { margin: -0.3rem -0.4rem; padding: 0; list-style: none }
+.failures { max-height: 9.5rem; margin: 0 0 0 0.6rem; padding: 0; overflow-y: auto; list-style: none }
 li { margin: 0 }
 
 li button {
@@ -24,3 +25,10 @@ li button {
 li button:hover { background: var(--paper) }
 .picture { grid-area: picture; display: flex }
 .cause { color: var(--faint-ink) }
+
+li .mistake { grid-template: "picture words arrow" / auto 1fr auto }
+.cost { color: var(--trouble); font-weight: 600; white-space: nowrap }
+
+.is-chosen { border-radius: 8px; outline: 2px solid var(--trouble); outline-offset: -1px }
+.is-chosen .mistake { background: var(--paper) }
+.wording { margin: 0.3rem 0.5rem; font-size: 0.85rem; font-style: italic; line-height: 1.25 }

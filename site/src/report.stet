@@ -1,11 +1,17 @@
-// The harvest report, which names the patch, the years and the rule behind each failure.
+// The harvest report, which lists the mistakes. The chosen one names the patch, the years and the
+// rule behind each of its failures.
+import icons { Icon }
 import ./art { CropIcon }
 import ./farm
 import ./hand
 import ./harvest { Failure }
+import ./mistakes { Blame, Mistake }
 import ./reaping
+import ./seasons
+import ./spotlight
 import ./tally { total_losses }
 import ./travel
+import ./wording { blame_in_words }
 
 live lost = total_losses(farm.side, reaping.known_failures)
 
@@ -28,8 +34,10 @@ pub view Report() {
       <button on.click={travel.go_on()}>"On to the next field"</button>
     }
     if @lost > 0 {
-      <ul class="failures">
-        for i, failure in reaping.known_failures key i { <FailureRow failure={failure}/> }
+      <ul class="mistakes" aria-label="Mistakes">
+        for mistake in spotlight.listed key key_of(mistake.blame) {
+          <MistakeRow mistake={mistake}/>
+        }
       </ul>
     }
   </section>
@@ -47,6 +55,33 @@ fn summary() -> Text {
   if not farm.warns { return "You'll find out when you play the seasons." }
   if @lost == 0 { return "Nothing that's planted breaks a rule." }
   "{@lost.with_noun("harvest", "harvests")} would fail."
+}
+
+fn key_of(blame: Blame) -> Text {
+  "{blame.rule.name} {blame.bed.bed} {blame.followed?.bed else -1}"
+}
+
+view MistakeRow(mistake: Mistake) {
+  live blame = mistake.blame
+  live is_chosen = spotlight.chosen?.blame == @blame
+
+  <li class.is-chosen={@is_chosen}>
+    <button class="plain mistake" aria-expanded={@is_chosen} on.click={spotlight.toggle(@blame)}>
+      <span class="picture" aria-hidden="true"><CropIcon crop={@blame.bed.crop}/></span>
+      <span>
+        <strong>"{@blame.rule.title}: "</strong>
+        "{blame_in_words(@blame, seasons.year, farm.field)}, "
+        <span class="cost">{mistake.cost().with_noun("harvest", "harvests")}</span>
+      </span>
+      <Icon name={if @is_chosen { icons.chevron_up } else { icons.chevron_down }}/>
+    </button>
+    if @is_chosen {
+      <p class="wording">{@blame.rule.wording}</p>
+      <ul class="failures" aria-label="Its failures">
+        for i, failure in mistake.failures key i { <FailureRow failure={failure}/> }
+      </ul>
+    }
+  </li>
 }
 
 view FailureRow(failure: Failure) {

@@ -16,7 +16,7 @@ fn by_number(crop: Crop, plural: Str, singular: Str) -> Text {
   if crop is :beans | :roots { plural } else { singular }
 }
 
-// Such as "Bean blight: the beans at A3 follow the staked clover at A1".
+// Such as "the beans at A3 follow the staked clover at A1".
 pub fn blame_in_words(blame: Blame, year: Year, field: Field) -> Text {
   crop = blame.bed.crop
   deed = match blame.followed {
@@ -25,7 +25,7 @@ pub fn blame_in_words(blame: Blame, year: Year, field: Field) -> Text {
     none => "{by_number(crop, "meet", "meets")} {water_name(blame.rule)}"
   }
 
-  "{blame.rule.title}: {bed_name(blame.bed, year, field)} {deed}"
+  "{bed_name(blame.bed, year, field)} {deed}"
 }
 
 fn water_name(rule: Rule) -> Str { if rule == :marsh_rot { "a marsh" } else { "a flood" } }
