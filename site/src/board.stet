@@ -4,12 +4,13 @@ import ./farm
 import ./grid { Year, cells_of, column_letter }
 import ./hand
 import ./harvest { has_failed }
-import ./marks { AimedBed, Crosses, Losses, Visits, followed_bed }
+import ./marks { AimedBed, Blamed, Crosses, Losses, Visits, followed_bed }
 import ./outline { cell_size, to_middle_of }
 import ./patches { Patches }
 import ./plan { Planting }
 import ./reaping
 import ./seasons
+import ./spotlight
 
 pub view Board() {
   live width = farm.side * cell_size
@@ -91,6 +92,7 @@ view Marks() {
   if hand.held is some(held) {
     if farm.warns { <Crosses bed={held.bed}/> }
   }
+  if spotlight.chosen is some(mistake) { <Blamed mistake={mistake}/> }
   <Losses/>
 }
 

@@ -14,3 +14,13 @@
 
 .loss circle { fill: #c0281e; stroke: white; stroke-width: 1.2 }
 .loss path { stroke: white; stroke-width: 2; stroke-linecap: round }
+
+.blamed path, .blamed-water circle { fill: none }
+.blamed .halo, .blamed-water .halo { stroke: white; stroke-width: 5 }
+.blamed .line, .blamed-water .line { stroke: #c0281e; stroke-width: 3 }
+.blamed rect { fill: #c0281e; stroke: white; stroke-width: 1.2 }
+.blamed text { fill: white; font-size: 10px; font-weight: 700; text-anchor: middle }
+
+.is-followed .halo { stroke: #241a0e }
+.is-followed .line { stroke: white; stroke-dasharray: 0 6; stroke-linecap: round }
+.is-followed rect { fill: #241a0e }

@@ -6,6 +6,7 @@ import ./foresight { unsuited_soil }
 import ./grid { Year, cells_of }
 import ./hand
 import ./harvest { has_failed }
+import ./mistakes { Mistake }
 import ./outline { outline, to_middle_of }
 import ./plan { Planting }
 import ./reaping
@@ -70,4 +71,33 @@ pub view Losses() {
       </g>
     }
   }
+}
+
+// The beds of the chosen mistake, each with its own kind of line and its own tag, and its water.
+pub view Blamed(mistake: Mistake) {
+  if mistake.other_bed() is some(bed) {
+    <g class="blamed is-followed"><Outlined bed={bed} tag="Before"/></g>
+  }
+  <g class="blamed is-failing"><Outlined bed={mistake.blame.bed} tag="Fails"/></g>
+  for soil in mistake.water() key soil.name() {
+    <g
+      class="blamed-water"
+      data-patch={soil.name()}
+      transform="{to_middle_of(soil)} translate(19 17)"
+    >
+      <circle class="halo" r="13"/>
+      <circle class="line" r="13"/>
+    </g>
+  }
+}
+
+view Outlined(bed: Planting, tag: Str) {
+  live edge = outline(bed.soil_in(seasons.year, farm.side), 2)
+
+  <path class="halo" d={@edge}/>
+  <path class="line" d={@edge}/>
+  <g transform="{to_middle_of(bed.first_patch(seasons.year, farm.side))} translate(-12 20)">
+    <rect x="-19" y="-8" width="38" height="16" rx="4"/>
+    <text y="3.6">{tag}</text>
+  </g>
 }

@@ -1,5 +1,5 @@
-import test_tabs { css, open_tab, wait }
-import ./playing { beans, bed, marked, patch, plant, roots, wheat }
+import test_tabs { BrowserTab, css, open_tab, wait }
+import ./playing { beans, bed, marked, mistake, open_with, patch, plant, roots, wheat }
 
 with test_tabs
 
@@ -41,4 +41,50 @@ test "a bed that's picked up again isn't crossed out by its own old place" {
   plant(tab, beans, "C3")
   tab.click(bed(beans))
   expect marked(tab, "cross") == "A3 B3 A4 B4"
+}
+
+// Whether one of the chosen mistake's outlines is drawn round just these patches.
+fn is_outlined(tab: BrowserTab, kind: Str, names: Str) -> Bool {
+  cells = cells_of(7).filter(cell => names.contains(cell.name()))
+  tab.attribute(css(".blamed.is-{kind} .line"), "d") == outline(cells, 2)
+}
+
+test "a chosen mistake's beds are outlined and tagged, wherever the year has turned them" {
+  tab = open_with(1, ["beans A3 B3 A4 B4"])
+  expect tab.count(css(".blamed")) == 0
+  tab.click(mistake(1))
+  expect is_outlined(tab, "failing", "A3 B3 A4 B4") and is_outlined(tab, "followed", "A1 B1 A2 B2")
+  expect tab.texts(css(".is-failing text")) == ["Fails"]
+  expect tab.texts(css(".is-followed text")) == ["Before"]
+  expect tab.name_of(patch("B4")) == "B4: beans, harvest fails, the failing bed"
+  expect tab.name_of(patch("A1")) == "A1: clover, staked, the bed that's followed"
+  expect tab.name_of(patch("D4")) == "D4: bare"
+
+  tab.press("y")
+  wait(1s)
+  expect is_outlined(tab, "failing", "A1 B1 A2 B2") and is_outlined(tab, "followed", "C1 D1 C2 D2")
+  tab.click("Warn me")
+  expect tab.count(css(".blamed")) == 0 and tab.name_of(patch("A1")) == "A1: beans"
+}
+
+test "only the water that's to blame is marked, in every year" {
+  tab = open_with(6, ["roots A1 B1 A2", "wheat E4 D5 E5"])
+  tab.click(mistake(1))
+  expect is_outlined(tab, "failing", "D1 E1 D2 E2 D3 E3")
+    and is_outlined(tab, "followed", "E4 D5 E5")
+  expect marked(tab, "blamed-water", side: 5) == ""
+  tab.click(mistake(2))
+  expect is_outlined(tab, "failing", "A1 B1 A2") and tab.count(css(".blamed")) == 1
+  expect marked(tab, "blamed-water", side: 5) == "B1"
+  tab.press("y")
+  wait(1s)
+  expect marked(tab, "blamed-water", side: 5) == "B1"
+  expect tab.name_of(patch("B1")) == "B1: bare, marsh, the water to blame"
+  expect tab.name_of(patch("C1")) == "C1: bare, marsh"
+}
+
+test "a bed that follows itself has one outline" {
+  tab = open_with(5, ["wheat B2 C2 B3 C3"])
+  tab.click(mistake(1))
+  expect is_outlined(tab, "failing", "B2 C2 B3 C3") and tab.count(css(".blamed")) == 1
 }

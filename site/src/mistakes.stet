@@ -25,6 +25,11 @@ pub fn mistakes_among(failures: [Failure], plan: Plan) -> List<Mistake> {
 // How many harvests it costs. No harvest fails twice in one mistake.
 pub fn Mistake.cost(self) -> Int { @failures.size }
 
+// The bed that's followed, unless that's the one that fails.
+pub fn Mistake.other_bed(self) -> Planting? {
+  if @blame.followed == @blame.bed { none } else { @blame.followed }
+}
+
 // The patches whose water is to blame.
 pub fn Mistake.water(self) -> List<Cell> {
   var patches = List<Cell>()

@@ -6,6 +6,7 @@ import ./hand
 import ./harvest { has_failed }
 import ./reaping
 import ./seasons
+import ./spotlight
 
 // The one patch that Tab stops at. The arrow keys move it.
 var cursor = Cell { column: 0, row: 0 }
@@ -87,5 +88,11 @@ fn description(soil: Cell) -> Text {
   }
 
   if has_failed(soil, seasons.year, reaping.known_failures) { text.add(", harvest fails") }
+  if spotlight.chosen is some(mistake) {
+    if planting == mistake.blame.bed { text.add(", the failing bed") }
+    if planting is not none and planting == mistake.other_bed() { text.add(", the bed that's followed") }
+    if mistake.water().has(soil) { text.add(", the water to blame") }
+  }
+
   text
 }
