@@ -31,6 +31,8 @@ main {
 .seasons { display: grid; grid-template-columns: 1fr auto; align-items: center; gap: 0.75rem }
 .shed-place { display: grid; gap: 0.4rem }
 
+.findings { display: contents }
+
 /* An open history stays on the screen, even if its place is further down. */
 .history-place.is-open {
   position: sticky;
@@ -40,12 +42,19 @@ main {
   box-shadow: 0 2px 18px #0004;
 }
 
-/* On a tablet, the panels share one column beside the field. Each has its own place in main, since
-   an open history can rise no higher than the top of its parent. */
+/* The right column scrolls by itself, so the page keeps its height as the report grows and shrinks. */
+@media screen and (width > 66rem) {
+  .right { position: sticky; top: 0.5rem; max-height: calc(100dvh - 4.75rem); overflow-y: auto; border-radius: 14px }
+  .right:has(.is-open) { scroll-padding-bottom: 15rem }
+  .history-place.is-open { bottom: 0 }
+}
+
+/* On a tablet or a sideways phone, the panels share one column beside the field. Each has its own
+   place in main, since an open history can rise no higher than the top of its parent. */
 @media (max-width: 66rem) {
   main {
     grid-template: "intro intro" "middle shed" "middle rules" "middle report" "middle history" 1fr
-      / minmax(0, 36rem) minmax(17rem, 22rem);
+      / minmax(0, min(36rem, 100svh - 1rem)) minmax(17rem, 22rem);
     gap: 0.75rem 1rem;
   }
 
@@ -54,26 +63,76 @@ main {
   .shed-place { grid-area: shed }
   .middle { grid-area: middle; position: sticky; top: 0.5rem }
   .rules-place { grid-area: rules }
-  .report-place { grid-area: report }
+  .report-place { grid-area: report; display: grid; grid-template: minmax(0, 1fr) / minmax(0, 1fr); max-height: 17rem }
   .history-place { grid-area: history }
   .seasons { grid-template-columns: 1fr }
+
+  /* This keeps room for the report, or else the page would scroll back as it shrank. */
+  main::after { content: ""; grid-area: report / report / history; height: 30rem; pointer-events: none }
+
+  /* While a mistake is chosen, the report and any history stay on the screen, clear of the field. */
+  .has-choice {
+    position: fixed;
+    inset: auto 1.5rem 0.25rem auto;
+    z-index: 2;
+    display: flex;
+    flex-direction: column;
+    gap: 0.25rem;
+    width: clamp(17rem, 50vw - 2rem, 22rem);
+    max-height: min(28rem, 100dvh - 0.5rem);
+    border-radius: 14px;
+    background: var(--paper);
+    box-shadow: 0 2px 18px #0004;
+  }
+
+  .has-choice .report-place { flex-shrink: 100; min-height: 6rem; max-height: none }
+  .has-choice .history-place { position: static; overflow-y: auto; box-shadow: none }
+  .has-choice .history-place:not(.is-open) { display: none }
 }
 
-/* On a phone there's one column, with the shed right under the field. */
-@media (max-width: 44rem) {
+/* On an upright phone there's one column, with the shed right under the field. */
+@media (max-width: 33rem), (max-width: 44rem) and (height > 28rem) {
   .page { padding-inline: 0.75rem }
   header { height: 3rem; gap: 0 }
   h1 { gap: 0.4rem; font-size: 1.1rem }
   h1 img { width: 1.5rem }
 
   main {
+    --field-size: min(30rem, 100vw - 1.5rem, 100svh - 8rem);
     grid-template: "intro" "field" "shed" "seasons" "report" "rules" "history" / minmax(0, 30rem);
     gap: 0.6rem;
   }
 
+  main::after { content: none }
+
   .middle { display: contents }
   .intro h2 { font-size: 1.5rem }
   .intro .note { font-size: 0.85rem; line-height: 1.3 }
-  .field { grid-area: field }
+  .field { grid-area: field; justify-self: center; width: 100%; max-width: var(--field-size) }
   .seasons { grid-area: seasons }
+  .report-place { max-height: none }
+
+  .has-choice {
+    inset-inline: 0.25rem;
+    width: auto;
+    max-height: min(26rem, 100dvh - var(--field-size) - 0.75rem);
+  }
+
+  /* What's under the report can still be scrolled to. */
+  .page:has(.has-choice) { padding-bottom: 26rem }
+}
+
+/* On a sideways phone, the field is as large as it can be while all of it fits on the screen. */
+@media (33rem < width <= 66rem) and (max-height: 28rem) {
+  main {
+    --field-size: min(100svh - 1rem, 100vw - 21rem);
+    grid-template-columns: var(--field-size) minmax(17rem, 22rem);
+  }
+
+  .seasons { --thumbnail-size: 2.4rem }
+
+  .has-choice {
+    right: max(1.5rem, (100vw - var(--field-size) - 23rem) / 2);
+    width: min(22rem, 100vw - var(--field-size) - 4rem);
+  }
 }

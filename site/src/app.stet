@@ -16,6 +16,7 @@ import ./records
 import ./report { Report }
 import ./rule_card { RuleCard }
 import ./shed { Shed }
+import ./spotlight
 import ./toolbar { Toolbar }
 import ./years { PlayButton, Years }
 
@@ -63,8 +64,10 @@ view Page() {
       </div>
       <div class="right">
         <div class="rules-place"><RuleCard/></div>
-        <div class="report-place"><Report/></div>
-        <div class="history-place" class.is-open={hand.chosen is not none}><History/></div>
+        <div class="findings" class.has-choice={spotlight.chosen is not none}>
+          <div class="report-place"><Report/></div>
+          <div class="history-place" class.is-open={hand.chosen is not none}><History/></div>
+        </div>
       </div>
     </main>
     if @shows_fields { <FieldList on.close={@shows_fields = false}/> }

@@ -1,5 +1,5 @@
-import test_tabs { css, open_tab }
-import ./playing { patch }
+import test_tabs { BrowserTab, css, open_tab }
+import ./playing { mistake, open_with, patch }
 
 with test_tabs
 
@@ -56,6 +56,68 @@ test "in every layout, all of a patch's history is on the screen once the patch 
         tab.click("Close the history")
       }
     }
+  }
+}
+
+// These make many mistakes, on the largest field.
+const muddle = [
+  "beans A1 B1 C1 A2 B2 C2", "beans D1 E1 F1 D2 E2 F2", "wheat C3 D3 E3 C4 D4 E4", "roots F4 F5 E5",
+  "beans A3 B3 A4 B4", "clover A5 B5 A6 B6 A7 B7",
+]
+
+// Phones both ways up, tablets and laptops.
+const screens = [
+  (320, 480), (375, 600), (430, 932), (704, 700), (568, 320), (667, 340), (844, 390), (768, 1024),
+  (1056, 700), (1057, 600), (1280, 800),
+]
+
+fn sees_words_and_field(tab: BrowserTab, height: Int) -> Bool {
+  (field, report) = (tab.bounding_box(css("#soil")), tab.bounding_box(css("#report")))
+  words = tab.bounding_box(css(".mistake[aria-expanded=true]"))
+  history = if tab.is_visible(css("#history")) {
+    tab.bounding_box(css(".history-place"))
+  } else {
+    none
+  }
+
+  [field, words].all(box => {
+    0.0 <= box.y and box.y + box.height <= F64(height) and history?.overlaps(box) != true
+  })
+    and report.y - 1.0 <= words.y
+    and words.y + words.height <= report.y + report.height
+    and not report.overlaps(field)
+}
+
+test "on any screen, a chosen mistake's words and the whole field are seen together" {
+  set_time_limit(240s)
+  tab = open_with(12, muddle)
+  for (width, height) in screens {
+    tab.resize(width, height)
+    for number in [tab.count(css(".mistake")), 1] {
+      tab.click(mistake(number))
+      expect sees_words_and_field(tab, height)
+      tab.click(css(".failures li:last-child button"))
+      expect sees_words_and_field(tab, height) and not tab.overflows_horizontally(css("html"))
+      tab.click("Close the history")
+    }
+
+    tab.click(mistake(1))
+  }
+}
+
+test "the field stays where it is as a mistake is swapped, or let go by taking a bed" {
+  set_time_limit(120s)
+  tab = open_with(12, muddle)
+  for (width, height) in screens {
+    tab.resize(width, height)
+    tab.click(mistake(1))
+    field = tab.bounding_box(css("#soil"))
+    tab.click(mistake(5))
+    expect tab.bounding_box(css("#soil")) == field
+    tab.hover(patch("D3"))
+    tab.press("r")
+    expect tab.count(css(".failures")) == 0 and tab.bounding_box(css("#soil")) == field
+    tab.press("escape")
   }
 }
 

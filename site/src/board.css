@@ -10,6 +10,7 @@
   font-size: 0.8rem;
   font-weight: 600;
   user-select: none;
+  scroll-margin: 0.25rem;
 }
 
 .letters, .numbers { display: grid; place-items: center }

@@ -15,7 +15,7 @@ import ./spotlight
 pub view Board() {
   live width = farm.side * cell_size
 
-  <div class="fence">
+  <div id="fence" class="fence">
     <div class="letters" aria-hidden="true">
       for column in 0..farm.side { <span>{column_letter(column)}</span> }
     </div>
@@ -88,11 +88,11 @@ view GrowingBed(planting: Planting) {
 }
 
 view Marks() {
+  if spotlight.chosen is some(mistake) { <Blamed mistake={mistake}/> }
   if followed_bed() is some(planting) { <Visits planting={planting}/> }
   if hand.held is some(held) {
     if farm.warns { <Crosses bed={held.bed}/> }
   }
-  if spotlight.chosen is some(mistake) { <Blamed mistake={mistake}/> }
   <Losses/>
 }
 

@@ -24,3 +24,5 @@
 .is-followed .halo { stroke: #241a0e }
 .is-followed .line { stroke: white; stroke-dasharray: 0 6; stroke-linecap: round }
 .is-followed rect { fill: #241a0e }
+
+.shade { fill: #241a0e; fill-opacity: 0.45; shape-rendering: crispEdges }

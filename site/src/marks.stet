@@ -74,7 +74,15 @@ pub view Losses() {
 }
 
 // The beds of the chosen mistake, each with its own kind of line and its own tag, and its water.
+// The rest is shaded, or they'd be hard to find on a small screen.
 pub view Blamed(mistake: Mistake) {
+  for soil in cells_of(farm.side) key soil.name() {
+    bed = hand.plan.planting_on(soil, seasons.year)
+    is_blamed = bed == mistake.blame.bed or (bed is not none and bed == mistake.blame.followed)
+    if not is_blamed and not mistake.water().has(soil) {
+      <rect class="shade" transform={to_middle_of(soil)} x="-30" y="-30" width="60" height="60"/>
+    }
+  }
   if mistake.other_bed() is some(bed) {
     <g class="blamed is-followed"><Outlined bed={bed} tag="Before"/></g>
   }

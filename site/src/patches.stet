@@ -90,7 +90,10 @@ fn description(soil: Cell) -> Text {
   if has_failed(soil, seasons.year, reaping.known_failures) { text.add(", harvest fails") }
   if spotlight.chosen is some(mistake) {
     if planting == mistake.blame.bed { text.add(", the failing bed") }
-    if planting is not none and planting == mistake.other_bed() { text.add(", the bed that's followed") }
+    if planting is not none and planting == mistake.other_bed() {
+      text.add(", the bed that's followed")
+    }
+
     if mistake.water().has(soil) { text.add(", the water to blame") }
   }
 

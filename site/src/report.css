@@ -1,3 +1,4 @@
+#report { overflow-y: auto }
 header { display: flex; align-items: center; justify-content: space-between }
 label { color: var(--faint-ink); font-size: 0.85rem }
 
@@ -29,6 +30,9 @@ li button:hover { background: var(--paper) }
 li .mistake { grid-template: "picture words arrow" / auto 1fr auto }
 .cost { color: var(--trouble); font-weight: 600; white-space: nowrap }
 
-.is-chosen { border-radius: 8px; outline: 2px solid var(--trouble); outline-offset: -1px }
-.is-chosen .mistake { background: var(--paper) }
+#chosen-mistake { border-radius: 8px; outline: 2px solid var(--trouble); outline-offset: -1px }
+
+/* Its words stay in view as the report is scrolled through its rows. */
+#chosen-mistake .mistake { position: sticky; top: -0.9rem; z-index: 1; background: var(--paper) }
+.failures button { scroll-margin-top: 4rem }
 .wording { margin: 0.3rem 0.5rem; font-size: 0.85rem; font-style: italic; line-height: 1.25 }

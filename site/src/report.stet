@@ -61,12 +61,34 @@ fn key_of(blame: Blame) -> Text {
   "{blame.rule.name} {blame.bed.bed} {blame.followed?.bed else -1}"
 }
 
+// The report moves on a small screen, and has less room once a history is open.
+task keep_choice_in_view {
+  run while spotlight.chosen is not none
+  restart on spotlight.chosen?.blame, hand.chosen
+
+  await next_draw()
+  Window.scroll_into_view("chosen-mistake")
+}
+
+// On a phone, the field is a long way above the report's usual place.
+action show_field() {
+  restart if running
+
+  await next_draw()
+  if spotlight.chosen is not none { Window.scroll_into_view("fence") }
+}
+
 view MistakeRow(mistake: Mistake) {
   live blame = mistake.blame
   live is_chosen = spotlight.chosen?.blame == @blame
 
-  <li class.is-chosen={@is_chosen}>
-    <button class="plain mistake" aria-expanded={@is_chosen} on.click={spotlight.toggle(@blame)}>
+  fn toggle() {
+    spotlight.toggle(@blame)
+    show_field()
+  }
+
+  <li id={if @is_chosen { "chosen-mistake" } else { none }}>
+    <button class="plain mistake" aria-expanded={@is_chosen} on.click={toggle()}>
       <span class="picture" aria-hidden="true"><CropIcon crop={@blame.bed.crop}/></span>
       <span>
         <strong>"{@blame.rule.title}: "</strong>
@@ -88,6 +110,7 @@ view FailureRow(failure: Failure) {
   fn show_on_field() {
     reaping.look_at(failure.year)
     hand.choose(failure.cell)
+    show_field()
   }
 
   <li>

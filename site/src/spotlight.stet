@@ -9,6 +9,8 @@ var chosen_blame: Blame? = none
 pub live listed = mistakes_among(reaping.known_failures, hand.plan)
 pub live chosen = @listed.first_where(mistake => mistake.blame == @chosen_blame)
 
-pub fn toggle(blame: Blame) { @chosen_blame = if @chosen_blame == blame { none } else { blame } }
+pub fn toggle(blame: Blame) {
+  @chosen_blame = if @chosen_blame == blame { none } else { blame }
+}
 
 pub fn let_go() { @chosen_blame = none }

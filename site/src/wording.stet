@@ -28,4 +28,6 @@ pub fn blame_in_words(blame: Blame, year: Year, field: Field) -> Text {
   "{bed_name(blame.bed, year, field)} {deed}"
 }
 
-fn water_name(rule: Rule) -> Str { if rule == :marsh_rot { "a marsh" } else { "a flood" } }
+fn water_name(rule: Rule) -> Str {
+  if rule == :marsh_rot { "a marsh" } else { "a flood" }
+}
