@@ -1,7 +1,10 @@
 import ./beds { Bed, Spot }
 import ./harvest { failures_of }
+import ./mistakes { mistakes_among }
 import ./plan { Planting }
+import ./playing { game_with, jumble }
 import ./wild
+import ./wording { reason_in_words }
 
 test "soil is unsuited just where planting would add a failure" (crop: Crop, year: Year, seed: u8) {
   field = wild.field(5, seed)
@@ -11,5 +14,69 @@ test "soil is unsuited just where planting would add a failure" (crop: Crop, yea
     is_planted = plan.plant(Planting.of(99, Bed.of(crop, [handle]), Spot { handle, turns: 0 }))
     expect unsuited.has(handle.turned(year.turns, 5))
       == (is_planted and not failures_of(plan, field.ground).is_empty())
+  }
+}
+
+fn reasons_on(
+  name: Str,
+  crop: Crop,
+  number: Int,
+  beds: [Str] = [],
+  year: Year = :first,
+) -> List<Text> {
+  game = game_with(number, beds)
+  field = game.entry.field
+  soil = cells_of(field.side()).first_where(it => it.name() == name) else panic("it's a patch")
+  reasons_against(crop, soil, year, game.plan, field.ground)
+    .map(it => "{it.rule.title}: {reason_in_words(it, crop, year, field)}")
+}
+
+test "a patch has every reason: the bed before, the bed after, and then its water by year" {
+  expect reasons_on("C5", :roots, 6) == [
+    "Hungry wheat: the staked wheat at D1 would follow the roots",
+    "Marsh rot: the roots would meet a marsh on C1 in year 3",
+  ]
+  expect reasons_on("A4", :roots, 6) == ["Marsh rot: the roots would meet a marsh on B1 in year 2"]
+  expect reasons_on("C3", :wheat, 6) == ["Hungry wheat: the wheat would follow itself"]
+  expect reasons_on("C3", :clover, 6) == [] and reasons_on("D1", :roots, 6) == []
+
+  // In year 2 the wheat has turned to the top right, and the clover to the bottom left.
+  beds = ["wheat A1 B1 A2 B2", "clover D3 C4 D4"]
+  expect reasons_on("D4", :roots, 5, beds: beds, year: :second) == [
+    "Wireworm: the roots would follow the clover at A3",
+    "Hungry wheat: the wheat at C1 would follow the roots",
+    "Flood water: the roots would meet a flood on D4 in year 2",
+  ]
+}
+
+test "a patch's reasons are the failures that planting there would add" (
+  crop: Crop,
+  year: Year,
+  seed: u8,
+) {
+  game = jumble(each(4, 7), seed, 4)
+  (side, ground) = (game.plan.side, game.entry.field.ground)
+  for handle in cells_of(side) {
+    var plan = copy game.plan
+    sample = Planting.of(99, Bed.of(crop, [handle]), Spot { handle, turns: 0 })
+    _ = plan.plant(sample)
+    var before = List<Reason>(), after = List<Reason>(), wet = List<Reason>()
+    for mistake in mistakes_among(failures_of(plan, ground), plan) {
+      (rule, bed, followed) = (mistake.blame.rule, mistake.blame.bed, mistake.blame.followed)
+      match (bed == sample, followed) {
+        (true, none) => for it in mistake.failures {
+          wet.push(Reason { rule, trouble: :meets_water(it.cell, it.year) })
+        }
+        (true, some(other)) => before.push(Reason {
+          rule,
+          trouble: if other == sample { :follows_itself } else { :follows(other) },
+        })
+        else => if followed == sample { after.push(Reason { rule, trouble: :is_followed_by(bed) }) }
+      }
+    }
+
+    wet.sort_by(it => if it.trouble is :meets_water(_, wet_year) { wet_year.number } else { 0 })
+    expect reasons_against(crop, handle.turned(year.turns, side), year, game.plan, ground)
+      == before + after + wet
   }
 }

@@ -1,6 +1,7 @@
-// Puts beds and mistakes into words, as they lie in the year that's showing.
+// Puts beds, mistakes and reasons into words, as they lie in the year that's showing.
 import ./crops { Crop, Rule }
 import ./field { Field }
+import ./foresight { Reason }
 import ./grid { Year }
 import ./mistakes { Blame }
 import ./plan { Planting }
@@ -26,6 +27,18 @@ pub fn blame_in_words(blame: Blame, year: Year, field: Field) -> Text {
   }
 
   "{bed_name(blame.bed, year, field)} {deed}"
+}
+
+// Such as "the staked wheat at D1 would follow the roots".
+pub fn reason_in_words(reason: Reason, crop: Crop, year: Year, field: Field) -> Text {
+  held = "the {crop.name}"
+  match reason.trouble {
+    :follows(bed) => "{held} would follow {bed_name(bed, year, field)}"
+    :follows_itself => "{held} would follow {by_number(crop, "themselves", "itself")}"
+    :is_followed_by(bed) => "{bed_name(bed, year, field)} would follow {held}"
+    :meets_water(patch, wet_year) =>
+      "{held} would meet {water_name(reason.rule)} on {patch.name()} in year {wet_year.number}"
+  }
 }
 
 fn water_name(rule: Rule) -> Str {
