@@ -12,6 +12,7 @@ import ./help { Help }
 import ./history { History }
 import ./keys
 import ./reaping
+import ./reasons { Reasons }
 import ./records
 import ./report { Report }
 import ./rule_card { RuleCard }
@@ -73,6 +74,7 @@ view Page() {
     if @shows_fields { <FieldList on.close={@shows_fields = false}/> }
     if @shows_help { <Help on.close={@shows_help = false}/> }
     if reaping.is_celebrating { <HarvestHome/> }
+    <Reasons/>
     <CarriedBed/>
     <toasts.ToastList/>
   </div>

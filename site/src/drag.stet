@@ -19,10 +19,14 @@ var press: Press? = none
 var carry: Carry? = none
 var was_dragged = false
 
+// Whether the latest press on a bed or a patch was a touch.
+pub var is_by_finger = false
+
 // `bed` is what a drag from here would carry.
 pub fn start(event: PointerEvent, bed: Held?) {
   if event.button != 0 or event.ctrl or @carry is not none { return }
   @was_dragged = false
+  @is_by_finger = event.touch
   @press = bed.map(it => Press { pointer: event.id, x: event.client_x, y: event.client_y, bed: it })
 }
 

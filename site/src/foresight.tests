@@ -34,9 +34,9 @@ fn reasons_on(
 test "a patch has every reason: the bed before, the bed after, and then its water by year" {
   expect reasons_on("C5", :roots, 6) == [
     "Hungry wheat: the staked wheat at D1 would follow the roots",
-    "Marsh rot: the roots would meet a marsh on C1 in year 3",
+    "Marsh rot: too wet on C1 in year 3",
   ]
-  expect reasons_on("A4", :roots, 6) == ["Marsh rot: the roots would meet a marsh on B1 in year 2"]
+  expect reasons_on("A4", :roots, 6) == ["Marsh rot: too wet on B1 in year 2"]
   expect reasons_on("C3", :wheat, 6) == ["Hungry wheat: the wheat would follow itself"]
   expect reasons_on("C3", :clover, 6) == [] and reasons_on("D1", :roots, 6) == []
 
@@ -45,7 +45,7 @@ test "a patch has every reason: the bed before, the bed after, and then its wate
   expect reasons_on("D4", :roots, 5, beds: beds, year: :second) == [
     "Wireworm: the roots would follow the clover at A3",
     "Hungry wheat: the wheat at C1 would follow the roots",
-    "Flood water: the roots would meet a flood on D4 in year 2",
+    "Flood water: too wet on D4 in year 2",
   ]
 }
 

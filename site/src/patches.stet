@@ -5,6 +5,7 @@ import ./grid { Cell, cells_of }
 import ./hand
 import ./harvest { has_failed }
 import ./reaping
+import ./reasons { why_crossed }
 import ./seasons
 import ./spotlight
 
@@ -97,5 +98,8 @@ fn description(soil: Cell) -> Text {
     if mistake.water().has(soil) { text.add(", the water to blame") }
   }
 
+  reasons = why_crossed(soil)
+  if not reasons.is_empty() { text.add(", crossed out.") }
+  for (rule, words) in reasons { text.add(" {rule}: {words}.") }
   text
 }

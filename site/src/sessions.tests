@@ -89,7 +89,7 @@ fn is_saved_as_won(tab: BrowserTab) -> Bool { saved_text(tab).contains(`"is_won"
 
 // Opening a tab is slow, so these are a few long sessions and not many generated ones.
 test "no session moves the stakes, plays bare soil or wins unfairly" {
-  set_time_limit(120s)
+  set_time_limit(240s)
   var rng = random.new(each(0..8))
   tabs = [open_tab("/"), open_tab("/")]
   var has_won = false

@@ -1,5 +1,5 @@
 // Puts beds, mistakes and reasons into words, as they lie in the year that's showing.
-import ./crops { Crop, Rule }
+import ./crops { Crop }
 import ./field { Field }
 import ./foresight { Reason }
 import ./grid { Year }
@@ -23,7 +23,7 @@ pub fn blame_in_words(blame: Blame, year: Year, field: Field) -> Text {
   deed = match blame.followed {
     some(bed) if bed == blame.bed => by_number(crop, "follow themselves", "follows itself")
     some(bed) => "{by_number(crop, "follow", "follows")} {bed_name(bed, year, field)}"
-    none => "{by_number(crop, "meet", "meets")} {water_name(blame.rule)}"
+    none => "{by_number(crop, "meet", "meets")} a {if blame.rule == :marsh_rot { "marsh" } else { "flood" }}"
   }
 
   "{bed_name(blame.bed, year, field)} {deed}"
@@ -36,11 +36,6 @@ pub fn reason_in_words(reason: Reason, crop: Crop, year: Year, field: Field) -> 
     :follows(bed) => "{held} would follow {bed_name(bed, year, field)}"
     :follows_itself => "{held} would follow {by_number(crop, "themselves", "itself")}"
     :is_followed_by(bed) => "{bed_name(bed, year, field)} would follow {held}"
-    :meets_water(patch, wet_year) =>
-      "{held} would meet {water_name(reason.rule)} on {patch.name()} in year {wet_year.number}"
+    :meets_water(patch, wet_year) => "too wet on {patch.name()} in year {wet_year.number}"
   }
-}
-
-fn water_name(rule: Rule) -> Str {
-  if rule == :marsh_rot { "a marsh" } else { "a flood" }
 }
