@@ -1,9 +1,11 @@
 // Chooses one step toward a healthy plan, keeping as much of the player's work as it can.
 import ./field { Field }
 import ./game { Game }
-import ./harvest { is_healthy }
+import ./grid { Cell, Year, cells_of }
+import ./harvest { failures_of, is_healthy }
+import ./mistakes { Mistake, mistakes_among }
 import ./plan { Plan, Planting }
-import ./solver { finish }
+import ./solver { finish, ways_on }
 
 pub type Hint = plant(Planting) | lift(Planting)
 
@@ -41,6 +43,44 @@ pub fn hint_for(plan: Plan, field: Field) -> Hint? {
   }
 
   panic("every field has a healthy plan")
+}
+
+// Why a hint plants a bed or takes one up. The patches are soil in the year that's showing.
+pub type Why = only_way(Cell) | mistake(Mistake) | no_way(Cell)
+
+// `plan` is the one that the hint was asked about. This is none if there's no short reason to give.
+pub fn Hint.why(self, year: Year, plan: Plan, field: Field) -> Why? {
+  match self {
+    :plant(planting) => {
+      soil = planting.soil_in(year, plan.side)
+      :only_way(try patches_with_ways(1, year, plan, field).first_where(it => soil.has(it)))
+    }
+    :lift(planting) => {
+      so_far = up_to(planting, plan, field)
+      mistakes = mistakes_among(failures_of(so_far, field.ground), so_far)
+      if mistakes.first() is some(first) { return :mistake(first) }
+      :no_way(try patches_with_ways(0, year, so_far, field).first())
+    }
+  }
+}
+
+// The plan with just this bed, the staked ones and those that were planted before it.
+fn up_to(last: Planting, plan: Plan, field: Field) -> Plan {
+  var earlier = copy plan
+  for planting in reverse plan.plantings {
+    if planting == last { break }
+    if not field.is_staked(planting.bed) { earlier = earlier.without(planting.bed) }
+  }
+
+  earlier
+}
+
+// The bare patches that there are just this many ways to cover, in reading order.
+fn patches_with_ways(count: Int, year: Year, plan: Plan, field: Field) -> List<Cell> {
+  ways = ways_on(plan, field).map(way => way.soil_in(year, plan.side))
+  cells_of(plan.side).filter(soil => {
+    plan.crop_on(soil, year) is none and ways.count(way => way.has(soil)) == count
+  })
 }
 
 pub fn Hint.applied_to(self, game: Game) -> Game {

@@ -30,7 +30,7 @@ header { display: flex; align-items: baseline; justify-content: space-between }
   transition: opacity 0.2s;
 }
 
-.advice { min-height: 2.6em; color: var(--faint-ink); font-size: 0.88rem; line-height: 1.3 }
+.advice { min-height: 3.9em; color: var(--faint-ink); font-size: 0.88rem; line-height: 1.3 }
 .advice.is-refusal { color: var(--trouble) }
 
 .tools { display: grid; grid-template-columns: 1fr 1fr; gap: 0.4rem }

@@ -35,12 +35,24 @@ pub fn endings(plan: Plan, field: Field, limit: Int) -> List<List<Planting>> {
   }
 
   if not failures_of(plan, field.ground).is_empty() { return [] }
-  var search = Search.new(field, limit)
-  for planting in plan.plantings { search.put(Choice.of(planting, field.side())) }
-
+  var search = Search.new(plan, field, limit)
   choices = choices_in(field)
   search.explore(choices, List.filled_by(choices.size, at => at))
   search.found.map(path => path.map(at => choices[at].planting))
+}
+
+// Each place for an unplanted bed that has room and adds no failure. The same crop on the same
+// patches is listed once.
+pub fn ways_on(plan: Plan, field: Field) -> List<Planting> {
+  search = Search.new(plan, field, 0)
+  var ways = Map<(Crop, List<Int>), Planting>()
+  for choice in choices_in(field) {
+    if search.allows(choice) {
+      ways[(choice.planting.crop, choice.places)] = choice.planting
+    }
+  }
+
+  ways.values()
 }
 
 // One way to put down one bed. The search knows a cell by its place in reading order.
@@ -100,9 +112,9 @@ type Search {
   found: List<List<Int>> = [],
 }
 
-fn Search.new(field: Field, limit: Int) -> Search {
+fn Search.new(plan: Plan, field: Field, limit: Int) -> Search {
   (side, beds) = (field.side(), field.beds)
-  Search {
+  var search = Search {
     limit,
     ahead: cells_of(side).map(cell => place_of(cell.turned(1, side), side)),
     behind: cells_of(side).map(cell => place_of(cell.turned(3, side), side)),
@@ -112,6 +124,9 @@ fn Search.new(field: Field, limit: Int) -> Search {
     crops: List.filled(side * side, none),
     is_planted: List.filled(beds.size, false),
   }
+
+  for planting in plan.plantings { search.put(Choice.of(planting, side)) }
+  search
 }
 
 fn Search.put(edit self, choice: Choice) {

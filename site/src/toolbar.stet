@@ -1,11 +1,10 @@
 // The buttons that act on the whole plan.
 import icons { Icon }
-import ./beds { middle_of }
 import ./farm
 import ./hand
-import ./hints { Hint, hint_for }
-import ./plan { Planting }
+import ./hints { hint_for }
 import ./seasons
+import ./wording { hint_in_words }
 
 pub fn give_hint() {
   if not farm.catch_up() { return }
@@ -15,20 +14,10 @@ pub fn give_hint() {
     return
   }
 
+  explanation = hint_in_words(hint, seasons.year, farm.plan, farm.field)
   farm.record_hint()
   farm.change_plan(hint.applied_to(farm.game))
-  hand.say(explanation(hint))
-}
-
-fn explanation(hint: Hint) -> Text {
-  match hint {
-    :plant(planting) => "You're on the right track. The farmer adds {bed_name(planting)}."
-    :lift(planting) => "The farmer takes up {bed_name(planting)}, which led to a dead end."
-  }
-}
-
-fn bed_name(planting: Planting) -> Text {
-  "the {planting.crop.name} at {middle_of(planting.soil_in(seasons.year, farm.side)).name()}"
+  hand.say(explanation)
 }
 
 pub view Toolbar() {

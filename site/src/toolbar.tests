@@ -1,5 +1,5 @@
 import test_tabs { css, open_tab }
-import ./playing { advice, beans, picture, plant, plant_healthy, play_to_end, roots }
+import ./playing { advice, beans, open_with, picture, plant, plant_healthy, play_to_end, roots }
 
 with test_tabs
 
@@ -8,10 +8,14 @@ test "a hint takes up the bed that went wrong, and then builds on the rest" {
   plant(tab, beans, "A3")
   plant(tab, roots, "C1")
   tab.click("Hint")
-  expect advice(tab) == "The farmer takes up the beans at A3, which led to a dead end."
+  expect advice(tab)
+    == "The farmer takes up the beans at A3. "
+      + "Bean blight: the beans at A3 follow the staked clover at A1, which costs 16 harvests."
   expect picture(tab) == "ccrr/ccrr/..../...."
   tab.click("Hint")
-  expect advice(tab) == "You're on the right track. The farmer adds the wheat at A3."
+  expect advice(tab)
+    == "You're on the right track. "
+      + "The farmer adds the wheat at A3, since there was no other way to cover A3."
   tab.click("Hint")
   expect picture(tab) == "ccrr/ccrr/wwbb/wwbb"
   tab.click("Undo")
@@ -54,7 +58,39 @@ test "a hint names the patch in the year that's showing, and goes when the plan 
   tab = open_tab("/")
   tab.click("Year 3")
   tab.click("Hint")
-  expect advice(tab) == "You're on the right track. The farmer adds the wheat at D2."
+  expect advice(tab)
+    == "You're on the right track. "
+      + "The farmer adds the wheat at C1, since there was no other way to cover C1."
   tab.click("Year 4")
   expect advice(tab) == "Drag a bed onto the field, or choose a bed and then a patch."
+}
+
+test "a hint that takes up a bed gives its mistake, even with warnings off" {
+  tab = open_with(1, ["beans A3 B3 A4 B4"], warns: each(true, false))
+  tab.press("y")
+  tab.click("Hint")
+  expect advice(tab)
+    == "The farmer takes up the beans at A1. "
+      + "Bean blight: the beans at A1 follow the staked clover at C1, which costs 16 harvests."
+}
+
+test "a hint that plants a bed names a patch only if it had no other way" {
+  tab = open_tab("/?field=1")
+  tab.click("Hint")
+  expect advice(tab).ends_with("the wheat at A3, since there was no other way to cover A3.")
+  tab.click("Hint")
+  expect advice(tab) == "You're on the right track. The farmer adds the beans at C1."
+}
+
+test "with no mistake to give, a hint names a patch that can't be covered" {
+  tab = open_with(1, ["wheat C1 D1 C2 D2", "beans C3 D3 C4 D4"])
+  expect tab.count(css(".mistake")) == 0
+  tab.click("Hint")
+  expect advice(tab) == "The farmer takes up the wheat at C1, which left no way to cover A3."
+}
+
+test "with neither, it says only that the bed led to a dead end" {
+  tab = open_with(2, ["beans A3 A4 B4"])
+  tab.click("Hint")
+  expect advice(tab) == "The farmer takes up the beans at A3, which led to a dead end."
 }

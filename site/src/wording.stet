@@ -1,10 +1,11 @@
-// Puts beds, mistakes and reasons into words, as they lie in the year that's showing.
+// Puts beds, mistakes, reasons and hints into words, as they lie in the year that's showing.
 import ./crops { Crop }
 import ./field { Field }
 import ./foresight { Reason }
 import ./grid { Year }
+import ./hints { Hint }
 import ./mistakes { Blame }
-import ./plan { Planting }
+import ./plan { Plan, Planting }
 
 // Such as "the staked clover at A1".
 pub fn bed_name(bed: Planting, year: Year, field: Field) -> Text {
@@ -37,5 +38,22 @@ pub fn reason_in_words(reason: Reason, crop: Crop, year: Year, field: Field) -> 
     :follows_itself => "{held} would follow {by_number(crop, "themselves", "itself")}"
     :is_followed_by(bed) => "{bed_name(bed, year, field)} would follow {held}"
     :meets_water(patch, wet_year) => "too wet on {patch.name()} in year {wet_year.number}"
+  }
+}
+
+// `plan` is the one that the hint was asked about.
+pub fn hint_in_words(hint: Hint, year: Year, plan: Plan, field: Field) -> Text {
+  deed = match hint {
+    :plant(bed) => "You're on the right track. The farmer adds {bed_name(bed, year, field)}"
+    :lift(bed) => "The farmer takes up {bed_name(bed, year, field)}"
+  }
+
+  match hint.why(year, plan, field) {
+    some(:only_way(patch)) => "{deed}, since there was no other way to cover {patch.name()}."
+    some(:no_way(patch)) => "{deed}, which left no way to cover {patch.name()}."
+    some(:mistake(mistake)) => "{deed}. {mistake.blame.rule.title}: "
+      + "{blame_in_words(mistake.blame, year, field)}, "
+      + "which costs {mistake.cost().with_noun("harvest", "harvests")}."
+    none => if hint is :lift(_) { "{deed}, which led to a dead end." } else { "{deed}." }
   }
 }
