@@ -37,7 +37,13 @@ pub view Help(on.close) {
         </p>
         <p>
           "Dashed outlines show where a bed will be in the other years. While “Warn me” is on, "
-          "crosses mark the soil where the crop in your hand would cost a harvest."
+          "crosses mark the soil where the crop in your hand would cost a harvest. "
+          "Point at a cross, with the mouse, the arrows or a bed that you're dragging, to see why."
+        </p>
+        <p>
+          "The harvest report lists your mistakes, the costliest first. Choose one to see its beds: "
+          "a solid line goes round the bed that fails, a dotted one round the bed that it follows, "
+          "and a ring round any water to blame. Hints say why too, and only hints cost the star."
         </p>
       </div>
       <div>

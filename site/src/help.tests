@@ -17,6 +17,14 @@ test "the help follows one patch through a healthy plan, and lists the keys" wit
   expect tab.count(css("dialog")) == 0
 }
 
+test "the help says where to find the reasons" with test_tabs {
+  tab = open_tab("/")
+  tab.click("How to play")
+  for words in ["Point at a cross", "lists your mistakes", "Hints say why"] {
+    expect tab.has_text(css("dialog"), words)
+  }
+}
+
 test "the example isn't the first field's answer" with test_tabs {
   tab = open_tab("/")
   plant_healthy(tab)
