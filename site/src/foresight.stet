@@ -13,9 +13,47 @@ pub type Trouble =
 
 pub data Reason { rule: Rule, trouble: Trouble }
 
+// Whether all that a reason says would come true, if the crop were on this soil in `year`.
+spec fn is_true(
+  reason: Reason,
+  crop: Crop,
+  soil: Cell,
+  year: Year,
+  plan: Plan,
+  ground: Ground,
+) -> Bool {
+  side = plan.side
+  match reason.trouble {
+    :follows(bed) => plan.planting_on(soil, year_before(year)) == bed
+      and succession_rule(crop, bed.crop) == reason.rule
+    :follows_itself => 2 * soil.column + 1 == side
+      and 2 * soil.row + 1 == side
+      and succession_rule(crop, crop) == reason.rule
+    :is_followed_by(bed) => plan.planting_on(soil, year_after(year)) == bed
+      and succession_rule(bed.crop, crop) == reason.rule
+    :meets_water(patch, wet_year) => patch.is_inside(side)
+      and patch.turned(opposite(wet_year.turns), side) == soil.turned(opposite(year.turns), side)
+      and wetness_rule(crop, ground.wetness(patch, wet_year)) == reason.rule
+  }
+}
+
+spec fn rank(reason: Reason) -> Int {
+  match reason.trouble {
+    :follows(_) | :follows_itself => -1
+    :is_followed_by(_) => 0
+    :meets_water(_, year) => year.number
+  }
+}
+
 // The bare soil on which planting this crop, in the year that's showing, would cost some harvest.
 // That may be its own, in any year, or that of the crop which follows it.
 pub fn unsuited_soil(crop: Crop, year: Year, plan: Plan, ground: Ground) -> List<Cell> {
+  claim every soil: Cell {
+    result.has(soil)
+      == (soil.is_inside(plan.side)
+        and not reasons_against(crop, soil, year, plan, ground).is_empty())
+  }
+
   cells_of(plan.side).filter(soil => not reasons_against(crop, soil, year, plan, ground).is_empty())
 }
 
@@ -27,6 +65,14 @@ pub fn reasons_against(
   plan: Plan,
   ground: Ground,
 ) -> List<Reason> {
+  require soil.is_inside(plan.side)
+  claim every reason: Reason {
+    result.has(reason)
+      == (plan.crop_on(soil, year) is none and is_true(reason, crop, soil, year, plan, ground))
+  }
+
+  claim every at in 1..result.size { rank(result[at - 1]) < rank(result[at]) }
+
   if plan.crop_on(soil, year) is not none { return [] }
   clashes(crop, soil, year, plan) + soakings(crop, soil, year, plan, ground)
 }
@@ -54,12 +100,28 @@ fn clashes(crop: Crop, soil: Cell, year: Year, plan: Plan) -> List<Reason> {
 }
 
 fn soakings(crop: Crop, soil: Cell, year: Year, plan: Plan, ground: Ground) -> List<Reason> {
+  require soil.is_inside(plan.side)
+  claim every reason: Reason {
+    result.has(reason) == (rank(reason) > 0 and is_true(reason, crop, soil, year, plan, ground))
+  }
+
+  claim every at in 1..result.size { rank(result[at - 1]) < rank(result[at]) }
+
   drawn_at = soil.turned(opposite(year.turns), plan.side)
-  Year.all.filter_map(it => {
-    patch = drawn_at.turned(it.turns, plan.side)
-    Reason {
-      rule: try wetness_rule(crop, ground.wetness(patch, it)),
-      trouble: :meets_water(patch, it),
+  var reasons = List<Reason>()
+  for at, wet_year in Year.all {
+    // The list has the reasons of the years so far, in order.
+    invariant every i in 1..reasons.size { rank(reasons[i - 1]) < rank(reasons[i]) }
+    invariant every reason: Reason {
+      reasons.has(reason)
+        == (0 < rank(reason) <= at and is_true(reason, crop, soil, year, plan, ground))
     }
-  })
+
+    patch = drawn_at.turned(wet_year.turns, plan.side)
+    if wetness_rule(crop, ground.wetness(patch, wet_year)) is some(rule) {
+      reasons.push(Reason { rule, trouble: :meets_water(patch, wet_year) })
+    }
+  }
+
+  reasons
 }

@@ -50,6 +50,10 @@ pub type Why = only_way(Cell) | mistake(Mistake) | no_way(Cell)
 
 // `plan` is the one that the hint was asked about. This is none if there's no short reason to give.
 pub fn Hint.why(self, year: Year, plan: Plan, field: Field) -> Why? {
+  claim if result is some(:only_way(patch)) {
+    self is :plant(planting) and planting.soil_in(year, plan.side).has(patch)
+  }
+
   match self {
     :plant(planting) => {
       soil = planting.soil_in(year, plan.side)

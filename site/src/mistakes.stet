@@ -1,15 +1,40 @@
 // Gathers failures into mistakes, by the beds and the rule that are to blame for them.
 import ./crops { Rule }
 import ./grid { Cell, year_before }
-import ./harvest { Failure }
-import ./plan { Plan, Planting }
+import ./ground { Ground }
+import ./harvest { Failure, is_real }
+import ./plan { Plan, Planting, visits }
 
 // `bed` breaks `rule`, by following `followed`, which may be itself, or else by standing in water.
 pub data Blame { rule: Rule, bed: Planting, followed: Planting? }
 
 pub data Mistake { blame: Blame, failures: List<Failure> }
 
+// Whether a failure comes of this. The bed is on its patch in its year, and the one that's followed
+// was there the year before.
+spec fn explains(blame: Blame, failure: Failure, plan: Plan) -> Bool {
+  blame.rule == failure.rule
+    and plan.planting_on(failure.cell, failure.year) == blame.bed
+    and if failure.previous is none {
+      blame.followed is none
+    } else {
+      blame.followed == plan.planting_on(failure.cell, year_before(failure.year))
+    }
+}
+
+// Whether a mistake has some failures, and they're just those of these that come of its blame.
+spec fn is_whole(mistake: Mistake, failures: [Failure], plan: Plan) -> Bool {
+  0 < mistake.failures.size
+    and mistake.failures.size == failures.count(failure => explains(mistake.blame, failure, plan))
+    and every failure: Failure {
+      mistake.failures.has(failure)
+        == (failures.has(failure) and explains(mistake.blame, failure, plan))
+    }
+}
+
 fn blame_for(failure: Failure, plan: Plan) -> Blame {
+  claim every blame: Blame { explains(blame, failure, plan) == (blame == result) }
+
   bed = plan.planting_on(failure.cell, failure.year) else panic("only a bed can fail")
   before = plan.planting_on(failure.cell, year_before(failure.year))
   Blame { rule: failure.rule, bed, followed: if failure.previous is none { none } else { before } }
@@ -18,8 +43,36 @@ fn blame_for(failure: Failure, plan: Plan) -> Blame {
 // `failures` are some of this plan's. The costliest mistake comes first, and ties go by whose first
 // failure does.
 pub fn mistakes_among(failures: [Failure], plan: Plan) -> List<Mistake> {
-  groups = failures.group_by(failure => blame_for(failure, plan))
-  groups.map((blame, its) => Mistake { blame, failures: its }).sorted_by(it => -it.cost())
+  claim every failure in failures { result.count(mistake => mistake.failures.has(failure)) == 1 }
+  claim every mistake in result { is_whole(mistake, failures, plan) }
+  claim every at in 1..result.size { result[at - 1].failures.size >= result[at].failures.size }
+
+  gathered(failures, plan).sorted_by(mistake => -mistake.cost())
+}
+
+// They're in the order of their first failures.
+fn gathered(failures: [Failure], plan: Plan) -> List<Mistake> {
+  claim every failure in failures { result.count(mistake => mistake.failures.has(failure)) == 1 }
+  claim every mistake in result { is_whole(mistake, failures, plan) }
+
+  var mistakes = List<Mistake>()
+  for at, failure in failures {
+    // Each blame so far has one mistake, with all of its failures so far.
+    invariant mistakes.all_distinct(mistake => mistake.blame)
+    invariant every mistake in mistakes { is_whole(mistake, failures[..at], plan) }
+    invariant every done in failures[..at] {
+      any mistake in mistakes { explains(mistake.blame, done, plan) }
+    }
+
+    blame = blame_for(failure, plan)
+    if mistakes.find_where(mistake => mistake.blame == blame) is some(found) {
+      mistakes[found].failures.push(failure)
+    } else {
+      mistakes.push(Mistake { blame, failures: [failure] })
+    }
+  }
+
+  mistakes
 }
 
 // How many harvests it costs. No harvest fails twice in one mistake.
@@ -32,10 +85,27 @@ pub fn Mistake.other_bed(self) -> Planting? {
 
 // The patches whose water is to blame.
 pub fn Mistake.water(self) -> List<Cell> {
+  claim every cell: Cell {
+    result.has(cell) == @failures.any(failure => failure.cell == cell and failure.previous is none)
+  }
+
   var patches = List<Cell>()
   for failure in @failures {
     if failure.previous is none { patches.push_unique(failure.cell) }
   }
 
   patches
+}
+
+// A player would hate to move a bed that did no wrong. So whatever is blamed for a real failure is
+// in the plan, and its crop can't follow the other bed's, or can't stand that patch's water.
+pub proof fn no_bed_is_wrongly_blamed(blame: Blame, failure: Failure, plan: Plan, ground: Ground) {
+  require is_real(failure, plan, ground), explains(blame, failure, plan)
+  claim plan.plantings.has(blame.bed) and visits(blame.bed, failure.cell, failure.year, plan.side)
+  claim match blame.followed {
+    some(followed) => plan.plantings.has(followed)
+      and visits(followed, failure.cell, year_before(failure.year), plan.side)
+      and not blame.bed.crop.may_follow(followed.crop)
+    none => not blame.bed.crop.grows_in(ground.wetness(failure.cell, failure.year))
+  }
 }

@@ -1,7 +1,7 @@
 // The planting plan: a square in which beds never overlap or stick out.
 import ./beds { Bed, Spot }
 import ./crops { Crop }
-import ./grid { Cell, Side, Year, cells_of, opposite, year_after }
+import ./grid { Cell, Side, Year, cells_of, is_read_before, opposite, year_after }
 
 // A bed that's in the plan. `bed` is its number among its field's beds.
 pub data Planting { bed: Int, crop: Crop, spot: Spot, cells: List<Cell> }
@@ -17,6 +17,9 @@ pub fn Planting.soil_in(self, year: Year, side: Side) -> List<Cell> {
 
 // The first of those patches in reading order, which the bed is named by.
 pub fn Planting.first_patch(self, year: Year, side: Side) -> Cell {
+  claim @soil_in(year, side).has(result)
+  claim every cell in @soil_in(year, side) { not is_read_before(cell, result) }
+
   first = @soil_in(year, side).min_by(cell => (cell.row, cell.column))
   first else panic("a bed has at least one cell")
 }
@@ -95,7 +98,7 @@ pub fn Plan.planting_on(self, soil: Cell, year: Year) -> Planting? {
 pub fn Plan.crop_on(self, soil: Cell, year: Year) -> Crop? { @planting_on(soil, year)?.crop }
 
 // Whether one of a bed's cells is carried onto this soil by that year's turn.
-spec fn visits(planting: Planting, soil: Cell, year: Year, side: Side) -> Bool {
+pub spec fn visits(planting: Planting, soil: Cell, year: Year, side: Side) -> Bool {
   planting.cells.any(cell => cell.turned(year.turns, side) == soil)
 }
 
