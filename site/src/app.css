@@ -118,8 +118,9 @@ main {
     max-height: min(26rem, 100dvh - var(--field-size) - 0.75rem);
   }
 
-  /* What's under the report can still be scrolled to. */
+  /* What's under the report can still be scrolled to, and comes clear of it with the focus. */
   .page:has(.has-choice) { padding-bottom: 26rem }
+  .page:has(.has-choice) :is(.shed-place, .seasons) :global(button) { scroll-margin-bottom: 26rem }
 }
 
 /* On a sideways phone, the field is as large as it can be while all of it fits on the screen. */

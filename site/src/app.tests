@@ -121,6 +121,30 @@ test "the field stays where it is as a mistake is swapped, or let go by taking a
   }
 }
 
+test "on a phone, a button that gets the focus comes out from under the report" {
+  tab = open_with(12, muddle)
+  tab.resize(375, 667)
+  tab.click(mistake(1))
+  tab.focus("Clear")
+  tab.press("tab")
+  expect tab.is_focused("Hint")
+  expect not tab.bounding_box("Hint").overlaps(tab.bounding_box(css("#report")))
+}
+
+test "a hint's reason doesn't move the field" {
+  set_time_limit(120s)
+  tab = open_with(1, ["beans A3 B3 A4 B4"])
+  for (width, height) in screens {
+    tab.resize(width, height)
+    tab.hover("Hint")
+    field = tab.bounding_box(css("#soil"))
+    tab.click("Hint")
+    expect tab.has_text(css(".advice"), "Bean blight") and tab.bounding_box(css("#soil")) == field
+    tab.press("ctrl+z")
+    expect tab.bounding_box(css("#soil")) == field
+  }
+}
+
 test "nothing that's done at random breaks the page" {
   set_time_limit(120s)
   open_tab("/?field=3").run_random_steps(60)
