@@ -121,6 +121,16 @@ test "the field stays where it is as a mistake is swapped, or let go by taking a
   }
 }
 
+test "on a phone, looking at another year brings a chosen mistake's beds back into view" {
+  tab = open_with(12, muddle)
+  tab.resize(375, 667)
+  tab.click(mistake(1))
+  tab.scroll_by(css("#soil"), 0.0, 400.0)
+  expect not sees_words_and_field(tab, 667)
+  tab.click(css("[role=tab]:nth-child(2)"))
+  expect sees_words_and_field(tab, 667)
+}
+
 test "on a phone, a button that gets the focus comes out from under the report" {
   tab = open_with(12, muddle)
   tab.resize(375, 667)

@@ -70,25 +70,27 @@ task keep_choice_in_view {
   Window.scroll_into_view("chosen-mistake")
 }
 
-// On a phone, the field is a long way above the report's usual place.
+// On a phone, the field is a long way above the years and the report's usual place.
+task show_chosen_beds {
+  run while spotlight.chosen is not none
+  restart on spotlight.chosen?.blame, seasons.year
+
+  show_field()
+}
+
 action show_field() {
   restart if running
 
   await next_draw()
-  if spotlight.chosen is not none { Window.scroll_into_view("fence") }
+  Window.scroll_into_view("fence")
 }
 
 view MistakeRow(mistake: Mistake) {
   live blame = mistake.blame
   live is_chosen = spotlight.chosen?.blame == @blame
 
-  fn toggle() {
-    spotlight.toggle(@blame)
-    show_field()
-  }
-
   <li id={if @is_chosen { "chosen-mistake" } else { none }}>
-    <button class="plain mistake" aria-expanded={@is_chosen} on.click={toggle()}>
+    <button class="plain mistake" aria-expanded={@is_chosen} on.click={spotlight.toggle(@blame)}>
       <span class="picture" aria-hidden="true"><CropIcon crop={@blame.bed.crop}/></span>
       <span>
         <strong>"{@blame.rule.title}: "</strong>
