@@ -47,10 +47,11 @@ aren't held back.
 - The costliest comes first. Ties go by their first failures: by year, then in reading order.
 - Choosing one shows its rule's wording and a row for each failure. On the field, the bed that fails
   gets a solid outline and the tag "Fails", the bed that it follows gets a dotted one and "Before",
-  and the water to blame gets a ring.
+  and the water to blame gets a ring. The rest is shaded.
 - It stays chosen in other years. Choosing it again, taking a bed in hand, changing the plan or the
   field, or playing the seasons lets it go. Turning "Warn me" off only hides it with its failures.
 - On a phone or a tablet, the report stays on the screen beside the field while one is chosen.
+  Choosing a mistake, one of its rows or another year scrolls back to a field that's out of sight.
 
 **A cross says why** when you point at it, by mouse, keys or a dragging finger. It gives the bed
 that the crop can't follow (or itself, on the middle patch), then the bed that can't follow the
@@ -142,6 +143,18 @@ that overflows.
 - The seasons' harvests are only ever reaped for a full plan, and only count for the plan that was
   played.
 
+**Mistakes and crosses**
+
+- Each failure that the report is given is in exactly one mistake. A mistake has just the failures
+  of its own bed, followed bed and rule, and its cost is their number. The costliest comes first.
+  How ties go, and the order of a mistake's rows, are only tested.
+- A bed that's blamed is really on that patch in that year, and its crop can't stand the water
+  there, or can't follow the bed that was there the year before. The water that a mistake gives to
+  be marked is just that of its own failures.
+- A bare patch's reasons are all of those that are true of it and no others, each once and in the
+  order above. The patches to cross out are just those that have a reason.
+- The patch that names a bed is its first in reading order, in the year that's asked for.
+
 **What's saved**
 
 - Only the step that ends the seasons can ask for a win to be recorded. It's recorded just if the
@@ -173,6 +186,7 @@ that overflows.
 - A hint adds a bed, or takes up one that isn't staked, and changes no other. If it adds one, some
   healthy plan has that bed and all of yours, where they are.
 - A hint calls a plan healthy only if it is.
+- A patch that a hint says had no other way is one of its bed's. Counting the ways is only tested.
 - Making a wild field always ends, and gives one of the size that was asked for. The proof rests on
   a limit of 10,000 tries for a good mix of crops, after which it would panic.
 
@@ -193,11 +207,19 @@ that overflows.
 - That the solver misses no answer. It's compared with trying everything, on small fields, both
   empty and begun.
 - That hints lead to a win, and that the bed taken up is the first that led to a dead end.
-- That the crosses mark just the soil where a crop would cost a harvest.
+- That a hint's reason is true, and is the first. It's compared with trying every place for every
+  bed, from many muddles to their wins.
+- That the crosses mark just the soil where a crop would cost a harvest, and that a patch's reasons
+  are the failures that planting there would add.
+- The words for mistakes and reasons, their marks on the field, when a chosen mistake is let go, and
+  that reading one saves nothing.
+- That a chosen mistake's words and the whole field are on the screen together, and that the field
+  stays still, at eleven sizes from 320 × 480 up. Pointing at crosses on a 7 × 7 was timed by hand,
+  at about 9 ms a move.
 - That lifting a bed or changing the plan stops the seasons, that only a healthy plan is celebrated,
-  and that the plan on the screen is the one that's saved, or was to be if the storage is full.
-  These are `tested claim`s, checked after every event of every page test, including long random
-  sessions in two tabs.
+  that a chosen mistake's bed is still where it was, and that the plan on the screen is the one
+  that's saved, or was to be if the storage is full. These are `tested claim`s, checked after every
+  event of every page test, including long random sessions in two tabs.
 - That a tab which hasn't heard of another's save never writes over it. Browsers have no lock on
   this storage, so two saves within a few milliseconds can still lose one.
 - That a tab saves all that it has once there's room, and loses none of another's work. Random
@@ -208,7 +230,8 @@ that overflows.
 - Everything else on the page: the drawings, the wording of the report, the history, dragging,
   touch, keys, which plan an undo brings back, when things are saved, and two tabs at once.
 
-The animations and the colors have no tests.
+The animations and the colors have no tests. The labels for screen readers are tested, but no real
+screen reader has been tried.
 
 ## The code
 
@@ -216,14 +239,15 @@ It's all in site/src. A file's tests and styles are beside it.
 
 | Part | Files |
 |-|-|
-| The rules, with no vars or views | crops, grid, beds, plan, ground, harvest, tally, foresight, aim, game, playthrough, records |
-| The puzzles, likewise | field, chapters, wild, almanac, solver, hints |
-| The state | farm, saves, hand, drag, seasons, reaping, travel, keys |
-| The field | board, patches, marks, art, outline, thumbnail |
+| The rules, with no vars or views | crops, grid, beds, plan, ground, harvest, tally, mistakes, foresight, aim, game, playthrough, records |
+| The puzzles, likewise | field, chapters, wild, almanac, solver, hints, wording |
+| The state | farm, saves, hand, drag, seasons, reaping, spotlight, travel, keys |
+| The field | board, patches, marks, reasons, art, outline, thumbnail |
 | The rest of the page | app, shed, toolbar, years, rule_card, report, history, field_list, harvest_home, help |
 
-Of Stet's parts, it uses the look, icons, dialog, tabs, toasts, shortcuts and extra/undo. It leaves
-out three that might have fitted. extra/data_table is for rows to sort and filter, and the harvest
-report is a short list of buttons in the order that things happened. widgets/list_keys moves along
-one axis, and the field has two. extra/sortable reorders the items of lists, whereas a bed covers
-several cells and is turned as it's carried.
+Of Stet's parts, it uses the look, icons, dialog, tabs, toasts, shortcuts, floating and extra/undo.
+It leaves out four that might have fitted. extra/data_table is for rows to sort and filter, and the
+harvest report is a short list of buttons in a fixed order. widgets/list_keys moves along one axis,
+and the field has two. extra/sortable reorders the items of lists, whereas a bed covers several
+cells and is turned as it's carried. widgets/tooltips waits, hides at a press or a key and would
+cover the patches next to a cross, whose reasons have to follow a dragging finger.
