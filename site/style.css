@@ -19,9 +19,6 @@
 
 html, body { background: var(--paper) }
 
-/* A long hint can make the page scroll, and a new scroll bar would move the field. */
-html { scrollbar-gutter: stable }
-
 h1, h2, h3 { font-family: var(--font-heading); letter-spacing: 0 }
 
 /* Each crop has a color for its bed, a darker one for edges, and a pale one for highlights. */

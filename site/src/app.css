@@ -42,9 +42,12 @@ main {
   box-shadow: 0 2px 18px #0004;
 }
 
-/* The right column scrolls by itself, so the page keeps its height as the report grows and shrinks. */
+/* The side columns scroll by themselves, so no hint or mistake changes the page's height, which
+   could move the field. */
 @media screen and (width > 66rem) {
-  .right { position: sticky; top: 0.5rem; max-height: calc(100dvh - 4.75rem); overflow-y: auto; border-radius: 14px }
+  .left, .right { position: sticky; top: 0.5rem; max-height: calc(100dvh - 4.75rem); overflow-y: auto }
+  .left { margin-inline: -4px; padding: 0 4px 4px }
+  .right { border-radius: 14px }
   .right:has(.is-open) { scroll-padding-bottom: 15rem }
   .history-place.is-open { bottom: 0 }
 }
