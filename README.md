@@ -16,6 +16,7 @@ tried in Chromium.
 
 - Drag a bed from the shed, or choose it and then a patch. To turn it, choose it again, right-click
   or press R. "How to play" on the page lists the other keys.
+- A bed that has no room is planted anyway, and the beds in its way go back to the shed.
 - Dashed outlines show the three other places that a bed will visit. You can look at any year, and
   plant in it too.
 - Choose a patch to see its history. Choose it again to pick up its bed.
@@ -33,6 +34,19 @@ tab's next move saves all that was refused, on every field, and so does reloadin
 Whatever other tabs have saved meanwhile is kept. If one has saved a plan for the same field, that
 plan wins, and the hints, wins and stars of both tabs count.
 
+### Planting over other beds
+
+- A bed that has room on the chosen patch, by sliding or not, lands there, and nothing else moves.
+- Otherwise it slides only as far as it must to be inside the fence while it covers that patch, and
+  each bed that it lands on goes to the shed, whole. That's one move, and costs no star.
+- It's refused, and stays in hand, if it can't cover the patch inside the fence as it faces.
+- **A staked bed never leaves,** so a bed that would land on one is refused too, and nothing moves.
+  It slides no further to miss the stakes, but of two equal slides it takes one that does.
+- Until you let go, each bed that would leave is faded, outlined and tagged "To shed", even with
+  "Warn me" off. A screen reader hears their names with the patch. Crosses stay on bare soil.
+- Afterwards the shed names them, in the reading order of their first patches in the year that's
+  showing.
+
 ### Mistakes and reasons
 
 A bed is named by its crop and its first patch in reading order, in the year that's showing, as in
@@ -47,7 +61,8 @@ aren't held back.
 - The costliest comes first. Ties go by their first failures: by year, then in reading order.
 - Choosing one shows its rule's wording and a row for each failure. On the field, the bed that fails
   gets a solid outline and the tag "Fails", the bed that it follows gets a dotted one and "Before",
-  and the water to blame gets a ring. The rest is shaded.
+  and the water to blame gets a ring. The rest is shaded, and a red sign is dimmed unless this
+  mistake fails that patch in the year that's showing.
 - It stays chosen in other years. Choosing it again, taking a bed in hand, changing the plan or the
   field, or playing the seasons lets it go. Turning "Warn me" off only hides it with its failures.
 - On a phone or a tablet, the report stays on the screen beside the field while one is chosen.
