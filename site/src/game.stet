@@ -38,6 +38,39 @@ pub fn Game.put(edit self, bed: Int, spot: Spot) -> Bool {
   true
 }
 
+// Plants or moves a bed, and sends those in its way to the shed. Returns false if it's staked, or
+// would cross the fence or land on a staked bed.
+pub fn Game.put_over(edit self, bed: Int, spot: Spot) -> Bool {
+  require 0 <= bed < @entry.field.beds.size
+
+  spec field = old @entry.field
+  spec planting = field.planting(bed, spot)
+  spec others = old @plan.without(bed)
+  claim result == (not field.is_staked(bed) and field.start.has_room_for(planting.cells))
+  claim if result {
+    @plan.plantings == others.plantings.filter(other => not other.is_under(planting)) + [planting]
+  } else {
+    identical(self, old self)
+  }
+
+  claim identical(@entry, old @entry)
+
+  // Nobody loses a bed that wasn't in the way.
+  claim every other in old @plan.plantings {
+    other.bed == bed
+      or @plan.plantings.has(other)
+      or any cell in other.cells { @plan.planting_on(cell, :first) == planting }
+  }
+
+  landing = @entry.field.planting(bed, spot)
+  if @entry.field.is_staked(bed) or not @entry.field.start.has_room_for(landing.cells) {
+    return false
+  }
+
+  @plan = @plan.without(bed).cleared_for(landing)
+  @put(bed, spot)
+}
+
 // The game with this bed back in the shed, unless it's staked.
 pub fn Game.without(self, bed: Int) -> Game {
   claim result.plan == if @entry.field.is_staked(bed) { @plan } else { @plan.without(bed) }

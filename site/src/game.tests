@@ -5,7 +5,9 @@ fn first_game() -> Game {
 
 fn at(column: Int, row: Int) -> Spot { Spot { handle: Cell { column, row }, turns: 0 } }
 
+const beans = 0
 const wheat = 1
+const roots = 2
 const staked_clover = 3
 
 test "a staked bed can't be moved or lifted, even if the page asks" {
@@ -20,4 +22,21 @@ test "a bed can be moved onto its own soil, and stays where it was if there's no
   expect not game.put(wheat, at(1, 1)) and not game.put(wheat, at(3, 2))
   expect game.plan.planting_of(wheat)?.spot == at(1, 2)
   expect game.without(wheat) == first_game() and game.cleared() == first_game()
+}
+
+test "a bed that's put over others sends away just those that it lands on" {
+  var game = first_game()
+  expect game.put(wheat, at(2, 0)) and game.put(beans, at(2, 2)) and game.put(roots, at(0, 2))
+  expect game.put_over(roots, at(1, 2))
+  expect game.plan.plantings.map(planting => planting.bed) == [staked_clover, wheat, roots]
+  expect game.put_over(beans, at(2, 1))
+  expect game.plan.plantings.map(planting => planting.bed) == [staked_clover, beans]
+}
+
+test "a bed isn't put over the fence or the stakes, and then nothing leaves" {
+  var game = first_game()
+  expect game.put(wheat, at(2, 0))
+  before = copy game
+  expect not game.put_over(beans, at(3, 0)) and not game.put_over(beans, at(1, 0))
+  expect not game.put_over(staked_clover, at(2, 0)) and game == before
 }

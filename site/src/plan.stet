@@ -24,6 +24,12 @@ pub fn Planting.first_patch(self, year: Year, side: Side) -> Cell {
   first else panic("a bed has at least one cell")
 }
 
+pub fn Planting.is_under(self, other: Planting) -> Bool {
+  claim result == any cell: Cell { @cells.has(cell) and other.cells.has(cell) }
+
+  other.cells.any(cell => @cells.has(cell))
+}
+
 pub type Plan { pub readonly side: Side, pub readonly plantings: List<Planting> }
   // No cell is under two beds, no bed is planted twice, and none crosses the fence.
   claim every cell: Cell { @plantings.count(planting => planting.cells.has(cell)) <= 1 }
@@ -80,6 +86,14 @@ pub fn Plan.without(self, bed: Int) -> Plan {
   claim result.side == @side
 
   Plan { side: @side, plantings: @plantings.filter(planting => planting.bed != bed) }
+}
+
+// The plan without the beds that this one would land on.
+pub fn Plan.cleared_for(self, planting: Planting) -> Plan {
+  claim result.plantings == @plantings.filter(other => not other.is_under(planting))
+  claim result.side == @side
+
+  Plan { side: @side, plantings: @plantings.filter(other => not other.is_under(planting)) }
 }
 
 // If some of a plan's beds have been planted again, any other one of them still fits.
