@@ -20,6 +20,7 @@ pub fn held_from(planting: Planting, soil: Cell, year: Year, field: Field) -> He
 
 // The planting that puts the grip on this soil. If there's no room for that, the bed slides as
 // little as it can to fit while still covering the soil, so that a rough aim is good enough.
+// If it fits nowhere, it goes over the beds in its way, and only the fence makes it slide.
 pub fn aim(held: Held, soil: Cell, year: Year, plan: Plan, field: Field) -> Planting {
   blocks = field.beds[held.bed].shape.sorted_by(block => block.distance_squared(held.grip))
   plantings = blocks.map(block => {
@@ -27,5 +28,25 @@ pub fn aim(held: Held, soil: Cell, year: Year, plan: Plan, field: Field) -> Plan
     field.planting(held.bed, seen.turned(opposite(year.turns), plan.side))
   })
 
-  plantings.first_where(planting => plan.has_room_for(planting.cells)) else plantings[0]
+  if plantings.first_where(it => plan.has_room_for(it.cells)) is some(fitting) { return fitting }
+
+  unslid = plantings[0]
+  inside = plantings.filter(it => it.cells.all(cell => cell.is_inside(plan.side)))
+  least = inside.map(it => slide_between(unslid, it)).min()
+  nearest = inside.filter(it => slide_between(unslid, it) == least)
+  nearest.first_where(it => field.can_plant_over(it.cells)) else unslid
+}
+
+fn slide_between(from: Planting, to: Planting) -> Int {
+  from.spot.handle.distance_squared(to.spot.handle)
+}
+
+// The beds that a landing would send to the shed, in the reading order of their first patches.
+// `plan` leaves out the bed that's landing.
+pub fn displaced_by(landing: Planting, year: Year, plan: Plan, field: Field) -> List<Planting> {
+  if not field.can_plant_over(landing.cells) { return [] }
+  plan.plantings.filter(bed => bed.is_under(landing)).sorted_by(bed => {
+    first = bed.first_patch(year, plan.side)
+    (first.row, first.column)
+  })
 }

@@ -44,6 +44,9 @@ pub fn Field.is_staked(self, bed: Int) -> Bool {
   @start.has_bed(bed)
 }
 
+// Any other bed can go back to the shed, so only the fence and the staked beds keep one out.
+pub fn Field.can_plant_over(self, cells: [Cell]) -> Bool { @start.has_room_for(cells) }
+
 pub fn Field.planting(self, bed: Int, spot: Spot) -> Planting {
   claim result.bed == bed and result.spot == spot and is_one_of(result, @beds)
 

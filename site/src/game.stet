@@ -63,7 +63,7 @@ pub fn Game.put_over(edit self, bed: Int, spot: Spot) -> Bool {
   }
 
   landing = @entry.field.planting(bed, spot)
-  if @entry.field.is_staked(bed) or not @entry.field.start.has_room_for(landing.cells) {
+  if @entry.field.is_staked(bed) or not @entry.field.can_plant_over(landing.cells) {
     return false
   }
 
