@@ -1,13 +1,7 @@
-import test_tabs { BrowserTab, css, open_tab }
-import ./playing { beans, bed, patch, picture, plant, roots, wheat }
+import test_tabs { css, open_tab }
+import ./playing { beans, bed, drag_over, patch, picture, plant, roots, wheat }
 
 with test_tabs
-
-fn drag_over(tab: BrowserTab, from: Str, to: Str) {
-  tab.hover(from)
-  tab.pointer_down()
-  tab.hover(to)
-}
 
 test "a bed is dragged from the shed, across the field, and off it again" {
   tab = open_tab("/")
@@ -28,7 +22,7 @@ test "a bed is dragged from the shed, across the field, and off it again" {
   expect picture(tab) == "cc../cc../..../...." and tab.is_disabled("Turn bed")
 }
 
-test "a bed that's dropped on another replaces nothing, and can still be planted" {
+test "a bed that's dropped on a staked one replaces nothing, and can still be planted" {
   tab = open_tab("/")
   drag_over(tab, bed(beans), patch("A1"))
   tab.pointer_up()

@@ -1,10 +1,11 @@
 // The bed that the player is holding, and the patch of soil that they're pointing at.
-import ./aim { Held, aim, held_from }
+import ./aim { Held, aim, displaced_by, held_from }
 import ./farm
 import ./grid { Cell }
 import ./reaping
 import ./seasons
 import ./spotlight
+import ./wording { bed_names }
 
 // A bed that's picked up from the field stays in the farm's plan until it's put somewhere else, so
 // nothing is lost if the move is never finished.
@@ -93,8 +94,14 @@ pub fn plant_at(soil: Cell) {
   var next = copy farm.game
   if farm.plan.planting_of(bed.bed) == planting {
     let_go()
-  } else if next.put(bed.bed, planting.spot) {
+  } else if next.put_over(bed.bed, planting.spot) {
+    displaced = displaced_by(planting, seasons.year, @plan, farm.field)
     farm.change_plan(next)
+
+    // The move is dropped if another tab has changed the plan, and then nothing went anywhere.
+    if farm.plan == next.plan and not displaced.is_empty() {
+      say("To make room, {bed_names(displaced, seasons.year, farm.field)} went to the shed.")
+    }
   } else {
     refuse("There's no room at {soil.name()}. Turn the bed, or try another patch.")
   }

@@ -21,6 +21,13 @@ pub fn plant(tab: BrowserTab, number: Int, name: Str, turns: Int = 0) {
   tab.click(patch(name))
 }
 
+// The mouse's button is still down afterwards.
+pub fn drag_over(tab: BrowserTab, from: Str, to: Str) {
+  tab.hover(from)
+  tab.pointer_down()
+  tab.hover(to)
+}
+
 // One of the twelve fields, with beds such as "beans A3 B3 A4 B4" planted in the order given.
 pub fn game_with(number: Int, beds: [Str]) -> Game {
   entry = almanac.chapter(number) else panic("there's such a field")

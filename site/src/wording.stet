@@ -13,6 +13,13 @@ pub fn bed_name(bed: Planting, year: Year, field: Field) -> Text {
   "the {staked}{bed.crop.name} at {bed.first_patch(year, field.side()).name()}"
 }
 
+// Such as "the wheat at C1, the roots at A3 and the beans at C3".
+pub fn bed_names(beds: [Planting], year: Year, field: Field) -> Text {
+  var names = beds.map(bed => bed_name(bed, year, field))
+  last = names.pop() else return ""
+  if names.is_empty() { last } else { "{names.join(", ")} and {last}" }
+}
+
 // Beans follow, but wheat follows.
 fn by_number(crop: Crop, plural: Str, singular: Str) -> Text {
   if crop is :beans | :roots { plural } else { singular }

@@ -1,0 +1,124 @@
+// Planting a bed where others are in its way.
+import test_tabs { BrowserTab, css, wait }
+import ./playing {
+  advice, beans, bed, drag_over, miss_a_save, open_with, patch, picture, plant, play_to_end, roots,
+  saved_text, wheat,
+}
+
+with test_tabs
+
+const full_plan = ["wheat C1 D1 C2 D2", "beans C3 D3 C4 D4", "roots A3 B3 A4 B4"]
+
+fn is_hand_empty(tab: BrowserTab) -> Bool { tab.is_disabled("Turn bed") }
+
+type Way = mouse | keys | finger
+
+test "a bed that has no room is planted, and the one in its way goes to the shed" {
+  tab = open_with(1, full_plan[..2])
+  saved = saved_text(tab)
+  way = each(Way.all)
+  match way {
+    :mouse => {
+      tab.click(bed(roots))
+      tab.hover(patch("D1"))
+    }
+    :keys => for key in "n right right right".words() { tab.press(key) }
+    :finger => {
+      tab.tap(bed(roots))
+      tab.finger_down(patch("D1"), 10.0, 10.0)
+    }
+  }
+
+  expect picture(tab) == "ccww/ccww/..bb/..bb" and saved_text(tab) == saved
+  match way {
+    :mouse => tab.click(patch("D1"))
+    :keys => tab.press("enter")
+    :finger => tab.finger_up()
+  }
+
+  expect picture(tab) == "ccrr/ccrr/..bb/..bb" and is_hand_empty(tab)
+  expect advice(tab) == "To make room, the wheat at C1 went to the shed."
+  tab.reload()
+  expect picture(tab) == "ccrr/ccrr/..bb/..bb"
+}
+
+test "a drag sends two beds to the shed, in one move for Undo and Redo" {
+  tab = open_with(1, full_plan)
+  is_by_finger = each(false, true)
+  if is_by_finger {
+    tab.finger_down(patch("A3"), 10.0, 10.0)
+    tab.finger_move(patch("C2"), 10.0, 10.0)
+  } else {
+    drag_over(tab, patch("A3"), patch("C2"))
+  }
+
+  if is_by_finger { tab.finger_up() } else { tab.pointer_up() }
+  expect picture(tab) == "cc../ccrr/..rr/...."
+  expect advice(tab) == "To make room, the wheat at C1 and the beans at C3 went to the shed."
+  expect tab.texts(css("#waiting")) == ["2 beds to plant"]
+  tab.click("Undo")
+  expect picture(tab) == "ccww/ccww/rrbb/rrbb" and tab.is_disabled("Undo")
+  expect not advice(tab).contains("went to the shed")
+  tab.click("Redo")
+  expect picture(tab) == "cc../ccrr/..rr/...." and tab.is_disabled("Redo")
+}
+
+test "a bed that can slide into some room does, and nothing leaves" {
+  tab = open_with(1, ["wheat C1 D1 C2 D2", "beans A3 B3 A4 B4"])
+  drag_over(tab, patch("B4"), patch("D3"))
+  tab.pointer_up()
+  expect picture(tab) == "ccww/ccww/..bb/..bb"
+  expect advice(tab) == "Drag a bed onto the field, or choose a bed and then a patch."
+}
+
+test "a bed that leaves is named in the year that's showing, and costs no star" {
+  tab = open_with(1, full_plan[..1])
+  tab.press("y")
+  wait(1s)
+  plant(tab, beans, "D4")
+  expect advice(tab) == "To make room, the wheat at C3 went to the shed."
+  tab.click(css("[role=tab]:first-child"))
+  expect picture(tab) == "ccbb/ccbb/..../...."
+  plant(tab, wheat, "A3")
+  plant(tab, roots, "C3")
+  play_to_end(tab)
+  expect tab.is_visible("Won without hints")
+}
+
+test "three beds are named in the reading order of the year that's showing" {
+  tab = open_with(5, ["beans A1 B1 A2", "clover C1 D1 D2", "roots B2 C2 B3"])
+  for _ in 0..2 { tab.press("y") }
+  wait(1s)
+  plant(tab, 2, "B3")
+  expect advice(tab)
+    == "To make room, the roots at C2, the clover at A3 and the beans at D3 went to the shed."
+}
+
+test "a bed that would cross the fence is refused, and nothing leaves" {
+  tab = open_with(5, ["wheat C3 D3 C4 D4", "beans A1 B1 A2"])
+  saved = saved_text(tab)
+  drag_over(tab, patch("A1"), patch("D4"))
+  tab.pointer_up()
+  expect advice(tab) == "There's no room at D4. Turn the bed, or try another patch."
+  expect picture(tab) == "..../..../..ww/..ww" and saved_text(tab) == saved
+  expect not is_hand_empty(tab)
+}
+
+test "a bed that would land on the stakes is refused, and the others under it stay too" {
+  tab = open_with(1, full_plan)
+  saved = saved_text(tab)
+  drag_over(tab, patch("B4"), patch("C2"))
+  tab.pointer_up()
+  expect advice(tab) == "There's no room at C2. Turn the bed, or try another patch."
+  expect picture(tab) == "ccww/ccww/..bb/..bb" and saved_text(tab) == saved
+  expect not is_hand_empty(tab)
+}
+
+test "a move that's dropped for another tab's plan doesn't say that a bed left" {
+  tab = open_with(1, full_plan[..2])
+  tab.click(bed(roots))
+  miss_a_save(tab, field: "1")
+  tab.click(patch("D1"))
+  expect picture(tab) == "cc../cc../..ww/..ww"
+  expect advice(tab) == "Drag a bed onto the field, or choose a bed and then a patch."
+}
