@@ -42,8 +42,9 @@ plan wins, and the hints, wins and stars of both tabs count.
 - It's refused, and stays in hand, if it can't cover the patch inside the fence as it faces.
 - **A staked bed never leaves,** so a bed that would land on one is refused too, and nothing moves.
   It slides no further to miss the stakes, but of two equal slides it takes one that does.
-- Until you let go, each bed that would leave is faded, outlined and tagged "To shed", even with
-  "Warn me" off. A screen reader hears their names with the patch. Crosses stay on bare soil.
+- Until you let go, each bed that would leave is faded, outlined and tagged, as in "Wheat to shed",
+  even with "Warn me" off. A screen reader hears their names with the patch. Crosses stay on bare
+  soil.
 - Afterwards the shed names them, in the reading order of their first patches in the year that's
   showing.
 

@@ -42,6 +42,8 @@ svg { display: block; width: 100%; overflow: visible }
 .plan { transform-origin: center; rotate: var(--turn) }
 .upright { rotate: calc(-1 * var(--turn)) }
 
+.is-leaving { opacity: 0.5 }
+
 .is-seedling .plant { scale: 0.4 }
 
 .blight { fill: #4d4238; opacity: 0 }

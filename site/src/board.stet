@@ -4,7 +4,7 @@ import ./farm
 import ./grid { Year, cells_of, column_letter }
 import ./hand
 import ./harvest { has_failed }
-import ./marks { AimedBed, Blamed, Crosses, Losses, Visits, followed_bed }
+import ./marks { AimedBed, Blamed, Crosses, Leaving, Losses, Visits, followed_bed }
 import ./outline { cell_size, to_middle_of }
 import ./patches { Patches }
 import ./plan { Planting }
@@ -70,7 +70,7 @@ view TurningPlan() {
 }
 
 view GrowingBed(planting: Planting) {
-  <g class="bed crop-{planting.crop.name}">
+  <g class="bed crop-{planting.crop.name}" class.is-leaving={hand.leaving.has(planting)}>
     <BedShape cells={planting.cells}/>
     if farm.field.is_staked(planting.bed) { <Stakes cells={planting.cells}/> }
     for i, cell in planting.cells key i {
@@ -93,6 +93,7 @@ view Marks() {
   if hand.held is some(held) {
     if farm.warns { <Crosses bed={held.bed}/> }
   }
+  for bed in hand.leaving key bed.bed { <Leaving bed={bed}/> }
   <Losses/>
 }
 

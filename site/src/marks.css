@@ -3,6 +3,12 @@
 .aimed.has-no-room { opacity: 0.6 }
 .aimed.has-no-room .rim { fill: #c6282866; stroke: #ff5a4a; stroke-width: 3 }
 
+.leaving path { fill: none }
+.leaving .halo { stroke: #241a0e; stroke-width: 3 }
+.leaving .line { stroke: white; stroke-width: 1.6; stroke-dasharray: 10 6 }
+.leaving rect { fill: var(--bed); stroke: #241a0e; stroke-width: 1.5 }
+.leaving text { fill: #241a0e; font-size: 10px; font-weight: 700; text-anchor: middle }
+
 .visit path { fill: none }
 .visit .halo { stroke: #241a0e; stroke-opacity: 0.6; stroke-width: 3 }
 .visit .line { stroke: var(--bed); stroke-width: 1.6; stroke-dasharray: 4 3.5; stroke-linecap: round }

@@ -19,7 +19,7 @@ pub fn followed_bed() -> Planting? {
   }
 
   aimed = try hand.aimed
-  if hand.plan.has_room_for(aimed.cells) { aimed } else { none }
+  if farm.field.can_plant_over(aimed.cells) { aimed } else { none }
 }
 
 // The three other places that a bed visits, each with the number of its year.
@@ -43,9 +43,25 @@ pub view Visits(planting: Planting) {
 pub view AimedBed(planting: Planting) {
   live cells = planting.soil_in(seasons.year, farm.side)
 
-  <g class="aimed" class.has-no-room={not hand.plan.has_room_for(planting.cells)}>
+  <g class="aimed" class.has-no-room={not farm.field.can_plant_over(planting.cells)}>
     <PlantedBed crop={planting.crop} cells={@cells}/>
     <path class="rim" d={outline(@cells, 2)}/>
+  </g>
+}
+
+// A bed that would go to the shed. The aimed bed may hide all of it, so its tag names its crop.
+pub view Leaving(bed: Planting) {
+  live edge = outline(bed.soil_in(seasons.year, farm.side), 4)
+  live first = bed.first_patch(seasons.year, farm.side)
+
+  <g class="leaving crop-{bed.crop.name}" data-patch={@first.name()}>
+    <path class="halo" d={@edge}/>
+    <path class="line" d={@edge}/>
+    <g transform={to_middle_of(@first)}>
+      <rect x="-23" y="-11" width="46" height="25" rx="4"/>
+      <text y="0">{bed.crop.title}</text>
+      <text y="10">"to shed"</text>
+    </g>
   </g>
 }
 

@@ -4,10 +4,12 @@ import ./farm
 import ./grid { Cell, cells_of }
 import ./hand
 import ./harvest { has_failed }
+import ./plan { Planting }
 import ./reaping
 import ./reasons { why_crossed }
 import ./seasons
 import ./spotlight
+import ./wording { bed_names }
 
 // The one patch that Tab stops at. The arrow keys move it.
 var cursor = Cell { column: 0, row: 0 }
@@ -56,6 +58,7 @@ pub view Patches() {
 
 view Patch(soil: Cell) {
   live grabbed = if hand.held is none { hand.from_field(soil) } else { hand.held }
+  live leaving = if hand.pointed_at == soil { hand.leaving } else { [] }
 
   <button
     id="patch-{soil.name()}"
@@ -63,7 +66,7 @@ view Patch(soil: Cell) {
     class.is-chosen={hand.chosen == soil and hand.held is none}
     class.can-drag={@grabbed is not none}
     tabindex={if @tab_stop == soil { 0 } else { -1 }}
-    aria-label={description(soil)}
+    aria-label={description(soil, @leaving)}
     on.click={if drag.is_real_click(event) { hand.click_patch(soil) }}
     on.pointerdown={drag.start(event, @grabbed)}
     on.pointermove={drag.move(event)}
@@ -78,7 +81,7 @@ view Patch(soil: Cell) {
 }
 
 // Such as "B3: wheat, staked, marsh".
-fn description(soil: Cell) -> Text {
+fn description(soil: Cell, leaving: [Planting]) -> Text {
   planting = hand.plan.planting_on(soil, seasons.year)
   var text = "{soil.name()}: {planting?.crop.name else "bare"}"
   if planting is some(found) and farm.field.is_staked(found.bed) { text.add(", staked") }
@@ -96,6 +99,10 @@ fn description(soil: Cell) -> Text {
     }
 
     if mistake.water().has(soil) { text.add(", the water to blame") }
+  }
+
+  if not leaving.is_empty() {
+    text.add(", planting here sends {bed_names(leaving, seasons.year, farm.field)} to the shed")
   }
 
   reasons = why_crossed(soil)

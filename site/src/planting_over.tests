@@ -1,8 +1,10 @@
 // Planting a bed where others are in its way.
 import test_tabs { BrowserTab, css, wait }
+import ./grid { cells_of }
+import ./outline { outline }
 import ./playing {
-  advice, beans, bed, drag_over, miss_a_save, open_with, patch, picture, plant, play_to_end, roots,
-  saved_text, wheat,
+  advice, beans, bed, drag_over, marked, miss_a_save, open_with, patch, picture, plant, play_to_end,
+  roots, saved_text, wheat,
 }
 
 with test_tabs
@@ -10,6 +12,19 @@ with test_tabs
 const full_plan = ["wheat C1 D1 C2 D2", "beans C3 D3 C4 D4", "roots A3 B3 A4 B4"]
 
 fn is_hand_empty(tab: BrowserTab) -> Bool { tab.is_disabled("Turn bed") }
+
+// The first patches of the beds that are marked as leaving.
+fn leaving(tab: BrowserTab) -> Text {
+  expect tab.count(css(".bed.is-leaving")) == tab.count(css(".leaving"))
+  marked(tab, "leaving")
+}
+
+fn is_drawn_round(tab: BrowserTab, line: Str, names: Str, inset: Int) -> Bool {
+  cells = cells_of(4).filter(cell => names.contains(cell.name()))
+  tab.attribute(css(line), "d") == outline(cells, inset)
+}
+
+fn looks_refused(tab: BrowserTab) -> Bool { tab.count(css(".aimed.has-no-room")) == 1 }
 
 type Way = mouse | keys | finger
 
@@ -29,6 +44,10 @@ test "a bed that has no room is planted, and the one in its way goes to the shed
     }
   }
 
+  expect leaving(tab) == "C1" and tab.texts(css(".leaving text")) == ["Wheat", "to shed"]
+  expect tab.name_of(patch("D1")) == "D1: wheat, planting here sends the wheat at C1 to the shed"
+  expect is_drawn_round(tab, ".aimed .rim", "C1 D1 C2 D2", 2) and not looks_refused(tab)
+  expect tab.count(css(".visit")) == 3
   expect picture(tab) == "ccww/ccww/..bb/..bb" and saved_text(tab) == saved
   match way {
     :mouse => tab.click(patch("D1"))
@@ -36,7 +55,7 @@ test "a bed that has no room is planted, and the one in its way goes to the shed
     :finger => tab.finger_up()
   }
 
-  expect picture(tab) == "ccrr/ccrr/..bb/..bb" and is_hand_empty(tab)
+  expect picture(tab) == "ccrr/ccrr/..bb/..bb" and is_hand_empty(tab) and leaving(tab) == ""
   expect advice(tab) == "To make room, the wheat at C1 went to the shed."
   tab.reload()
   expect picture(tab) == "ccrr/ccrr/..bb/..bb"
@@ -52,6 +71,7 @@ test "a drag sends two beds to the shed, in one move for Undo and Redo" {
     drag_over(tab, patch("A3"), patch("C2"))
   }
 
+  expect leaving(tab) == "C1 C3" and is_drawn_round(tab, ".aimed .rim", "C2 D2 C3 D3", 2)
   if is_by_finger { tab.finger_up() } else { tab.pointer_up() }
   expect picture(tab) == "cc../ccrr/..rr/...."
   expect advice(tab) == "To make room, the wheat at C1 and the beans at C3 went to the shed."
@@ -65,8 +85,14 @@ test "a drag sends two beds to the shed, in one move for Undo and Redo" {
 
 test "a bed that can slide into some room does, and nothing leaves" {
   tab = open_with(1, ["wheat C1 D1 C2 D2", "beans A3 B3 A4 B4"])
-  drag_over(tab, patch("B4"), patch("D3"))
-  tab.pointer_up()
+  always(
+    () => tab.count(css(".leaving, .is-leaving")) == 0,
+    () => {
+      drag_over(tab, patch("B4"), patch("D3"))
+      tab.pointer_up()
+    },
+  )
+
   expect picture(tab) == "ccww/ccww/..bb/..bb"
   expect advice(tab) == "Drag a bed onto the field, or choose a bed and then a patch."
 }
@@ -75,7 +101,10 @@ test "a bed that leaves is named in the year that's showing, and costs no star" 
   tab = open_with(1, full_plan[..1])
   tab.press("y")
   wait(1s)
-  plant(tab, beans, "D4")
+  tab.click(bed(beans))
+  tab.hover(patch("D4"))
+  expect leaving(tab) == "C3" and is_drawn_round(tab, ".leaving .line", "C3 D3 C4 D4", 4)
+  tab.click(patch("D4"))
   expect advice(tab) == "To make room, the wheat at C3 went to the shed."
   tab.click(css("[role=tab]:first-child"))
   expect picture(tab) == "ccbb/ccbb/..../...."
@@ -98,6 +127,7 @@ test "a bed that would cross the fence is refused, and nothing leaves" {
   tab = open_with(5, ["wheat C3 D3 C4 D4", "beans A1 B1 A2"])
   saved = saved_text(tab)
   drag_over(tab, patch("A1"), patch("D4"))
+  expect leaving(tab) == "" and looks_refused(tab)
   tab.pointer_up()
   expect advice(tab) == "There's no room at D4. Turn the bed, or try another patch."
   expect picture(tab) == "..../..../..ww/..ww" and saved_text(tab) == saved
@@ -108,6 +138,7 @@ test "a bed that would land on the stakes is refused, and the others under it st
   tab = open_with(1, full_plan)
   saved = saved_text(tab)
   drag_over(tab, patch("B4"), patch("C2"))
+  expect leaving(tab) == "" and looks_refused(tab)
   tab.pointer_up()
   expect advice(tab) == "There's no room at C2. Turn the bed, or try another patch."
   expect picture(tab) == "ccww/ccww/..bb/..bb" and saved_text(tab) == saved
@@ -121,4 +152,16 @@ test "a move that's dropped for another tab's plan doesn't say that a bed left" 
   tab.click(patch("D1"))
   expect picture(tab) == "cc../cc../..ww/..ww"
   expect advice(tab) == "Drag a bed onto the field, or choose a bed and then a patch."
+}
+
+test "a bed is marked as leaving with or without warnings, and its soil gets no cross" {
+  warns = each(true, false)
+  tab = open_with(1, ["wheat A3 B3 A4 B4"], warns: warns)
+  tab.click(bed(beans))
+  crosses = marked(tab, "cross")
+  tab.hover(patch("A4"))
+  expect leaving(tab) == "A3" and marked(tab, "cross") == crosses
+  expect not crosses.contains("A4") and tab.count(css("#reasons li")) == 0
+  tab.press("escape")
+  expect leaving(tab) == "" and picture(tab) == "cc../cc../ww../ww.."
 }
