@@ -20,6 +20,7 @@
 
 .loss circle { fill: #c0281e; stroke: white; stroke-width: 1.2 }
 .loss path { stroke: white; stroke-width: 2; stroke-linecap: round }
+.loss.is-dim { opacity: 0.3 }
 
 .blamed path, .blamed-water circle { fill: none }
 .blamed .halo, .blamed-water .halo { stroke: white; stroke-width: 5 }

@@ -11,6 +11,7 @@ import ./outline { outline, to_middle_of }
 import ./plan { Planting }
 import ./reaping
 import ./seasons
+import ./spotlight
 
 // The bed whose travels are shown.
 pub fn followed_bed() -> Planting? {
@@ -77,11 +78,19 @@ pub view Crosses(bed: Int) {
   }
 }
 
-// A sign on each patch whose harvest fails in the year that's showing.
+// A sign on each patch whose harvest fails in the year that's showing. While a mistake is
+// chosen, only its own are bright.
 pub view Losses() {
   for soil in cells_of(farm.side) key soil.name() {
     if has_failed(soil, seasons.year, reaping.known_failures) {
-      <g class="loss" data-patch={soil.name()} transform="{to_middle_of(soil)} translate(17 -17)">
+      <g
+        class="loss"
+        class.is-dim={
+          spotlight.chosen is some(mistake) and not has_failed(soil, seasons.year, mistake.failures)
+        }
+        data-patch={soil.name()}
+        transform="{to_middle_of(soil)} translate(17 -17)"
+      >
         <circle r="7"/>
         <path d="M0 -3.5v3.5m0 3.3v0.1"/>
       </g>

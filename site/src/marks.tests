@@ -88,3 +88,28 @@ test "a bed that follows itself has one outline" {
   tab.click(mistake(1))
   expect is_outlined(tab, "failing", "B2 C2 B3 C3") and tab.count(css(".blamed")) == 1
 }
+
+fn bright_signs(tab: BrowserTab) -> Text { marked(tab, "loss:not(.is-dim)", side: 5) }
+
+fn dim_signs(tab: BrowserTab) -> Text { marked(tab, "loss.is-dim", side: 5) }
+
+test "while a mistake is chosen, only its own signs are bright" {
+  tab = open_with(6, ["roots A1 B1 A2", "wheat E4 D5 E5"])
+  tab.click(css(".mistake", showing: "Hungry wheat"))
+  expect bright_signs(tab) == "D1 E1 E2" and dim_signs(tab) == "B1"
+  tab.click(css(".mistake", showing: "Marsh rot"))
+  expect bright_signs(tab) == "B1" and dim_signs(tab) == "D1 E1 E2"
+  tab.click(css(".mistake", showing: "Marsh rot"))
+  expect bright_signs(tab) == "B1 D1 E1 E2" and dim_signs(tab) == ""
+}
+
+test "a sign on the chosen mistake's own bed is dim, unless that mistake fails it that year" {
+  tab = open_with(5, ["wheat B2 C2 B3 C3"])
+  tab.click(css(".mistake", showing: "Flood water"))
+  expect bright_signs(tab) == "" and dim_signs(tab) == "B2 C2 B3 C3"
+  tab.press("y")
+  wait(1s)
+  expect bright_signs(tab) == "C3" and dim_signs(tab) == "B2 C2 B3"
+  tab.click(css(".mistake", showing: "Hungry wheat"))
+  expect bright_signs(tab) == "B2 C2 B3 C3"
+}
