@@ -33,7 +33,8 @@ pub view Help(on.close) {
         </p>
         <p>
           "Drag a bed from the shed, or choose it and then a patch. To turn it, choose it again, or "
-          "right-click. Beds with pegs and twine are staked down."
+          "right-click. Beds with pegs and twine are staked down, and can't be planted over. "
+          "If a bed has no room, plant it anyway. The beds in its way go back to the shed."
         </p>
         <p>
           "Dashed outlines show where a bed will be in the other years. While “Warn me” is on, "

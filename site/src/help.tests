@@ -25,6 +25,12 @@ test "the help says where to find the reasons" with test_tabs {
   }
 }
 
+test "the help says that a bed can be planted over others" with test_tabs {
+  tab = open_tab("/")
+  tab.click("How to play")
+  expect tab.has_text(css("dialog"), "If a bed has no room, plant it anyway.")
+}
+
 test "the example isn't the first field's answer" with test_tabs {
   tab = open_tab("/")
   plant_healthy(tab)
