@@ -59,15 +59,20 @@ pub fn Game.put_over(edit self, bed: Int, spot: Spot) -> Bool {
   claim every other in old @plan.plantings {
     other.bed == bed
       or @plan.plantings.has(other)
-      or any cell in other.cells { @plan.planting_on(cell, :first) == planting }
+      or any cell in other.cells { planting.cells.has(cell) }
+  }
+
+  // Where there's room, nothing else moves.
+  claim if result and others.has_room_for(planting.cells) {
+    @plan.plantings == others.plantings + [planting]
   }
 
   landing = @entry.field.planting(bed, spot)
-  if @entry.field.is_staked(bed) or not @entry.field.can_plant_over(landing.cells) {
-    return false
-  }
+  if @entry.field.is_staked(bed) or not @entry.field.can_plant_over(landing.cells) { return false }
 
   @plan = @plan.without(bed).cleared_for(landing)
+  prove not @plan.has_bed(bed) and @plan.has_room_for(landing.cells)
+  prove @plan.without(bed).plantings == @plan.plantings
   @put(bed, spot)
 }
 

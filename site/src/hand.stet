@@ -32,8 +32,11 @@ pub live aimed = if @held is some(held) and @pointed_at is some(soil) {
 }
 
 // The beds that it would send to the shed.
-pub live leaving =
-  if @aimed is some(landing) { displaced_by(landing, seasons.year, @plan, farm.field) } else { [] }
+pub live leaving = if @aimed is some(landing) {
+  displaced_by(landing, seasons.year, @plan, farm.field)
+} else {
+  []
+}
 
 pub fn say(text: Text) { @remark = Remark { text } }
 
