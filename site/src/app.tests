@@ -1,5 +1,5 @@
 import test_tabs { BrowserTab, css, open_tab }
-import ./playing { mistake, open_with, patch }
+import ./playing { drag_over, mistake, open_with, patch }
 
 with test_tabs
 
@@ -152,6 +152,20 @@ test "a hint's reason doesn't move the field" {
     expect tab.has_text(css(".advice"), "Bean blight") and tab.bounding_box(css("#soil")) == field
     tab.press("ctrl+z")
     expect tab.bounding_box(css("#soil")) == field
+  }
+}
+
+test "naming the beds that went to the shed doesn't move the field" {
+  set_time_limit(120s)
+  tab = open_with(12, muddle)
+  for (width, height) in screens {
+    tab.resize(width, height)
+    drag_over(tab, patch("A6"), patch("B3"))
+    field = tab.bounding_box(css("#soil"))
+    tab.pointer_up()
+    expect tab.has_text(css(".advice"), "the beans at A1, the beans at A3 and the wheat at C3")
+    expect tab.bounding_box(css("#soil")) == field
+    tab.press("ctrl+z")
   }
 }
 

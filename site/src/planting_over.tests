@@ -1,5 +1,5 @@
 // Planting a bed where others are in its way.
-import test_tabs { BrowserTab, css, wait }
+import test_tabs { BrowserTab, css, open_tab, wait }
 import ./grid { cells_of }
 import ./outline { outline }
 import ./playing {
@@ -79,6 +79,7 @@ test "a drag sends two beds to the shed, in one move for Undo and Redo" {
   tab.click("Undo")
   expect picture(tab) == "ccww/ccww/rrbb/rrbb" and tab.is_disabled("Undo")
   expect not advice(tab).contains("went to the shed")
+  expect picture(open_tab("/")) == "ccww/ccww/rrbb/rrbb"
   tab.click("Redo")
   expect picture(tab) == "cc../ccrr/..rr/...." and tab.is_disabled("Redo")
 }
