@@ -140,8 +140,17 @@ that overflows.
   were staked. It has no beds but the field's own, each with its own crop and shape, turned and
   never flipped. So that's true of a won plan too. This is a claim of `Game`, which is what the page
   holds: a `Plan` by itself, such as one that a test makes up, knows nothing of any field.
-- The rules refuse a move only if the bed is staked, would overlap another or would cross the fence,
-  and then nothing changes. Turning a click or a key into that move is only tested.
+- The rules refuse a player's move just if the bed is staked, would land on a staked bed or would
+  cross the fence, and then nothing changes. Turning a click or a key into that move is only tested.
+
+**Planting over other beds**
+
+- A move takes away just the beds that share a patch with the new one, each of them whole. The rest
+  stay where they were, so where there's room, nothing else moves.
+- An aimed bed covers the chosen patch, and is aimed at a place with room whenever one of its blocks
+  has room on that patch. That it faces as it's held, and slides the least, is only tested.
+- The list of beds to mark and name has just those under the new one, each once, in the reading
+  order of their first patches. It's empty if the bed would cross the fence or land on the stakes.
 
 **The harvest**
 
@@ -227,8 +236,10 @@ that overflows.
   bed, from many muddles to their wins.
 - That the crosses mark just the soil where a crop would cost a harvest, and that a patch's reasons
   are the failures that planting there would add.
-- The words for mistakes and reasons, their marks on the field, when a chosen mistake is let go, and
-  that reading one saves nothing.
+- Where a bed slides to. It's compared with trying every place, on wild fields of all four sizes.
+- The marks and words for beds that leave, and that one Undo brings them all back.
+- The words for mistakes and reasons, their marks on the field, which signs are dimmed, when a
+  chosen mistake is let go, and that reading one saves nothing.
 - That a chosen mistake's words and the whole field are on the screen together, and that the field
   stays still, at eleven sizes from 320 × 480 up. Pointing at crosses on a 7 × 7 was timed by hand,
   at about 9 ms a move.
