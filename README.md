@@ -126,8 +126,9 @@ one year is listed twice, and loses one harvest.
 
 ## What's proved
 
-No proof covers what the page draws. Nor does one cover a call that panics, as it would on a number
-that overflows.
+The proofs are about the rules. What the page draws, and which move a click or a key asks for, are
+only tested, so it isn't proved that a bed lands where it was shown. No proof covers a call that
+panics, as it would on a number that overflows.
 
 **The plan and its turning**
 
@@ -138,19 +139,19 @@ that overflows.
   row becomes its right column, and the fourth turn brings it home.
 - The player's plan, after any move, hint, undo or reload, has the field's staked beds where they
   were staked. It has no beds but the field's own, each with its own crop and shape, turned and
-  never flipped. So that's true of a won plan too. This is a claim of `Game`, which is what the page
-  holds: a `Plan` by itself, such as one that a test makes up, knows nothing of any field.
+  never flipped. So that's true of a won plan too.
 - The rules refuse a player's move just if the bed is staked, would land on a staked bed or would
-  cross the fence, and then nothing changes. Turning a click or a key into that move is only tested.
+  cross the fence, and then nothing changes.
 
 **Planting over other beds**
 
 - A move takes away just the beds that share a patch with the new one, each of them whole. The rest
   stay where they were, so where there's room, nothing else moves.
-- An aimed bed covers the chosen patch, and is aimed at a place with room whenever one of its blocks
-  has room on that patch. That it faces as it's held, and slides the least, is only tested.
-- The list of beds to mark and name has just those under the new one, each once, in the reading
-  order of their first patches. It's empty if the bed would cross the fence or land on the stakes.
+- A bed covers the patch that you chose, and goes where there's room if it can do both. It's only
+  tested that it faces as it's held, that it slides the least, and that a bed with no room is slid
+  inside the fence and not refused.
+- The beds that are listed as leaving are just those under the new one, each once, in the reading
+  order of their first patches. None is listed if it would cross the fence or land on the stakes.
 
 **The harvest**
 
@@ -171,13 +172,15 @@ that overflows.
 **Mistakes and crosses**
 
 - Each failure that the report is given is in exactly one mistake. A mistake has just the failures
-  of its own bed, followed bed and rule, and its cost is their number. The costliest comes first.
-  How ties go, and the order of a mistake's rows, are only tested.
+  of its own bed, followed bed and rule, and the one with the most comes first. The cost that's
+  shown, how ties go and the order of a mistake's rows are only tested.
 - A bed that's blamed is really on that patch in that year, and its crop can't stand the water
   there, or can't follow the bed that was there the year before. The water that a mistake gives to
   be marked is just that of its own failures.
 - A bare patch's reasons are all of those that are true of it and no others, each once and in the
-  order above. The patches to cross out are just those that have a reason.
+  order above. The patches to cross out are just those that have a reason. This judges the crop on
+  that one patch, with the other beds where they are now. It doesn't allow for the rest of the bed
+  in your hand, or for beds that planting it would send to the shed.
 - The patch that names a bed is its first in reading order, in the year that's asked for.
 
 **What's saved**
@@ -199,18 +202,21 @@ that overflows.
 
 **The list of fields**
 
-- The list that the wild cards are drawn from has each wild or daily field that has a saved bed or a
-  win, just once, and nothing else. Any wild field's id is one that it takes.
+- "Your wild fields" lists each wild or daily field that has a saved bed or a win, just once, and
+  nothing else.
 - It's in order of when the plans changed, latest first. Saving a changed plan makes it later than
   every other that the tab knows of. Saving the same plan again, a hint or a win changes no time.
+  "The same" includes which way each bed faces, even a square one that looks the same every way.
 - The patches that a card is given to mark are just those that are wet in some year. For a small
   plan under the field, they're just those that are wet in its own.
 
 **Hints and wild fields**
 
-- A hint adds a bed, or takes up one that isn't staked, and changes no other. If it adds one, some
-  healthy plan has that bed and all of yours, where they are.
-- A hint calls a plan healthy only if it is.
+- A hint adds a bed, or takes up one that isn't staked, and changes no other. That a bed which it
+  takes up had to go is only tested.
+- If it adds one, some healthy plan has that bed and all of yours, where they are. It calls your plan
+  healthy only if it is. Both hold because the solver's answer is checked on every call. That hints
+  lead to a win with the beds in your shed is only tested.
 - A patch that a hint says had no other way is one of its bed's. Counting the ways is only tested.
 - Making a wild field always ends, and gives one of the size that was asked for. The proof rests on
   a limit of 10,000 tries for a good mix of crops, after which it would panic.
