@@ -1,5 +1,5 @@
 import test_tabs { BrowserTab, css, open_tab }
-import ./playing { bed, patch, picture, plant, wheat }
+import ./playing { advice, beans, bed, marked, patch, picture, plant, roots, wheat }
 
 with test_tabs
 
@@ -47,6 +47,58 @@ test "however a key takes a bed, it's shown at the focus, and the arrows and Ent
   expect tab.is_focused(patch("A3")) and tab.count(css(".aimed")) == 1
   press_all(tab, "right right right down enter")
   expect tab.is_disabled("Turn bed") and not tab.name_of(patch("D4")).contains("bare")
+}
+
+// The last patch to have the focus is C3, under the beans.
+fn tab_holding_roots(is_taken_by_key: Bool) -> BrowserTab {
+  tab = open_tab("/")
+  plant(tab, wheat, "C1")
+  plant(tab, beans, "C3")
+  if is_taken_by_key { tab.press("n") } else { tab.click(bed(roots)) }
+  tab
+}
+
+test "Enter plants a bed where the mouse shows it, and only the marked bed leaves" {
+  tab = tab_holding_roots(each(true, false))
+  tab.hover(patch("D1"))
+  expect marked(tab, "leaving") == "C1"
+  tab.press("enter")
+  expect picture(tab) == "ccrr/ccrr/..bb/..bb"
+  expect advice(tab) == "To make room, the wheat at C1 went to the shed."
+}
+
+test "Enter sends no bed away if the mouse shows the one in hand on bare soil" {
+  tab = tab_holding_roots(each(true, false))
+  tab.hover(patch("A3"))
+  tab.press("enter")
+  expect picture(tab) == "ccww/ccww/rrbb/rrbb"
+}
+
+test "Enter changes no plan once the mouse has taken the bed off the field" {
+  tab = tab_holding_roots(each(true, false))
+  tab.hover(patch("D1"))
+  tab.hover(css("h1"))
+  expect tab.count(css(".aimed")) == 0
+  tab.press("enter")
+  expect picture(tab) == "ccww/ccww/..bb/..bb"
+  expect tab.attribute(bed(roots), "aria-pressed") == "true"
+}
+
+test "Enter still presses a button while the mouse shows a bed on the field" {
+  tab = open_tab("/?field=2")
+  tab.click(bed(0))
+  tab.click("Turn bed")
+  tab.hover(patch("B4"))
+  tab.press("enter")
+  expect picture(tab) == "..cc/..c./..../...."
+  tab.click(patch("B4"))
+  expect picture(tab) == "..cc/..c./.b../bb.."
+
+  tab.click(bed(1))
+  tab.hover(patch("D4"))
+  tab.press_in(bed(2), "enter")
+  expect picture(tab) == "..cc/..c./.b../bb.."
+  expect tab.attribute(bed(2), "aria-pressed") == "true"
 }
 
 test "R and a right click each turn the bed in hand" {
