@@ -6,8 +6,8 @@ import ./almanac
 import ./beds { Spot }
 import ./game { Game }
 import ./grid { Cell, cells_of }
-import ./plan { Planting }
-import ./records { Records }
+import ./plan { Plan, Planting }
+import ./records { Records, restore }
 
 pub fn bed(number: Int) -> Text { css("#bed-{number}") }
 
@@ -138,6 +138,11 @@ pub fn play_to_end(tab: BrowserTab) {
 pub fn summary(tab: BrowserTab) -> Text { tab.texts(css(".summary")).join("") }
 
 pub fn saved_text(tab: BrowserTab) -> Text { tab.stored(:local, "turning-field") else "\{}" }
+
+pub fn saved_plan(tab: BrowserTab, field: Str) -> Plan {
+  entry = almanac.find(field) else panic("there's such a field")
+  restore(json.decode<Records>(saved_text(tab)).of_field(field).beds, entry.field)
+}
 
 // Saves a plan for the first or second field, with just its wheat at C3, as another tab would. This
 // tab isn't told.
