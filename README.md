@@ -16,6 +16,9 @@ tried in Chromium.
 
 - Drag a bed from the shed, or choose it and then a patch. To turn it, choose it again, right-click
   or press R. "How to play" on the page lists the other keys.
+- Enter plants the bed in hand just where it's shown, whether the mouse or the keys pointed last,
+  and so does Space on a patch. If it isn't shown, they change no plan. Enter still presses a button
+  that has the focus, except the shed's button for a bed that's being shown on the field.
 - A bed that has no room is planted anyway, and the beds in its way go back to the shed.
 - Dashed outlines show the three other places that a bed will visit. You can look at any year, and
   plant in it too.

@@ -22,6 +22,8 @@ var was_dragged = false
 // Whether the latest press on a bed or a patch was a touch.
 pub var is_by_finger = false
 
+pub live is_carrying = @carry is not none
+
 // `bed` is what a drag from here would carry.
 pub fn start(event: PointerEvent, bed: Held?) {
   if event.button != 0 or event.ctrl or @carry is not none { return }
@@ -65,7 +67,7 @@ pub fn finish(event: PointerEvent) {
   @was_dragged = @carry is not none
   forget()
   if not @was_dragged { return }
-  if soil_under(event) is some(soil) { hand.plant_at(soil) } else { hand.return_to_shed() }
+  if hand.pointed_at is not none { hand.plant_as_shown() } else { hand.return_to_shed() }
   if event.touch { hand.point_at(none) }
 }
 

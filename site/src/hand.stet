@@ -95,14 +95,15 @@ pub fn pick_up(soil: Cell) {
   }
 }
 
-pub fn plant_at(soil: Cell) {
-  bed = @held else return
-  planting = aim(bed, soil, seasons.year, @plan, farm.field)
+// Plants the bed in hand where it's shown, if it is. This takes no patch, so that no caller can
+// name another.
+pub fn plant_as_shown() {
+  (some(soil), some(planting)) = (@pointed_at, @aimed) else return
   var next = copy farm.game
-  if farm.plan.planting_of(bed.bed) == planting {
+  if farm.plan.planting_of(planting.bed) == planting {
     let_go()
-  } else if next.put_over(bed.bed, planting.spot) {
-    displaced = displaced_by(planting, seasons.year, @plan, farm.field)
+  } else if next.put_over(planting.bed, planting.spot) {
+    displaced = copy @leaving
     farm.change_plan(next)
 
     // The move is dropped if another tab has changed the plan, and then nothing went anywhere.
@@ -124,7 +125,8 @@ pub fn click_bed(bed: Int) {
 
 pub fn click_patch(soil: Cell) {
   if @held is not none {
-    plant_at(soil)
+    point_at(soil)
+    plant_as_shown()
   } else if @chosen == soil {
     pick_up(soil)
   } else {

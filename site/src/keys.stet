@@ -1,4 +1,5 @@
 // The keyboard shortcuts. One list gives both what the keys do and what the help says.
+import page
 import widgets/shortcuts { Command }
 import ./farm
 import ./grid { year_after }
@@ -23,6 +24,13 @@ pub const commands: List<Command<Shortcut>> = [
 var listener = shortcuts.Listener()
 
 pub fn press(event: KeyEvent) {
+  if is_for_planting(event) {
+    event.prevent_default()
+    if hand.aimed is not none { patches.take_focus() }
+    hand.plant_as_shown()
+    return
+  }
+
   shortcut = @listener.press(event, commands) else return
   match shortcut {
     :next_bed => take_next_bed()
@@ -40,6 +48,16 @@ pub fn press(event: KeyEvent) {
     :undo => farm.undo_change()
     :redo => farm.redo_change()
   }
+}
+
+// The mouse moves a bed without the focus, so a patch that has the focus mustn't be pressed. Nor
+// must the bed's own button in the shed, which keeps the focus after a click. Other buttons are.
+fn is_for_planting(event: KeyEvent) -> Bool {
+  if hand.held is none or event.key is not ("Enter" | " ") { return false }
+  if page.exists(".patch:focus") { return true }
+  event.key == "Enter"
+    and hand.aimed is not none
+    and not page.exists("button:focus:not(.place[aria-pressed=true])")
 }
 
 // With an empty hand, a key acts on the bed that's being pointed at.

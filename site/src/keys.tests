@@ -84,6 +84,17 @@ test "Enter changes no plan once the mouse has taken the bed off the field" {
   expect tab.attribute(bed(roots), "aria-pressed") == "true"
 }
 
+test "the keys go on from where Enter planted, and a bed that they pick up is shown there" {
+  tab = tab_holding_roots(true)
+  tab.hover(patch("D1"))
+  tab.press("enter")
+  tab.hover(patch("A3"))
+  press_all(tab, "enter enter")
+  expect tab.is_focused(patch("D1")) and picture(tab) == "cc../cc../..bb/..bb"
+  tab.press("enter")
+  expect picture(tab) == "ccrr/ccrr/..bb/..bb"
+}
+
 test "Enter still presses a button while the mouse shows a bed on the field" {
   tab = open_tab("/?field=2")
   tab.click(bed(0))

@@ -105,10 +105,13 @@ const full_plan = ["wheat C1 D1 C2 D2", "beans C3 D3 C4 D4", "roots A3 B3 A4 B4"
 test "whatever key is pressed during a drag, the bed lands where it's shown" {
   set_time_limit(120s)
   tab = open_with(1, full_plan)
-  drag_over(tab, patch("A3"), patch("C1"))
-  tab.press(each("right", "down", "r", "tab"))
+  drag_over(tab, patch("A3"), patch("D1"))
+  key = each("right", "down", "r", "tab")
+  tab.press(key)
   promise = promise_of(tab, "1")
-  each(tab.pointer_up(), tab.press("enter"))
+
+  // Tab goes on to a button, which Enter would press.
+  if key != "tab" and each(true, false) { tab.press("enter") } else { tab.pointer_up() }
   expect promise.rim is not none and promise.is_kept_by(saved_plan(tab, "1"), roots)
 }
 

@@ -21,12 +21,17 @@ live tab_stop = if @cursor.is_inside(farm.side) { @cursor } else { Cell { column
 pub fn take_focus() {
   soil = hand.pointed_at else @tab_stop
   Window.focus("patch-{soil.name()}")
-  hand.point_at(soil)
+  point_at(soil)
+}
+
+// A bed that's being dragged stays with its pointer, whatever the focus or another finger does.
+fn point_at(soil: Cell?) {
+  if not drag.is_carrying { hand.point_at(soil) }
 }
 
 fn focus_on(soil: Cell) {
   @cursor = soil
-  hand.point_at(soil)
+  point_at(soil)
 }
 
 table step_for(key: Str) -> Cell? {
@@ -42,6 +47,12 @@ fn move_focus(event: KeyEvent, from: Cell) {
   next = from.plus(step_for(event.key) else return)
   event.prevent_default()
   if next.is_inside(farm.side) { Window.focus("patch-{next.name()}") }
+}
+
+// A bed that a key picks up is shown where it was, wherever the mouse has been.
+fn click_patch(event: PointerEvent, soil: Cell) {
+  if event.click_count == 0 { point_at(soil) }
+  if drag.is_real_click(event) { hand.click_patch(soil) }
 }
 
 pub view Patches() {
@@ -67,16 +78,16 @@ view Patch(soil: Cell) {
     class.can-drag={@grabbed is not none}
     tabindex={if @tab_stop == soil { 0 } else { -1 }}
     aria-label={description(soil, @leaving)}
-    on.click={if drag.is_real_click(event) { hand.click_patch(soil) }}
+    on.click={click_patch(event, soil)}
     on.pointerdown={drag.start(event, @grabbed)}
     on.pointermove={drag.move(event)}
     on.pointerup={drag.finish(event)}
     on.pointercancel={drag.cancel(event)}
     on.keydown={move_focus(event, soil)}
     on.focus={focus_on(soil)}
-    on.blur={if hand.pointed_at == soil { hand.point_at(none) }}
-    on.pointerenter={hand.point_at(soil)}
-    on.pointerleave={hand.point_at(none)}
+    on.blur={if hand.pointed_at == soil { point_at(none) }}
+    on.pointerenter={point_at(soil)}
+    on.pointerleave={point_at(none)}
   ></button>
 }
 
