@@ -1,5 +1,5 @@
-import test_tabs { css, open_tab }
-import ./playing { beans, bed, drag_over, patch, picture, plant, roots, wheat }
+import test_tabs { BrowserTab, css, open_tab }
+import ./playing { advice, beans, bed, drag_over, open_with, patch, picture, plant, roots, wheat }
 
 with test_tabs
 
@@ -70,4 +70,29 @@ test "a press that barely moves, or another finger's move, lifts nothing" {
   expect picture(tab) == "cc../cc../rr../rr.."
   tab.finger_move(css("#soil"), 60.0, 300.0)
   expect picture(tab) == "cc../cc../..../...."
+}
+
+// Presses the middle of a bed in the shed, moves by each of these offsets from there, and lets go.
+fn slide_from(tab: BrowserTab, number: Int, offsets: [(F64, F64)], is_by_finger: Bool) {
+  tab.hover(bed(number))
+  box = tab.bounding_box(bed(number))
+  (x, y) = (box.width / 2.0, box.height / 2.0)
+  if is_by_finger {
+    tab.finger_down(bed(number), x, y)
+    for (right, down) in offsets { tab.finger_move(bed(number), x + right, y + down) }
+    tab.finger_up()
+  } else {
+    tab.pointer_down()
+    for (right, down) in offsets { tab.point_at(bed(number), x + right, y + down) }
+    tab.pointer_up()
+  }
+}
+
+test "a tap that slips on a planted bed in the shed takes it in hand, and leaves it planted" {
+  tab = open_with(1, ["wheat C1 D1 C2 D2"])
+  tab.resize(390, 664)
+  slide_from(tab, wheat, [(7.0, 0.0)], each(true, false))
+  expect advice(tab) == "Choose a patch for the wheat."
+  tab.reload()
+  expect picture(tab) == "ccww/ccww/..../...."
 }
