@@ -16,6 +16,8 @@ tried in Chromium.
 
 - Drag a bed from the shed, or choose it and then a patch. To turn it, choose it again, right-click
   or press R. "How to play" on the page lists the other keys.
+- A bed that's dragged off the field goes to the shed. A press that begins in the shed and never
+  reaches the field changes no plan. It's a tap if it ends on its own bed, and else empties the hand.
 - Enter plants the bed in hand just where it's shown, whether the mouse or the keys pointed last,
   and so does Space on a patch. If it isn't shown, they change no plan. Enter still presses a button
   that has the focus, except the shed's button for a bed that's being shown on the field.

@@ -10,7 +10,9 @@ import ./outline { cell_size }
 
 const pixels_before_dragging = 6.0
 
-data Press { pointer: Int, x: F64, y: F64, bed: Held }
+// A press that begins in the shed may still be a tap until it reaches the field. For that long,
+// `if_tapped` is what the tap would leave in hand.
+data Press { pointer: Int, x: F64, y: F64, bed: Held, if_tapped: Held? }
 
 // Where the pointer is in the window, and how many pixels wide a cell of the field is.
 data Carry { x: F64, y: F64, cell_width: F64 }
@@ -25,11 +27,17 @@ pub var is_by_finger = false
 pub live is_carrying = @carry is not none
 
 // `bed` is what a drag from here would carry.
-pub fn start(event: PointerEvent, bed: Held?) {
+pub fn start(event: PointerEvent, bed: Held?, if_tapped: Held? = none) {
   if event.button != 0 or event.ctrl or @carry is not none { return }
   @was_dragged = false
   @is_by_finger = event.touch
-  @press = bed.map(it => Press { pointer: event.id, x: event.client_x, y: event.client_y, bed: it })
+  @press = bed.map(it => Press {
+    pointer: event.id,
+    x: event.client_x,
+    y: event.client_y,
+    bed: it,
+    if_tapped,
+  })
 }
 
 pub fn move(event: PointerEvent) {
@@ -44,6 +52,7 @@ pub fn move(event: PointerEvent) {
   soil = page.rect("#soil") else return
   @carry = Carry { x: event.client_x, y: event.client_y, cell_width: soil.width / F64(farm.side) }
   hand.point_at(soil_under(event))
+  if hand.pointed_at is not none { @press = Press { ..began, if_tapped: none } }
 }
 
 fn soil_under(event: PointerEvent) -> Cell? {
@@ -61,14 +70,31 @@ fn count_cells(fraction: F64) -> Int {
   (fraction * F64(farm.side)).floor().to_int_clamped(-1, farm.side)
 }
 
-// A bed that's dropped off the field goes back to the shed.
+// A bed that's dragged off the field goes back to the shed. One that never got there stays put.
 pub fn finish(event: PointerEvent) {
-  if @press?.pointer != event.id { return }
+  began = @press else return
+  if event.id != began.pointer { return }
   @was_dragged = @carry is not none
   forget()
   if not @was_dragged { return }
-  if hand.pointed_at is not none { hand.plant_as_shown() } else { hand.return_to_shed() }
+  if began.if_tapped is some(tapped) {
+    if is_on_own_button(event) and hand.held is not none {
+      hand.hold(tapped)
+    } else {
+      hand.let_go()
+    }
+  } else if hand.pointed_at is not none {
+    hand.plant_as_shown()
+  } else {
+    hand.return_to_shed()
+  }
+
   if event.touch { hand.point_at(none) }
+}
+
+// The button that was pressed gets all of its pointer's events, wherever they happen.
+fn is_on_own_button(event: PointerEvent) -> Bool {
+  0.0 <= event.x <= event.width and 0.0 <= event.y <= event.height
 }
 
 // The browser has taken the pointer away, so the bed goes back where it came from.

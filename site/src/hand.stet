@@ -70,10 +70,9 @@ pub fn start_over() {
   @chosen = none
 }
 
-pub fn turn_bed() {
-  bed = @held else return
-  hold(Held { ..bed, turns: (bed.turns + 1) % 4 })
-}
+fn turned(bed: Held) -> Held { Held { ..bed, turns: (bed.turns + 1) % 4 } }
+
+pub fn turn_bed() { hold(turned(@held else return)) }
 
 // A bed as it would be if it were taken from the shed now.
 pub fn from_shed(bed: Int) -> Held {
@@ -119,8 +118,9 @@ pub fn return_to_shed() {
   if @held is some(held) { farm.change_plan(farm.game.without(held.bed)) }
 }
 
-pub fn click_bed(bed: Int) {
-  if @held?.bed == bed { turn_bed() } else { hold(from_shed(bed)) }
+// What a click on a bed in the shed leaves in hand.
+pub fn after_click(bed: Int) -> Held {
+  if @held is some(held) and held.bed == bed { turned(held) } else { from_shed(bed) }
 }
 
 pub fn click_patch(soil: Cell) {

@@ -1,5 +1,5 @@
 import test_tabs { BrowserTab, css, open_tab }
-import ./playing { advice, beans, bed, marked, patch, picture, plant, roots, wheat }
+import ./playing { advice, beans, bed, drag_over, marked, patch, picture, plant, roots, wheat }
 
 with test_tabs
 
@@ -140,6 +140,15 @@ test "Escape ends a drag, and letting go afterwards plants nothing" {
   tab.hover(patch("C3"))
   tab.pointer_up()
   expect picture(tab) == "cc../cc../..../...." and tab.is_disabled("Turn bed")
+}
+
+test "nor does letting go on the bed's own place in the shed take it again" {
+  tab = open_tab("/")
+  drag_over(tab, bed(wheat), css("h1"))
+  tab.press("escape")
+  tab.hover(bed(wheat))
+  tab.pointer_up()
+  expect tab.is_disabled("Turn bed")
 }
 
 test "Y goes on to the next year" {
