@@ -4,7 +4,7 @@ import ./grid { cells_of }
 import ./outline { outline }
 import ./playing {
   advice, beans, bed, drag_over, marked, miss_a_save, open_with, patch, picture, plant, play_to_end,
-  roots, saved_text, wheat,
+  roots, saved_text, summary, wheat,
 }
 
 with test_tabs
@@ -165,4 +165,36 @@ test "a bed is marked as leaving with or without warnings, and its soil gets no 
   expect not crosses.contains("A4") and tab.count(css("#reasons li")) == 0
   tab.press("escape")
   expect leaving(tab) == "" and picture(tab) == "cc../cc../ww../ww.."
+}
+
+test "no cross blames a bed that planting there would send away" {
+  tab = open_with(1, ["roots C2 D2 C3 D3"])
+  tab.click(bed(wheat))
+  tab.hover(patch("C1"))
+  expect leaving(tab) == "C2" and not marked(tab, "cross").contains("C1")
+  expect tab.count(css("#reasons li")) == 0
+  expect tab.name_of(patch("C1")) == "C1: bare, planting here sends the roots at C2 to the shed"
+}
+
+test "a cross keeps its other reasons" {
+  tab = open_with(1, ["wheat B3 C3 B4 C4"])
+  tab.click(bed(roots))
+  tab.hover(patch("A3"))
+  expect leaving(tab) == "B3" and marked(tab, "cross").contains("A3")
+  expect tab.texts(css("#reasons li"))
+    == ["Wireworm: the roots would follow the staked clover at A1."]
+}
+
+test "a bed has no red signs while it's marked as leaving, and the report stays as it is" {
+  tab = open_with(1, ["roots C2 D2 C3 D3"])
+  tab.click(bed(wheat))
+  (signs, report) = (marked(tab, "loss"), tab.texts(css("#report")))
+  expect signs.contains("C2") and tab.name_of(patch("C2")) == "C2: roots, harvest fails"
+  tab.hover(patch("C1"))
+  expect marked(tab, "loss") == "" and tab.name_of(patch("C2")) == "C2: roots"
+  expect tab.texts(css("#report")) == report
+  tab.hover(patch("A3"))
+  expect marked(tab, "loss") == signs
+  tab.click(patch("C1"))
+  expect summary(tab) == "Nothing that's planted breaks a rule."
 }
