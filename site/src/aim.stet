@@ -21,6 +21,7 @@ pub fn held_from(planting: Planting, soil: Cell, year: Year, field: Field) -> He
 // The planting that puts one of the bed's blocks on this soil.
 fn Held.landing(self, block: Cell, soil: Cell, year: Year, side: Side, field: Field) -> Planting {
   claim if field.beds[@bed].shape.has(block) { result.soil_in(year, side).has(soil) }
+  claim result == field.planting(@bed, result.spot)
 
   seen = Spot.placing(block, soil, @turns)
   field.planting(@bed, seen.turned(opposite(year.turns), side))
@@ -36,9 +37,13 @@ pub fn aim(held: Held, soil: Cell, year: Year, plan: Plan, field: Field) -> Plan
     plan.has_room_for(held.landing(block, soil, year, plan.side, field).cells)
   }
 
+  // A move is asked for by its spot, and that gives the very bed that was shown.
+  claim result == field.planting(held.bed, result.spot)
+
   blocks = field.beds[held.bed].shape.sorted_by(block => block.distance_squared(held.grip))
   plantings = blocks.map(block => held.landing(block, soil, year, plan.side, field))
   prove every planting in plantings { planting.soil_in(year, plan.side).has(soil) }
+  prove every planting in plantings { planting == field.planting(held.bed, planting.spot) }
   if plantings.first_where(it => plan.has_room_for(it.cells)) is some(fitting) { return fitting }
 
   unslid = plantings[0]

@@ -91,7 +91,7 @@ view Marks() {
   if spotlight.chosen is some(mistake) { <Blamed mistake={mistake}/> }
   if followed_bed() is some(planting) { <Visits planting={planting}/> }
   if hand.held is some(held) {
-    if farm.warns { <Crosses bed={held.bed}/> }
+    if farm.warns { <Crosses held={held}/> }
   }
   for bed in hand.leaving key bed.bed { <Leaving bed={bed}/> }
   <Losses/>

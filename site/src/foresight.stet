@@ -1,5 +1,9 @@
 // What a farmer could tell in advance about planting one crop on one patch.
+import ./aim { Held, aim }
+import ./beds { Spot }
 import ./crops { Crop, Rule, succession_rule, wetness_rule }
+import ./field { Field }
+import ./game { Game }
 import ./grid { Cell, Year, cells_of, opposite, year_after, year_before }
 import ./ground { Ground }
 import ./plan { Plan, Planting }
@@ -12,6 +16,13 @@ pub type Trouble =
   | meets_water(patch: Cell, year: Year)
 
 pub data Reason { rule: Rule, trouble: Trouble }
+
+fn Reason.other_bed(self) -> Planting? {
+  match @trouble {
+    :follows(bed) | :is_followed_by(bed) => bed
+    :follows_itself | :meets_water(_, _) => none
+  }
+}
 
 // Whether all that a reason says would come true, if the crop were on this soil in `year`.
 spec fn is_true(
@@ -45,26 +56,86 @@ spec fn rank(reason: Reason) -> Int {
   }
 }
 
-// The bare soil on which planting this crop, in the year that's showing, would cost some harvest.
-// That may be its own, in any year, or that of the crop which follows it.
-pub fn unsuited_soil(crop: Crop, year: Year, plan: Plan, ground: Ground) -> List<Cell> {
+// The bare soil on which the crop in hand, planted in the year that's showing, would cost some
+// harvest. That may be its own, in any year, or that of the crop which follows it.
+pub fn unsuited_soil(held: Held, year: Year, plan: Plan, field: Field) -> List<Cell> {
   claim every soil: Cell {
     result.has(soil)
       == (soil.is_inside(plan.side)
-        and not reasons_against(crop, soil, year, plan, ground).is_empty())
+        and not reasons_for_cross(held, soil, year, plan, field).is_empty())
   }
 
-  cells_of(plan.side).filter(soil => not reasons_against(crop, soil, year, plan, ground).is_empty())
+  cells_of(plan.side)
+    .filter(soil => not reasons_for_cross(held, soil, year, plan, field).is_empty())
 }
 
-// Why it would, on one patch. There's no reason if the soil isn't bare.
-pub fn reasons_against(
-  crop: Crop,
+// Why it would, on one patch. `plan` leaves out the bed in hand.
+pub fn reasons_for_cross(
+  held: Held,
   soil: Cell,
   year: Year,
   plan: Plan,
-  ground: Ground,
+  field: Field,
 ) -> List<Reason> {
+  require soil.is_inside(plan.side)
+
+  // It leaves out just the beds that the one in hand would land on, unless the move is refused.
+  spec landing = aim(held, soil, year, plan, field)
+  claim every reason: Reason {
+    result.has(reason)
+      == (plan.crop_on(soil, year) is none
+        and is_true(reason, field.beds[held.bed].crop, soil, year, plan, field.ground)
+        and not (reason.other_bed() is some(bed)
+          and bed.is_under(landing)
+          and field.start.has_room_for(landing.cells)))
+  }
+
+  claim every at in 1..result.size { rank(result[at - 1]) < rank(result[at]) }
+
+  reasons_against(field.beds[held.bed].crop, soil, year, plan, field.ground)
+}
+
+// The plan once the player has made a move, or has had it refused.
+fn plan_after(game: Game, bed: Int, spot: Spot) -> Plan {
+  require 0 <= bed < game.entry.field.beds.size
+
+  spec landing = game.entry.field.planting(bed, spot)
+  claim every other in game.plan.without(bed).plantings {
+    result.plantings.has(other)
+      or (other.is_under(landing) and game.entry.field.start.has_room_for(landing.cells))
+  }
+
+  var next = copy game
+  _ = next.put_over(bed, spot)
+  next.plan
+}
+
+// Whatever bed a cross blames is still there once the player has chosen that patch.
+pub proof fn a_cross_blames_no_bed_that_leaves(
+  game: Game,
+  held: Held,
+  soil: Cell,
+  year: Year,
+  reason: Reason,
+  bed: Planting,
+) {
+  spec field = game.entry.field
+  spec plan = game.plan.without(held.bed)
+
+  require 0 <= held.bed < field.beds.size, soil.is_inside(plan.side)
+  require reasons_for_cross(held, soil, year, plan, field).has(reason), reason.other_bed() == bed
+
+  spec landing = aim(held, soil, year, plan, field)
+  claim if plan_after(game, held.bed, landing.spot) returns after { after.plantings.has(bed) }
+
+  prove plan.plantings.has(bed)
+  prove landing == field.planting(held.bed, landing.spot)
+  prove not (bed.is_under(landing) and field.start.has_room_for(landing.cells))
+}
+
+// What's against a crop on one patch while every bed is where it is. There's nothing if the soil
+// isn't bare.
+fn reasons_against(crop: Crop, soil: Cell, year: Year, plan: Plan, ground: Ground) -> List<Reason> {
   require soil.is_inside(plan.side)
   claim every reason: Reason {
     result.has(reason)

@@ -1,3 +1,4 @@
+import random
 import ./beds { Bed, Spot }
 import ./harvest { failures_of }
 import ./mistakes { mistakes_among }
@@ -8,7 +9,8 @@ import ./wording { reason_in_words }
 
 test "soil is unsuited just where planting would add a failure" (crop: Crop, year: Year, seed: u8) {
   field = wild.field(5, seed)
-  unsuited = unsuited_soil(crop, year, field.start, field.ground)
+  bed = field.beds.find_where(it => it.crop == crop) else panic("a wild field has every crop")
+  unsuited = unsuited_soil(Held { bed }, year, field.start, field)
   for handle in cells_of(5) {
     var plan = copy field.start
     is_planted = plan.plant(Planting.of(99, Bed.of(crop, [handle]), Spot { handle, turns: 0 }))
@@ -78,5 +80,30 @@ test "a patch's reasons are the failures that planting there would add" (
     wet.sort_by(it => if it.trouble is :meets_water(_, wet_year) { wet_year.number } else { 0 })
     expect reasons_against(crop, handle.turned(year.turns, side), year, game.plan, ground)
       == before + after + wet
+  }
+}
+
+test "a cross's reasons are those against its crop among the beds that the move leaves in place" {
+  (side, seed) = (each(4..=7), each(0..4))
+  game = jumble(side, seed, beds: each(2, 4))
+  field = game.entry.field
+  var rng = random.new(seed)
+  for number, bed in field.beds {
+    if field.is_staked(number) { continue }
+    plan = game.plan.without(number)
+    for soil in cells_of(side) {
+      held = Held { bed: number, turns: rng.below(4), grip: bed.shape[rng.below(bed.shape.size)] }
+      year = Year.all[rng.below(4)]
+      var next = copy game
+      _ = next.put_over(number, aim(held, soil, year, plan, field).spot)
+      staying = next.plan.without(number)
+      wanted = if plan.crop_on(soil, year) is none {
+        reasons_against(bed.crop, soil, year, staying, field.ground)
+      } else {
+        []
+      }
+
+      expect reasons_for_cross(held, soil, year, plan, field) == wanted
+    }
   }
 }

@@ -1,5 +1,5 @@
 // A bed lands just where it was shown, and only the beds that were marked leave, whatever has
-// pointed at the field and whatever lets go of the bed.
+// pointed at the field and whatever lets go of the bed. No warning is about a bed that leaves.
 import random
 import test_tabs { BrowserTab, css, open_tab, wait }
 import ./grid { Year, cells_of }
@@ -123,4 +123,27 @@ test "so it does while a second finger rests on the field" {
   promise = promise_of(tab, "1")
   tab.finger_up()
   expect promise.rim is not none and promise.is_kept_by(saved_plan(tab, "1"), roots)
+}
+
+test "wherever a bed is shown, the crosses stay put, and no leaving bed is blamed or has a sign" {
+  set_time_limit(120s)
+  tab = open_with(5, ["wheat B2 C2 B3 C3", "roots D3 C4 D4"])
+  for _ in 0..each(0, 1) { tab.press("y") }
+  wait(1s)
+  for _ in 0..each(1, 2) { tab.click(bed(0)) }
+  (signs, crosses) = (marked(tab, "loss"), marked(tab, "cross"))
+  for name in cells_of(4).map(cell => cell.name()) {
+    tab.hover(patch(name))
+    promise = promise_of(tab, "5")
+    staying = signs.words().list().filter(sign => {
+      soil = cells_of(4).first_where(cell => cell.name() == sign) else panic("it's a patch")
+      failing = promise.plan.planting_on(soil, promise.year) else panic("a sign is on a bed")
+      not promise.leaving.contains(failing.first_patch(promise.year, 4).name())
+    })
+
+    expect marked(tab, "loss") == staying.join(" ") and marked(tab, "cross") == crosses
+    reasons = tab.texts(css("#reasons li")).join(" ")
+    expect reasons.is_empty() != crosses.contains(name)
+    expect not promise.leaving.words().list().any(first => reasons.contains(" at {first}"))
+  }
 }

@@ -1,4 +1,5 @@
 // The marks on the field that help with planning. Each is drawn where it is on the soil.
+import ./aim { Held }
 import ./art { PlantedBed }
 import ./beds { middle_of }
 import ./farm
@@ -67,10 +68,8 @@ pub view Leaving(bed: Planting) {
 }
 
 // A cross on each patch where the crop in hand would cost a harvest.
-pub view Crosses(bed: Int) {
-  live crop = farm.field.beds[bed].crop
-
-  for soil in unsuited_soil(@crop, seasons.year, hand.plan, farm.field.ground) key soil.name() {
+pub view Crosses(held: Held) {
+  for soil in unsuited_soil(held, seasons.year, hand.plan, farm.field) key soil.name() {
     <g class="cross" data-patch={soil.name()} transform={to_middle_of(soil)}>
       <circle r="9"/>
       <path d="M-3.5 -3.5l7 7m0 -7l-7 7"/>

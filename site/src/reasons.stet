@@ -2,7 +2,7 @@
 import widgets/floating
 import ./drag
 import ./farm
-import ./foresight { reasons_against }
+import ./foresight { reasons_for_cross }
 import ./grid { Cell }
 import ./hand
 import ./seasons
@@ -13,7 +13,7 @@ pub fn why_crossed(soil: Cell) -> List<(Text, Text)> {
   held = hand.held else return []
   if not farm.warns { return [] }
   crop = farm.field.beds[held.bed].crop
-  reasons_against(crop, soil, seasons.year, hand.plan, farm.field.ground)
+  reasons_for_cross(held, soil, seasons.year, hand.plan, farm.field)
     .map(reason => (reason.rule.title, reason_in_words(reason, crop, seasons.year, farm.field)))
 }
 
