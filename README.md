@@ -50,6 +50,8 @@ plan wins, and the hints, wins and stars of both tabs count.
 - Until you let go, each bed that would leave is faded, outlined and tagged, as in "Wheat to shed",
   even with "Warn me" off. A screen reader hears their names with the patch. Crosses stay on bare
   soil.
+- A bed has no red signs while it's marked as leaving, and a screen reader isn't told that it fails.
+  The report counts it until you plant.
 - Afterwards the shed names them, in the reading order of their first patches in the year that's
   showing.
 
@@ -78,6 +80,8 @@ aren't held back.
 that the crop can't follow (or itself, on the middle patch), then the bed that can't follow the
 crop, and then each patch and year of water that the crop can't stand, by year. A screen reader
 hears them with the patch. With "Warn me" off there are no crosses, and none of these reasons.
+A patch's cross and reasons leave out each bed that choosing that patch would send to the shed, with
+the bed held as it is. Where the move would be refused, no bed leaves, so they all stay.
 
 **A hint says why.** A *way* to cover a bare patch is a place for one unplanted bed that has room
 and adds no failure. The same crop on the same patches is one way.
@@ -182,10 +186,11 @@ panics, as it would on a number that overflows.
 - A bed that's blamed is really on that patch in that year, and its crop can't stand the water
   there, or can't follow the bed that was there the year before. The water that a mistake gives to
   be marked is just that of its own failures.
-- A bare patch's reasons are all of those that are true of it and no others, each once and in the
-  order above. The patches to cross out are just those that have a reason. This judges the crop on
-  that one patch, with the other beds where they are now. It doesn't allow for the rest of the bed
-  in your hand, or for beds that planting it would send to the shed.
+- A bare patch's reasons are all of those that are true of it, but for those that blame a bed which
+  planting there would send to the shed. Each comes once, in the order above. The patches to cross
+  out are just those that have a reason. This judges the crop on that one patch, and not on the
+  others that the bed in your hand would cover.
+- Whatever bed a cross blames is still planted after the move to that patch, made or refused.
 - The patch that names a bed is its first in reading order, in the year that's asked for.
 
 **What's saved**
@@ -246,9 +251,9 @@ panics, as it would on a number that overflows.
 - That a hint's reason is true, and is the first. It's compared with trying every place for every
   bed, from many muddles to their wins.
 - That the crosses mark just the soil where a crop would cost a harvest, and that a patch's reasons
-  are the failures that planting there would add.
+  are the failures that its crop would add on that patch, among the beds that stay.
 - Where a bed slides to. It's compared with trying every place, on wild fields of all four sizes.
-- The marks and words for beds that leave, and that one Undo brings them all back.
+- The marks and words for beds that leave, that they have no red signs, and that one Undo brings them all back.
 - The words for mistakes and reasons, their marks on the field, which signs are dimmed, when a
   chosen mistake is let go, and that reading one saves nothing.
 - That a chosen mistake's words and the whole field are on the screen together, and that the field

@@ -1,5 +1,5 @@
 // What a farmer could tell in advance about planting one crop on one patch.
-import ./aim { Held, aim }
+import ./aim { Held, aim, displaced_by }
 import ./beds { Spot }
 import ./crops { Crop, Rule, succession_rule, wetness_rule }
 import ./field { Field }
@@ -92,7 +92,9 @@ pub fn reasons_for_cross(
 
   claim every at in 1..result.size { rank(result[at - 1]) < rank(result[at]) }
 
+  leaving = displaced_by(aim(held, soil, year, plan, field), year, plan, field)
   reasons_against(field.beds[held.bed].crop, soil, year, plan, field.ground)
+    .filter(reason => not (reason.other_bed() is some(bed) and leaving.has(bed)))
 }
 
 // The plan once the player has made a move, or has had it refused.

@@ -4,7 +4,7 @@ import ./art { PlantedBed }
 import ./beds { middle_of }
 import ./farm
 import ./foresight { unsuited_soil }
-import ./grid { Year, cells_of }
+import ./grid { Cell, Year, cells_of }
 import ./hand
 import ./harvest { has_failed }
 import ./mistakes { Mistake }
@@ -77,11 +77,17 @@ pub view Crosses(held: Held) {
   }
 }
 
-// A sign on each patch whose harvest fails in the year that's showing. While a mistake is
-// chosen, only its own are bright.
+// Whether a patch's harvest fails in the year that's showing. A leaving bed's sign would seem to
+// belong to the bed that's over it.
+pub fn has_red_sign(soil: Cell) -> Bool {
+  has_failed(soil, seasons.year, reaping.known_failures)
+    and not hand.leaving.any(bed => bed.soil_in(seasons.year, farm.side).has(soil))
+}
+
+// While a mistake is chosen, only its own signs are bright.
 pub view Losses() {
   for soil in cells_of(farm.side) key soil.name() {
-    if has_failed(soil, seasons.year, reaping.known_failures) {
+    if has_red_sign(soil) {
       <g
         class="loss"
         class.is-dim={

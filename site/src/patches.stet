@@ -3,9 +3,8 @@ import ./drag
 import ./farm
 import ./grid { Cell, cells_of }
 import ./hand
-import ./harvest { has_failed }
+import ./marks { has_red_sign }
 import ./plan { Planting }
-import ./reaping
 import ./reasons { why_crossed }
 import ./seasons
 import ./spotlight
@@ -102,7 +101,7 @@ fn description(soil: Cell, leaving: [Planting]) -> Text {
     none => {}
   }
 
-  if has_failed(soil, seasons.year, reaping.known_failures) { text.add(", harvest fails") }
+  if has_red_sign(soil) { text.add(", harvest fails") }
   if spotlight.chosen is some(mistake) {
     if planting == mistake.blame.bed { text.add(", the failing bed") }
     if planting is not none and planting == mistake.other_bed() {
