@@ -1,5 +1,5 @@
 import test_tabs { BoundingBox, BrowserTab, css, open_blank_tab, wait }
-import ./playing { bed, patch, plant }
+import ./playing { advice, bed, patch, plant }
 
 with test_tabs
 
@@ -67,4 +67,25 @@ test "the shed shows which way the bed in hand is facing" {
   tab.click("Turn bed")
   upright = tab.bounding_box(css("#bed-4 .bed-edge"))
   expect flat.width > flat.height and upright.width < upright.height
+}
+
+// Clicks the middle of one of the squares of earth, wherever that's drawn.
+fn click_as_drawn(tab: BrowserTab, number: Int) {
+  (soil, earth) = (tab.bounding_box(css("#soil")), tab.bounding_boxes(css(".earth"))[number])
+  (x, y) = (earth.x + earth.width / 2.0 - soil.x, earth.y + earth.height / 2.0 - soil.y)
+  tab.point_at(css("#soil"), x, y)
+  tab.pointer_down()
+  tab.pointer_up()
+}
+
+test "in a small window, a click on the drawn A7 chooses A7" {
+  set_time_limit(120s)
+  (width, height) = each((455, 217), (341, 162))
+  tab = still_tab("/?field=12")
+  tab.resize(width, height)
+  tab.click(css(".place:first-child"))
+  click_as_drawn(tab, 6 * 7)
+  expect advice(tab) == "There's no room at A7. Turn the bed, or try another patch."
+  drawing = tab.bounding_box(css("#soil > svg"))
+  expect drawing.width >= 168.0 and drawing.width == drawing.height
 }
