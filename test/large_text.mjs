@@ -79,6 +79,22 @@ async function click(selector, number) {
   await settle();
 }
 
+async function checkShape(where) {
+  const isNear = (a, b) => Math.abs(a - b) < 1;
+  const [[fence], [drawing], [caption], letters, numbers, buttons, earths] = await Promise.all(
+    ["#fence", "#soil > svg", ".caption", ".letters span", ".numbers span", ".patch", ".earth"].map(boxes),
+  );
+
+  assert(isNear(drawing.width, drawing.height) && isNear(fence.width, fence.height), `not square ${where}`);
+  assert(drawing.width > fence.width * 0.7 && caption.top >= drawing.bottom, `crowded ${where}`);
+  for (const [i, { x, y }] of earths.map(middle).entries()) {
+    const [letter, number, button] = [letters[i % 7], numbers[Math.floor(i / 7)], buttons[i]];
+    assert(isNear(middle(letter).x, x) && isNear(middle(number).y, y), `a label is off its patch ${where}`);
+    assert(isNear(middle(button).x, x) && isNear(middle(button).y, y), `a button is off its patch ${where}`);
+    assert(button.width >= 24 && number.height <= button.height, `a patch is too small ${where}`);
+  }
+}
+
 try {
   const { targetId } = await send("Target.createTarget", { url: "about:blank" });
   ({ sessionId } = await send("Target.attachToTarget", { targetId, flatten: true }));
@@ -93,6 +109,13 @@ try {
     await inPage(() => document.querySelector(".advice").textContent),
     "There's no room at A7. Turn the bed, or try another patch.",
   );
+
+  for (const fontSize of [9, 20, 24, 32, 48, 72]) {
+    for (const [width, height] of [[341, 162], [320, 480], [390, 664], [740, 340], [844, 390], [1366, 650]]) {
+      await resize(width, height, fontSize);
+      await checkShape(`at ${width} × ${height} with a font size of ${fontSize}`);
+    }
+  }
 } finally {
   browser.kill();
   await once(browser, "exit");

@@ -89,3 +89,38 @@ test "in a small window, a click on the drawn A7 chooses A7" {
   drawing = tab.bounding_box(css("#soil > svg"))
   expect drawing.width >= 168.0 and drawing.width == drawing.height
 }
+
+fn is_near(a: F64, b: F64) -> Bool { (a - b).abs() < 1.0 }
+
+fn middle(box: BoundingBox) -> (F64, F64) { (box.x + box.width / 2.0, box.y + box.height / 2.0) }
+
+fn check_shape(tab: BrowserTab, side: Int) {
+  (fence, drawing) = (tab.bounding_box(css("#fence")), tab.bounding_box(css("#soil > svg")))
+  expect is_near(drawing.width, drawing.height) and is_near(fence.width, fence.height)
+  expect drawing == tab.bounding_box(css("#soil")) and drawing.width > fence.width * 0.7
+  expect fence.x >= 0.0 and not fence.overlaps(tab.bounding_box(css(".shed-place")))
+  expect not tab.bounding_box(css(".caption")).overlaps(drawing)
+
+  letters = tab.bounding_boxes(css(".letters span"))
+  numbers = tab.bounding_boxes(css(".numbers span"))
+  buttons = tab.bounding_boxes(css(".patch"))
+  for i, earth in tab.bounding_boxes(css(".earth")) {
+    (x, y) = middle(earth)
+    expect is_near(middle(letters[i % side]).0, x) and is_near(middle(numbers[i / side]).1, y)
+    expect is_near(middle(buttons[i]).0, x) and is_near(middle(buttons[i]).1, y)
+    expect buttons[i].width >= 24.0
+  }
+}
+
+// The sizes include those on either side of each change of layout.
+test "in any window, the field is square and lined up, and each patch is big enough to choose" {
+  set_time_limit(120s)
+  (field, side) = each((1, 4), (12, 7))
+  tab = still_tab("/?field={field}")
+  for width in [180, 273, 341, 528, 529, 704, 705, 1056, 1057] {
+    for height in [100, 162, 217, 320, 448, 449, 800] {
+      tab.resize(width, height)
+      check_shape(tab, side)
+    }
+  }
+}
