@@ -31,6 +31,9 @@ tried in Chromium.
   you've ever had a hint on it earns a star.
 - The report, the crosses and the hints all say why. Only hints cost the star.
 
+At any zoom or text size, the field is square, fills its fence and lines up with its letters and
+numbers. A patch is never under 24 CSS pixels wide, and the page scrolls if it must.
+
 Plans and wins are saved in the browser. Each field has its own address, which you can share. Two
 tabs on one field share its plan, and a move that's made on an out-of-date plan is dropped.
 
@@ -74,6 +77,7 @@ aren't held back.
 - It stays chosen in other years. Choosing it again, taking a bed in hand, changing the plan or the
   field, or playing the seasons lets it go. Turning "Warn me" off only hides it with its failures.
 - On a phone or a tablet, the report stays on the screen beside the field while one is chosen.
+  In a window that's too small for both, it covers some of the field, which scrolls out from under it.
   Choosing a mistake, one of its rows or another year scrolls back to a field that's out of sight.
 
 **A cross says why** when you point at it, by mouse, keys or a dragging finger. It gives the bed

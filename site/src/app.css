@@ -6,8 +6,11 @@ h1 img { width: 1.9rem }
 
 /* The field is as large as it can be while the years below it stay on the screen. */
 main {
+  /* In every layout, this leaves seven patches of 24px between the rails, or more with large text. */
+  --least-field: max(216px, min(13.5rem, 100vw - 1.5rem));
+  --field-size: max(var(--least-field), clamp(22rem, min(100vh - 12rem, 46vw), 44rem));
   display: grid;
-  grid-template-columns: minmax(16rem, 22rem) clamp(22rem, min(100vh - 12rem, 46vw), 44rem) minmax(16rem, 22rem);
+  grid-template-columns: minmax(16rem, 22rem) var(--field-size) minmax(16rem, 22rem);
   justify-content: center;
   align-items: start;
   gap: 1.5rem;
@@ -27,7 +30,7 @@ main {
   text-transform: uppercase;
 }
 
-.field { margin: 0; padding: 0; border-radius: 20px }
+.field { container-type: inline-size; margin: 0; padding: 0; border-radius: 20px }
 .seasons { display: grid; grid-template-columns: 1fr auto; align-items: center; gap: 0.75rem }
 .shed-place { display: grid; gap: 0.4rem }
 
@@ -57,7 +60,8 @@ main {
 @media (max-width: 66rem) {
   main {
     grid-template: "intro intro" "middle shed" "middle rules" "middle report" "middle history" 1fr
-      / minmax(0, min(36rem, 100svh - 1rem)) minmax(17rem, 22rem);
+      / minmax(var(--least-field), min(36rem, 100svh - 1rem)) minmax(17rem, 22rem);
+    justify-content: safe center;
     gap: 0.75rem 1rem;
   }
 
@@ -101,8 +105,9 @@ main {
   h1 img { width: 1.5rem }
 
   main {
-    --field-size: min(30rem, 100vw - 1.5rem, 100svh - 8rem);
-    grid-template: "intro" "field" "shed" "seasons" "report" "rules" "history" / minmax(0, 30rem);
+    --field-size: max(var(--least-field), min(30rem, 100vw - 1.5rem, 100svh - 8rem));
+    grid-template: "intro" "field" "shed" "seasons" "report" "rules" "history"
+      / minmax(var(--least-field), 30rem);
     gap: 0.6rem;
   }
 
@@ -118,7 +123,7 @@ main {
   .has-choice {
     inset-inline: 0.25rem;
     width: auto;
-    max-height: min(26rem, 100dvh - var(--field-size) - 0.75rem);
+    max-height: clamp(7.25rem, 100dvh - var(--field-size) - 0.75rem, 26rem);
   }
 
   /* What's under the report can still be scrolled to, and comes clear of it with the focus. */
@@ -129,7 +134,7 @@ main {
 /* On a sideways phone, the field is as large as it can be while all of it fits on the screen. */
 @media (33rem < width <= 66rem) and (max-height: 28rem) {
   main {
-    --field-size: min(100svh - 1rem, 100vw - 21rem);
+    --field-size: max(var(--least-field), min(100svh - 1rem, 100vw - 21rem));
     grid-template-columns: var(--field-size) minmax(17rem, 22rem);
   }
 
@@ -139,4 +144,9 @@ main {
     right: max(1.5rem, (100vw - var(--field-size) - 23rem) / 2);
     width: min(22rem, 100vw - var(--field-size) - 4rem);
   }
+}
+
+/* A field that's taller than the window has to scroll with the page. */
+@media (height < 14.5rem) {
+  .middle { position: static }
 }

@@ -131,6 +131,14 @@ test "on a phone, looking at another year brings a chosen mistake's beds back in
   expect sees_words_and_field(tab, 667)
 }
 
+test "in a window that's too small for both, a chosen mistake's words stay on the screen" {
+  tab = open_with(12, muddle)
+  tab.resize(455, 217)
+  tab.click(mistake(1))
+  words = tab.bounding_box(css(".mistake[aria-expanded=true]"))
+  expect 0.0 <= words.y and words.y + words.height <= 217.0
+}
+
 test "on a phone, a button that gets the focus comes out from under the report" {
   tab = open_with(12, muddle)
   tab.resize(375, 667)

@@ -1,5 +1,6 @@
+/* Only its width shapes the fence. The rails and their writing shrink to leave room for the soil. */
 .fence {
-  --rail: clamp(1.2rem, 4.5vw, 1.6rem);
+  --rail: min(clamp(1.2rem, 4.5vw, 1.6rem), 11cqi);
   display: grid;
   grid-template: ". letters ." var(--rail) "numbers soil ." auto ". caption ." var(--rail)
     / var(--rail) minmax(0, 1fr) var(--rail);
@@ -7,17 +8,18 @@
   background: linear-gradient(160deg, #587f3c, #3c6230);
   box-shadow: inset 0 0 0 2px #ffffff22, 0 10px 24px -10px #2a1d0a99;
   color: #f3f8e4;
-  font-size: 0.8rem;
+  font-size: min(0.8rem, 6cqi);
+  line-height: 1;
   font-weight: 600;
   user-select: none;
   scroll-margin: 0.25rem;
 }
 
-.letters, .numbers { display: grid; place-items: center }
-.letters { grid-area: letters; grid-auto-flow: column; grid-auto-columns: 1fr }
-.numbers { grid-area: numbers; grid-auto-rows: 1fr }
+.letters, .numbers { display: grid; place-items: center; contain: size }
+.letters { grid-area: letters; grid-auto-flow: column; grid-auto-columns: minmax(0, 1fr) }
+.numbers { grid-area: numbers; grid-auto-rows: minmax(0, 1fr) }
 
-.caption { grid-area: caption; place-self: center; margin: 2px 0 0; line-height: 1 }
+.caption { grid-area: caption; place-self: center; margin: 2px 0 0; font-size: min(1em, 5cqi); white-space: nowrap }
 
 #soil {
   grid-area: soil;
