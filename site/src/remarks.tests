@@ -1,6 +1,6 @@
 // What the page says of a move can be read on a phone, wherever that's been scrolled to.
 import test_tabs { BrowserTab, css }
-import ./playing { drag_over, mistake, open_with, patch }
+import ./playing { advice, mistake, open_with, patch, drag_over }
 
 with test_tabs
 
@@ -33,4 +33,63 @@ test "on a sideways phone, a move that's made from the report is answered on the
   drag_over(tab, patch(grip), patch("C2"))
   tab.pointer_up()
   expect can_read(tab, words, width, height) and tab.bounding_box(css("#soil")) == field
+}
+
+// Each of these makes the page say something, without scrolling it.
+type Deed = plant_over | drop_on_stakes | tap_on_cross | lift_stakes
+
+fn slide(tab: BrowserTab, from: Str, to: Str) {
+  tab.finger_down(patch(from), 10.0, 10.0)
+  tab.finger_move(patch(to), 10.0, 10.0)
+  tab.finger_up()
+}
+
+// Returns some of what the page should say. The twelfth field has the tallest shed.
+fn perform(tab: BrowserTab, deed: Deed) -> Text {
+  match deed {
+    :plant_over => {
+      slide(tab, "A4", "D3")
+      "went to the shed"
+    }
+    :drop_on_stakes => {
+      slide(tab, "A4", "C5")
+      "There's no room at C5"
+    }
+    :tap_on_cross => {
+      slide(tab, "A4", "C5")
+      tab.tap(patch("G5"))
+      expect tab.count(css("#reasons li")) > 0
+      "There's no room at G5"
+    }
+    :lift_stakes => {
+      tab.hover(patch("C6"))
+      tab.press("r")
+      "staked down"
+    }
+  }
+}
+
+test "on any phone, scrolled anywhere, a remark can be read, and the field stays still" {
+  set_time_limit(240s)
+  (width, height) = each((320, 480), (375, 553), (390, 664), (568, 320), (740, 340), (932, 430))
+  tab = open_with(12, [
+    "beans D1 E1 F1 D2 E2 F2",
+    "wheat C3 D3 E3 C4 D4 E4",
+    "clover F3 G3 F4 G4",
+    "beans A4 B4 A5 B5",
+  ])
+  tab.resize(width, height)
+  for scrolled in [0.0, 90.0, 900.0] {
+    for deed in Deed.all {
+      tab.scroll_by(css("#soil"), 0.0, -5000.0)
+      tab.scroll_by(css("h1"), 0.0, scrolled)
+      tab.hover(patch("A3"))
+      tab.hover(patch("A6"))
+      field = tab.bounding_box(css("#soil"))
+      wanted = perform(tab, deed)
+      expect advice(tab).contains(wanted) and can_read(tab, advice(tab), width, height)
+      expect tab.bounding_box(css("#soil")) == field
+      tab.press(if deed == :plant_over { "ctrl+z" } else { "escape" })
+    }
+  }
 }
