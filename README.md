@@ -57,6 +57,9 @@ plan wins, and the hints, wins and stars of both tabs count.
   The report counts it until you plant.
 - Afterwards the shed names them, in the reading order of their first patches in the year that's
   showing.
+- If the shed's words are off the screen or covered when they're said, they float beside the field
+  too, until your next press, key or turn of the wheel. So do "There's no room" and the shed's other
+  answers. They move nothing, and a press goes through them.
 
 ### Mistakes and reasons
 
@@ -288,7 +291,7 @@ It's all in site/src. A file's tests and styles are beside it.
 |-|-|
 | The rules, with no vars or views | crops, grid, beds, plan, ground, harvest, tally, mistakes, foresight, aim, game, playthrough, records |
 | The puzzles, likewise | field, chapters, wild, almanac, solver, hints, wording |
-| The state | farm, saves, hand, drag, seasons, reaping, spotlight, travel, keys |
+| The state | farm, saves, hand, drag, seasons, reaping, spotlight, remarks, travel, keys |
 | The field | board, patches, marks, reasons, art, outline, thumbnail |
 | The rest of the page | app, shed, toolbar, years, rule_card, report, history, field_list, harvest_home, help |
 
@@ -297,4 +300,5 @@ It leaves out four that might have fitted. extra/data_table is for rows to sort 
 harvest report is a short list of buttons in a fixed order. widgets/list_keys moves along one axis,
 and the field has two. extra/sortable reorders the items of lists, whereas a bed covers several
 cells and is turned as it's carried. widgets/tooltips waits, hides at a press or a key and would
-cover the patches next to a cross, whose reasons have to follow a dragging finger.
+cover the patches next to a cross, whose reasons have to follow a dragging finger. A remark that's
+out of sight floats and isn't a toast, which would time out and could cover a phone's field or shed.

@@ -3,6 +3,7 @@ import ./aim { Held, aim, displaced_by, held_from }
 import ./farm
 import ./grid { Cell }
 import ./reaping
+import ./remarks
 import ./seasons
 import ./spotlight
 import ./wording { bed_names }
@@ -38,11 +39,14 @@ pub live leaving = if @aimed is some(landing) {
   []
 }
 
-pub fn say(text: Text) { @remark = Remark { text } }
+pub fn say(text: Text, is_refusal: Bool = false) {
+  @remark = Remark { text, is_refusal }
+  remarks.keep_in_sight()
+}
 
 pub fn drop_remark() { @remark = none }
 
-fn refuse(text: Text) { @remark = Remark { text, is_refusal: true } }
+fn refuse(text: Text) { say(text, is_refusal: true) }
 
 pub fn point_at(soil: Cell?) { @pointed_at = soil }
 

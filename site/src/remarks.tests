@@ -93,3 +93,19 @@ test "on any phone, scrolled anywhere, a remark can be read, and the field stays
     }
   }
 }
+
+test "a remark floats only if the shed's is out of sight, and until the next press" {
+  tab = open_with(1, full_plan)
+  drag_over(tab, patch("B4"), patch("C2"))
+  tab.pointer_up()
+  expect advice(tab).contains("no room") and tab.count(css("#remark")) == 0
+
+  // The same words have to float when they're said again.
+  tab.resize(740, 340)
+  tab.hover("Warn me")
+  each(tab.click(patch("C2")), tab.press_in(patch("C2"), "enter"))
+  expect tab.texts(css("#remark")) == [advice(tab)]
+  expect not tab.bounding_box(css("#remark")).overlaps(tab.bounding_box(css("#soil")))
+  each(tab.tap(css(".summary")), tab.press("left"))
+  expect advice(tab).contains("no room") and tab.count(css("#remark")) == 0
+}
