@@ -129,8 +129,11 @@ pub fn after_click(bed: Int) -> Held {
 
 pub fn click_patch(soil: Cell) {
   if @held is not none {
+    // A finger has left the patch by the time of its click.
+    before = @pointed_at
     point_at(soil)
     plant_as_shown()
+    point_at(before)
   } else if @chosen == soil {
     pick_up(soil)
   } else {

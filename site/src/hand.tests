@@ -67,3 +67,12 @@ test "a bed that's planted in a later year lands where it was aimed" {
   tab.click("Year 1")
   expect picture(tab) == "..cc/..c./b.../bb.."
 }
+
+test "a finger that has planted a bed and lifted points at nothing" {
+  tab = open_tab("/")
+  tab.press_in(bed(wheat), "enter")
+  for _ in 0..2 { tab.press("down") }
+  expect tab.count(css(".visit")) == 3
+  tab.tap(patch("A3"))
+  expect picture(tab) == "cc../cc../ww../ww.." and tab.count(css(".visit")) == 0
+}
