@@ -110,7 +110,7 @@ or that you've won.
 - A wild field's card also gives its size and number. A 6 × 6 whose number is a real date of eight
   digits is a daily field, and gives that date instead, as in "7 January 2027".
 - The field whose plan changed last comes first. Opening a field, winning it or putting a bed back
-  where it was changes no plan. Fields from older saves come after the others.
+  where it was, with the same turn, changes no plan. Fields from older saves come after the others.
 - Twelve are shown at first. "Show more" adds twelve, and moves the focus to the first of them.
 - A field that you've never won leaves the list when none of your beds is planted there. A hint
   that you had there still counts against its star.
@@ -121,8 +121,17 @@ or that you've won.
   field.
 - A browser that's killed can lose its last minute of saves.
 - Moves that a full storage refused are lost if the tab is closed or reloaded while it's still full.
-- A save that can't be read isn't rescued, since the page never writes one. The page starts afresh,
-  and keeps the old text under "turning-field.unread".
+- A save that can't be read isn't rescued, since the page never writes one. The page starts afresh
+  with no notice, and keeps the old text under "turning-field.unread".
+- A bed has a turn even if it looks the same another way round, as a square one does. Putting it
+  back on its own patches with another turn, as can happen from the shed or in another year, counts
+  as a move. That throws Redo away, and brings its field to the front of the list.
+- A win isn't recorded until the seasons end or are skipped. After an earlier reload, play them again.
+- With "Warn me" off, lifting a bed throws the harvest report away, even if it's put straight back.
+- On an upright phone, the seasons can play mostly out of sight.
+- On a small screen, a history can cover its own patch, so use "Pick up its bed" there.
+- In dark high contrast, the showing year's tab can't be read, and the chosen patch has no ring.
+- A screen reader isn't told a bed's shape, how it faces or which patches it would cover.
 
 ## The rules
 
@@ -166,6 +175,7 @@ panics, as it would on a number that overflows.
 - A bed covers the patch that you chose, and goes where there's room if it can do both. It's only
   tested that it faces as it's held, that it slides the least, and that a bed with no room is slid
   inside the fence and not refused.
+- The move that an aim asks for is of the very bed that was aimed, on the same patches.
 - The beds that are listed as leaving are just those under the new one, each once, in the reading
   order of their first patches. None is listed if it would cross the fence or land on the stakes.
 
@@ -259,13 +269,20 @@ panics, as it would on a number that overflows.
   bed, from many muddles to their wins.
 - That the crosses mark just the soil where a crop would cost a harvest, and that a patch's reasons
   are the failures that its crop would add on that patch, among the beds that stay.
+- That a bed lands where it's shown, and only the marked beds leave. Random mixes of mouse and keys,
+  and drags that a key or a second finger disturbs, compare what's drawn with what's saved.
+- That a press which stays in the shed changes no plan. Random ones are compared with still taps.
+- That the field is square and lined up, with patches of 24 pixels or more, in 63 windows from
+  180 × 100 up, and that a click chooses the patch that's drawn under it. test/large_text.mjs asks
+  the same of the built site, at font sizes from 9 to 72.
+- That a remark can be read on six phones, scrolled to three places, and leaves the field still.
 - Where a bed slides to. It's compared with trying every place, on wild fields of all four sizes.
 - The marks and words for beds that leave, that they have no red signs, and that one Undo brings them all back.
 - The words for mistakes and reasons, their marks on the field, which signs are dimmed, when a
   chosen mistake is let go, and that reading one saves nothing.
 - That a chosen mistake's words and the whole field are on the screen together, and that the field
   stays still, at eleven sizes from 320 × 480 up. Pointing at crosses on a 7 × 7 was timed by hand,
-  at about 9 ms a move.
+  at under 10 ms a move.
 - That lifting a bed or changing the plan stops the seasons, that only a healthy plan is celebrated,
   that a chosen mistake's bed is still where it was, and that the plan on the screen is the one
   that's saved, or was to be if the storage is full. These are `tested claim`s, checked after every
@@ -285,7 +302,7 @@ screen reader has been tried.
 
 ## The code
 
-It's all in site/src. A file's tests and styles are beside it.
+It's all in site/src. A file's tests and styles are beside it, apart from one script in test/.
 
 | Part | Files |
 |-|-|
