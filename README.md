@@ -17,7 +17,8 @@ tried in Chromium.
 - Drag a bed from the shed, or choose it and then a patch. To turn it, choose it again, right-click
   or press R. "How to play" on the page lists the other keys.
 - A bed that's dragged off the field goes to the shed. A press that begins in the shed and never
-  reaches the field changes no plan. It's a tap if it ends on its own bed, and else empties the hand.
+  reaches the field changes no plan. It's a tap if it ends on its own bed, and otherwise leaves
+  your hand empty.
 - Enter plants the bed in hand just where it's shown, whether the mouse or the keys pointed last,
   and so does Space on a patch. If it isn't shown, they change no plan. Enter still presses a button
   that has the focus, except the shed's button for a bed that's being shown on the field.
@@ -80,7 +81,8 @@ aren't held back.
 - It stays chosen in other years. Choosing it again, taking a bed in hand, changing the plan or the
   field, or playing the seasons lets it go. Turning "Warn me" off only hides it with its failures.
 - On a phone or a tablet, the report stays on the screen beside the field while one is chosen.
-  In a window that's too small for both, it covers some of the field, which scrolls out from under it.
+  In a window that's too small for both, it covers some of the field, which scrolls out from
+  under it.
   Choosing a mistake, one of its rows or another year scrolls back to a field that's out of sight.
 
 **A cross says why** when you point at it, by mouse, keys or a dragging finger. It gives the bed
@@ -126,7 +128,8 @@ or that you've won.
 - A bed has a turn even if it looks the same another way round, as a square one does. Putting it
   back on its own patches with another turn, as can happen from the shed or in another year, counts
   as a move. That throws Redo away, and brings its field to the front of the list.
-- A win isn't recorded until the seasons end or are skipped. After an earlier reload, play them again.
+- A win isn't recorded until the seasons end or are skipped. If you reload before then, they have
+  to be played again.
 - With "Warn me" off, lifting a bed throws the harvest report away, even if it's put straight back.
 - On an upright phone, the seasons can play mostly out of sight.
 - On a small screen, a history can cover its own patch, so use "Pick up its bed" there.

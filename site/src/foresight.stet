@@ -97,7 +97,8 @@ pub fn reasons_for_cross(
     .filter(reason => not (reason.other_bed() is some(bed) and leaving.has(bed)))
 }
 
-// The plan once the player has made a move, or has had it refused.
+// The plan once the player has made a move, or has had it refused. Only the proof below uses this,
+// since a claim can't call a function that edits.
 fn plan_after(game: Game, bed: Int, spot: Spot) -> Plan {
   require 0 <= bed < game.entry.field.beds.size
 
