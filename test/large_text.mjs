@@ -9,7 +9,7 @@ import http from "node:http";
 import os from "node:os";
 import path from "node:path";
 
-const { CHROME, CHROME_PATH, PORT, SITE, SKIP_FILE } = process.env;
+const { CHROME, CHROME_PATH, SITE, SKIP_FILE } = process.env;
 const program = [CHROME_PATH, CHROME, "chromium", "chromium-browser", "google-chrome"]
   .find(name => name && spawnSync(name, ["--version"]).status === 0);
 if (!program) {
@@ -22,7 +22,7 @@ const server = http.createServer((request, response) => {
   const file = path.join(SITE, request.url.startsWith("/?") ? "index.html" : request.url);
   response.setHeader("content-type", types[path.extname(file)] ?? "image/svg+xml");
   fs.readFile(file, (error, body) => response.writeHead(error ? 404 : 200).end(body));
-}).listen(PORT, "127.0.0.1");
+}).listen(0, "127.0.0.1").unref();
 
 // It only ever opens this site, and its own sandbox can't start as root.
 const profile = fs.mkdtempSync(path.join(os.tmpdir(), "large-text-"));
@@ -99,8 +99,11 @@ try {
   const { targetId } = await send("Target.createTarget", { url: "about:blank" });
   ({ sessionId } = await send("Target.attachToTarget", { targetId, flatten: true }));
   await send("Page.enable");
-  await send("Page.navigate", { url: `http://127.0.0.1:${PORT}/?field=12` });
-  while ((await boxes(".earth"))?.length !== 49) await settle();
+  await send("Page.navigate", { url: `http://127.0.0.1:${server.address().port}/?field=12` });
+  for (let frames = 0; (await boxes(".earth"))?.length !== 49; frames++) {
+    assert(frames < 2000, "the field was never drawn");
+    await settle();
+  }
 
   await resize(740, 340, 24);
   await click(".place", 0);
@@ -119,6 +122,5 @@ try {
 } finally {
   browser.kill();
   await once(browser, "exit");
-  server.close();
   fs.rmSync(profile, { recursive: true, force: true, maxRetries: 10 });
 }
