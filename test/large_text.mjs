@@ -120,7 +120,9 @@ try {
     }
   }
 } finally {
-  browser.kill();
-  await once(browser, "exit");
-  fs.rmSync(profile, { recursive: true, force: true, maxRetries: 10 });
+  // If it were killed, its helpers would go on writing to the profile.
+  sessionId = undefined;
+  send("Browser.close");
+  await once(browser, "close");
+  await fs.promises.rm(profile, { recursive: true, force: true, maxRetries: 10 });
 }
