@@ -1,13 +1,12 @@
 import random
 import ./game { Game }
 import ./grid { cells_of }
-import ./playing { jumble }
-import ./solver
+import ./sample_games { answer_to, jumble }
 import ./wild
 
 test "a bed that's picked up and put down on the same soil hasn't moved" (year: Year, seed: u8) {
   field = wild.field(5, seed)
-  plan = solver.finish(field.start, field) else panic("it has an answer")
+  plan = answer_to(field)
   for soil in cells_of(5) {
     planting = plan.planting_on(soil, year) else panic("the plan is full")
     held = held_from(planting, soil, year, field)
@@ -21,8 +20,9 @@ test "a bed that's aimed over the fence slides back in" {
   expect planting.cells.map(cell => cell.name()) == ["A2", "B2", "C2"]
 }
 
-// A slow model, in the ticket's words. It tries every place on the screen for the bed as it faces,
-// and gives those where it may land. There are none if it's refused.
+// A slow model of `aim`, which tries every place on the screen for the bed as it faces. Of those
+// that cover the soil inside the fence, it prefers the ones with room, and keeps those that slide
+// the least and miss the stakes. There are none if the bed is refused.
 fn landings(held: Held, soil: Cell, year: Year, plan: Plan, field: Field) -> List<List<Cell>> {
   shape = field.beds[held.bed].shape.map(block => block.minus(held.grip).spun(held.turns))
   inside = cells_of(plan.side)

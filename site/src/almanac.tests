@@ -1,11 +1,11 @@
+import ./sample_games { answer_to, field_of }
 import ./solver
 
 fn answers(field: Field) -> Int { solver.endings(field.start, field, 100).size }
 
 test "every field can be won, with all of its beds" {
-  field = (chapter(each(1..=12)) else panic("there are twelve")).field
-  finished = solver.finish(field.start, field) else panic("it has no healthy plan")
-  expect finished.plantings.size == field.beds.size
+  field = field_of("{each(1..=12)}")
+  expect answer_to(field).plantings.size == field.beds.size
 }
 
 test "each field has as few answers as when it was chosen, by another solver" {

@@ -1,8 +1,7 @@
 import random
 import test_tabs { BrowserTab, css, open_tab }
-import ./playing {
-  advice, beans, bed, drag_over, open_with, patch, picture, plant, roots, saved_text, wheat,
-}
+import ./playing { advice, bed, drag_over, open_with, patch, picture, plant, saved_text }
+import ./sample_games { beans, roots, wheat }
 
 with test_tabs
 

@@ -1,8 +1,6 @@
 import test_tabs { css, open_blank_tab, open_tab, wait }
-import ./playing {
-  beans, bed, miss_a_save, own_beds, patch, picture, plant, plant_healthy, play_to_end, roots,
-  wheat,
-}
+import ./playing { bed, miss_a_save, own_beds, patch, picture, plant, plant_healthy, play_to_end }
+import ./sample_games { beans, roots, wheat }
 
 with test_tabs
 

@@ -3,9 +3,9 @@ import test_tabs { BrowserTab, css, open_blank_tab, open_tab, wait }
 import ./almanac { wild_id }
 import ./grid { Side, Year, cells_of }
 import ./outline { to_middle_of }
-import ./playing { bed, own_beds, patch, plant, play_to_end }
+import ./playing { own_beds, plant, play_to_end }
 import ./records { saved_beds }
-import ./solver
+import ./sample_games { answer_to, field_of }
 
 with test_tabs
 
@@ -31,7 +31,7 @@ test "every card marks just the patches that are wet in some year" {
   tab = open_tab("/")
   tab.click("Fields")
   for number in 1..=chapters.size {
-    field = (almanac.chapter(number) else panic("there's such a field")).field
+    field = field_of("{number}")
     wet = cells_of(field.side()).filter(cell => {
       Year.all.any(year => field.ground.wetness(cell, year) != :dry)
     })
@@ -61,8 +61,8 @@ fn begin(tab: BrowserTab, id: Str) {
 }
 
 fn win_by_hand(tab: BrowserTab, id: Str) {
-  field = (almanac.find(id) else panic("there's such a field")).field
-  answer = solver.finish(field.start, field) else panic("it has an answer")
+  field = field_of(id)
+  answer = answer_to(field)
   for planting in answer.plantings.filter(it => not field.is_staked(it.bed)) {
     plant(tab, planting.bed, planting.spot.handle.name(), turns: planting.spot.turns)
   }
@@ -153,8 +153,8 @@ test "a plan that's saved late is listed by when it changed" {
 // A tab with a bed planted on each of these fields, saved as it was before plans had times.
 fn tab_with_older_save(ids: [Text]) -> BrowserTab {
   saves = ids.map(id => {
-    field = (almanac.find(id) else panic("there's such a field")).field
-    answer = solver.finish(field.start, field) else panic("it has an answer")
+    field = field_of(id)
+    answer = answer_to(field)
     beds = json.encode(saved_beds(answer, field).first() else panic("it has a loose bed"))
     "\"{id}\":\{\"beds\":[{beds}]," + `"has_had_hint":true,"is_won":false,"is_won_unaided":false}`
   })

@@ -3,7 +3,7 @@ import ./beds { Bed, Spot }
 import ./harvest { failures_of }
 import ./mistakes { mistakes_among }
 import ./plan { Planting }
-import ./playing { game_with, jumble }
+import ./sample_games { game_with, jumble }
 import ./wild
 import ./wording { reason_in_words }
 

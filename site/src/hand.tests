@@ -1,5 +1,6 @@
 import test_tabs { css, open_tab }
-import ./playing { advice, beans, bed, patch, picture, plant, roots, wheat }
+import ./playing { advice, bed, patch, picture, plant }
+import ./sample_games { beans, roots, wheat }
 
 with test_tabs
 

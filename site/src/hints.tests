@@ -1,14 +1,14 @@
 import ./almanac { wild_id }
 import ./beds { Spot }
-import ./grid { Turns }
-import ./playing { jumble, places_in }
 import ./crops { Crop }
+import ./grid { Turns }
+import ./sample_games { entry_of, jumble, places_in }
 
 type Place = Int where 0 <= it <= 4
 type Moves = List<(Place, Place, Turns)>
 
 fn muddled(side: Int, seed: Int, moves: Moves) -> Game {
-  entry = almanac.find(wild_id(side, seed)) else panic("every seed has a field")
+  entry = entry_of(wild_id(side, seed))
   var plan = copy entry.field.start
   for i, move in moves {
     spot = Spot { handle: Cell { column: move.0, row: move.1 }, turns: move.2 }

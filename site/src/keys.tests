@@ -1,5 +1,6 @@
 import test_tabs { BrowserTab, css, open_tab }
-import ./playing { advice, beans, bed, drag_over, marked, patch, picture, plant, roots, wheat }
+import ./playing { advice, bed, drag_over, marked, patch, picture, plant }
+import ./sample_games { beans, roots, wheat }
 
 with test_tabs
 

@@ -5,7 +5,8 @@ import test_tabs { BrowserTab, css, open_tab, wait }
 import ./grid { Year, cells_of }
 import ./outline { outline }
 import ./plan { Plan }
-import ./playing { bed, drag_over, marked, open_with, patch, roots, saved_plan }
+import ./playing { bed, drag_over, marked, open_with, patch, saved_plan }
+import ./sample_games { full_plan, roots }
 
 with test_tabs
 
@@ -99,8 +100,6 @@ test "after any mix of mouse and keys, Enter or Space does just what the field s
 
   expect landings >= 5
 }
-
-const full_plan = ["wheat C1 D1 C2 D2", "beans C3 D3 C4 D4", "roots A3 B3 A4 B4"]
 
 test "whatever key is pressed during a drag, the bed lands where it's shown" {
   set_time_limit(120s)

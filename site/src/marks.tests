@@ -1,5 +1,6 @@
 import test_tabs { BrowserTab, css, open_tab, wait }
-import ./playing { beans, bed, marked, mistake, open_with, patch, plant, roots, wheat }
+import ./playing { bed, marked, mistake, open_with, patch, plant }
+import ./sample_games { beans, roots, wheat }
 
 with test_tabs
 

@@ -1,7 +1,7 @@
 import ./game { Game }
 import ./grid { Year, year_after }
 import ./harvest { failures_of }
-import ./playing { game_with, jumble }
+import ./sample_games { game_with, jumble }
 import ./wording { blame_in_words }
 
 fn mistakes_in(game: Game) -> List<Mistake> {

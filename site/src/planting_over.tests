@@ -3,13 +3,12 @@ import test_tabs { BrowserTab, css, open_tab, wait }
 import ./grid { cells_of }
 import ./outline { outline }
 import ./playing {
-  advice, beans, bed, drag_over, marked, miss_a_save, open_with, patch, picture, plant, play_to_end,
-  roots, saved_text, summary, wheat,
+  advice, bed, drag_over, marked, miss_a_save, open_with, patch, picture, plant, play_to_end,
+  saved_text, summary,
 }
+import ./sample_games { beans, full_plan, roots, wheat }
 
 with test_tabs
-
-const full_plan = ["wheat C1 D1 C2 D2", "beans C3 D3 C4 D4", "roots A3 B3 A4 B4"]
 
 fn is_hand_empty(tab: BrowserTab) -> Bool { tab.is_disabled("Turn bed") }
 

@@ -1,13 +1,11 @@
 // Steps and questions that the page tests share.
 import json
-import random
 import test_tabs { BrowserTab, css, open_blank_tab }
-import ./almanac
 import ./beds { Spot }
-import ./game { Game }
 import ./grid { Cell, cells_of }
-import ./plan { Plan, Planting }
+import ./plan { Plan }
 import ./records { Records, restore }
+import ./sample_games { beans, field_of, game_with, new_game, roots, wheat }
 
 pub fn bed(number: Int) -> Text { css("#bed-{number}") }
 
@@ -28,24 +26,7 @@ pub fn drag_over(tab: BrowserTab, from: Str, to: Str) {
   tab.hover(to)
 }
 
-// One of the twelve fields, with beds such as "beans A3 B3 A4 B4" planted in the order given.
-pub fn game_with(number: Int, beds: [Str]) -> Game {
-  entry = almanac.chapter(number) else panic("there's such a field")
-  var game = Game(entry, entry.field.start)
-  for wanted in beds {
-    names = wanted.words().list().map(word => "{word}").sorted()
-    found = places_in(game).first_where(it => {
-      (it.cells.map(cell => cell.name()) + [it.crop.name]).sorted() == names
-    })
-
-    planting = found else panic("there's room for {wanted}")
-    expect game.put(planting.bed, planting.spot)
-  }
-
-  game
-}
-
-// A tab that's open at that field, with those beds planted.
+// A tab that's open at one of the twelve fields, with beds such as "beans A3 B3 A4 B4" planted.
 pub fn open_with(number: Int, beds: [Str], warns: Bool = true) -> BrowserTab {
   var records = Records()
   records.keep_plan(game_with(number, beds), now_ms: 0)
@@ -54,33 +35,6 @@ pub fn open_with(number: Int, beds: [Str], warns: Bool = true) -> BrowserTab {
   tab.store(:local, "turning-field", json.encode(records))
   tab.visit("/?field={number}")
   tab
-}
-
-// Every place that has room for an unplanted bed.
-pub fn places_in(game: Game) -> List<Planting> {
-  var places = List<Planting>()
-  for number in 0..game.entry.field.beds.size {
-    if game.plan.has_bed(number) { continue }
-    for handle in cells_of(game.plan.side) {
-      for turns in 0..4 {
-        planting = game.entry.field.planting(number, Spot { handle, turns })
-        if game.plan.has_room_for(planting.cells) { places.push(planting) }
-      }
-    }
-  }
-
-  places
-}
-
-// A wild field with up to this many beds planted anywhere that they fit.
-pub fn jumble(side: Int, seed: Int, beds: Int) -> Game {
-  entry = almanac.find(almanac.wild_id(side, seed)) else panic("every seed has a field")
-  var game = Game(entry, entry.field.start), rng = random.new(seed)
-  for _ in 0..beds {
-    for planting in rng.sample(places_in(game), 1) { expect game.put(planting.bed, planting.spot) }
-  }
-
-  game
 }
 
 // The field as a screen reader would hear it, by each crop's first letter, such as "cc../cc../…".
@@ -105,11 +59,6 @@ pub fn own_beds(tab: BrowserTab) -> Int {
 }
 
 pub fn advice(tab: BrowserTab) -> Text { tab.texts(css(".advice")).join("") }
-
-// In the first field, the beds in the shed are these.
-pub const beans = 0
-pub const wheat = 1
-pub const roots = 2
 
 // The patches that have a mark of this class, in reading order.
 pub fn marked(tab: BrowserTab, mark: Str, side: Int = 4) -> Text {
@@ -140,15 +89,13 @@ pub fn summary(tab: BrowserTab) -> Text { tab.texts(css(".summary")).join("") }
 pub fn saved_text(tab: BrowserTab) -> Text { tab.stored(:local, "turning-field") else "\{}" }
 
 pub fn saved_plan(tab: BrowserTab, field: Str) -> Plan {
-  entry = almanac.find(field) else panic("there's such a field")
-  restore(json.decode<Records>(saved_text(tab)).of_field(field).beds, entry.field)
+  restore(json.decode<Records>(saved_text(tab)).of_field(field).beds, field_of(field))
 }
 
 // Saves a plan for the first or second field, with just its wheat at C3, as another tab would. This
 // tab isn't told.
 pub fn miss_a_save(tab: BrowserTab, field: Str) {
-  entry = almanac.find(field) else panic("there's such a field")
-  var game = Game(entry, entry.field.start), records = json.decode<Records>(saved_text(tab))
+  var game = new_game(field), records = json.decode<Records>(saved_text(tab))
   expect game.put(wheat, Spot { handle: Cell { column: 2, row: 2 }, turns: 0 })
   records.keep_plan(game, now_ms: 0)
   tab.store(:local, "turning-field", json.encode(records), is_heard: false)

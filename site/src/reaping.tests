@@ -1,8 +1,8 @@
 import test_tabs { css, open_tab, wait }
 import ./playing {
   advice, bed, marked, mistake, patch, plant, plant_blighted, plant_healthy, play_to_end, summary,
-  wheat,
 }
+import ./sample_games { wheat }
 
 with test_tabs
 

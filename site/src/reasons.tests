@@ -1,6 +1,6 @@
 import test_tabs { BrowserTab, css, open_tab, wait }
 import ./grid { cells_of }
-import ./playing { bed, marked, open_with, patch, play_to_end, saved_text }
+import ./playing { bed, marked, open_with, patch, plant, play_to_end, saved_text }
 
 with test_tabs
 
@@ -34,7 +34,7 @@ test "pointing at a cross gives its reasons, and costs no star" {
   for (number, name, turns) in [
     (0, "A1", 0), (3, "A3", 0), (5, "C3", 3), (1, "E5", 2), (4, "B5", 2),
   ] {
-    playing.plant(tab, number, name, turns: turns)
+    plant(tab, number, name, turns: turns)
   }
 
   play_to_end(tab)

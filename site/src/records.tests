@@ -1,10 +1,10 @@
 import ./almanac
-import ./solver
+import ./sample_games { answer_to, finished_game, new_game }
 import ./wild
 
 test "a plan comes back just as it was saved" (seed: u8) {
   field = wild.field(5, seed)
-  plan = solver.finish(field.start, field) else panic("it has an answer")
+  plan = answer_to(field)
   expect restore(saved_beds(plan, field), field) == plan
 }
 
@@ -18,20 +18,15 @@ test "beds that are unknown, staked, overlapping or outside are left out" {
   expect saved_beds(restore(saved, field), field) == [saved[4]]
 }
 
-fn finished(id: Str) -> Game {
-  entry = almanac.find(id) else panic("there's such a field")
-  Game(entry, solver.finish(entry.field.start, entry.field) else panic("it has an answer"))
-}
-
 test "a win needs a healthy plan, and a star outlasts later hints and changes" {
   var records = Records()
-  game = finished("1")
+  game = finished_game("1")
   expect not records.record_win(game.without(0)) and records == Records()
   expect records.record_win(game)
   records.record_hint("1")
   records.record_hint("2")
   records.keep_plan(game.cleared(), now_ms: 0)
-  expect records.record_win(finished("2")) and records.record_win(game)
+  expect records.record_win(finished_game("2")) and records.record_win(game)
 
   medals =
     ["1", "2", "3"].map(id => (records.of_field(id).is_won, records.of_field(id).is_won_unaided))
@@ -40,9 +35,9 @@ test "a win needs a healthy plan, and a star outlasts later hints and changes" {
 
 test "a plan is dated when it changes, and after all others even if the clock goes back" {
   var records = Records()
-  records.keep_plan(finished("1"), now_ms: 500)
-  records.keep_plan(finished("2"), now_ms: 100)
-  records.keep_plan(finished("1"), now_ms: 900)
+  records.keep_plan(finished_game("1"), now_ms: 500)
+  records.keep_plan(finished_game("2"), now_ms: 100)
+  records.keep_plan(finished_game("1"), now_ms: 900)
   expect ["1", "2"].map(id => records.of_field(id).changed_at) == [500, 501]
 }
 
@@ -56,10 +51,13 @@ test "wild fields are listed once if they're begun or won, and those from older 
   fields = older.map(((id, record)) => "\"{id}\": {record}").join(", ")
   var records = json.decode<Records>("\{\"fields\": \{{fields}}}")
   expect records.wild_fields() == ["wild-4-1", "wild-5-2"]
-  for id in ["wild-4-8", "wild-4-9", "1", "wild-4-7"] { records.keep_plan(finished(id), now_ms: 0) }
-  records.keep_plan(finished("wild-4-9").cleared(), now_ms: 0)
+  for id in ["wild-4-8", "wild-4-9", "1", "wild-4-7"] {
+    records.keep_plan(finished_game(id), now_ms: 0)
+  }
+
+  records.keep_plan(finished_game("wild-4-9").cleared(), now_ms: 0)
   records.record_hint("wild-4-8")
-  expect records.record_win(finished("wild-4-8"))
+  expect records.record_win(finished_game("wild-4-8"))
   expect records.wild_fields() == ["wild-4-7", "wild-4-8", "wild-4-1", "wild-5-2"]
 }
 
@@ -70,8 +68,8 @@ test "any muddle of moves comes back through JSON, in the order that it was plan
   seed: u8,
   moves: List<(u8, Place, Place, Turns)>,
 ) {
-  entry = almanac.find(almanac.wild_id(4 + seed % 4, seed)) else panic("every seed has a field")
-  var game = Game(entry, entry.field.start), records = Records()
+  var game = new_game(almanac.wild_id(4 + seed % 4, seed)), records = Records()
+  entry = copy game.entry
   for (bed, column, row, turns) in moves {
     _ = game.put(Int(bed) % entry.field.beds.size, Spot { handle: Cell { column, row }, turns })
     records.keep_plan(game, now_ms: 0)

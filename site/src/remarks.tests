@@ -1,10 +1,9 @@
 // What the page says of a move can be read on a phone, wherever that's been scrolled to.
 import test_tabs { BrowserTab, css }
-import ./playing { advice, mistake, open_with, patch, drag_over }
+import ./playing { advice, drag_over, mistake, open_with, patch }
+import ./sample_games { full_plan }
 
 with test_tabs
-
-const full_plan = ["wheat C1 D1 C2 D2", "beans C3 D3 C4 D4", "roots A3 B3 A4 B4"]
 
 // Whether these words are wholly on the screen somewhere, with nothing floating over them.
 fn can_read(tab: BrowserTab, words: Str, width: Int, height: Int) -> Bool {

@@ -1,5 +1,6 @@
 import test_tabs { BrowserTab, css, open_tab, wait }
-import ./playing { bed, mistake, open_with, patch, plant_blighted, play_to_end, roots, saved_text }
+import ./playing { bed, mistake, open_with, patch, plant_blighted, play_to_end, saved_text }
+import ./sample_games { roots }
 
 with test_tabs
 

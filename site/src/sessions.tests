@@ -2,9 +2,8 @@
 // step. These also give the tested claims in reaping.stet their odd orders of events.
 import random
 import test_tabs { BrowserTab, css, open_tab, wait }
-import ./playing {
-  beans, bed, miss_a_save, patch, plant_blighted, plant_healthy, saved_text, summary, wheat,
-}
+import ./playing { bed, miss_a_save, patch, plant_blighted, plant_healthy, saved_text, summary }
+import ./sample_games { beans, wheat }
 
 with test_tabs
 

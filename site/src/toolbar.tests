@@ -1,5 +1,6 @@
 import test_tabs { css, open_tab }
-import ./playing { advice, beans, open_with, picture, plant, plant_healthy, play_to_end, roots }
+import ./playing { advice, open_with, picture, plant, plant_healthy, play_to_end }
+import ./sample_games { beans, roots }
 
 with test_tabs
 
