@@ -1,5 +1,5 @@
 import test_tabs { BrowserTab, css, open_tab }
-import ./playing { drag_over, mistake, open_with, patch }
+import ./playing { drag_over, is_on_screen, mistake, open_with, patch }
 
 with test_tabs
 
@@ -30,16 +30,14 @@ test "on a phone, a patch's history comes into view" {
   tab = open_tab("/")
   tab.resize(390, 700)
   tab.click(patch("A1"))
-  history = tab.bounding_box(css("#history"))
-  expect history.y + history.height <= 700.0
+  expect is_on_screen(tab.bounding_box(css("#history")), 390, 700)
 }
 
 test "so it does on a phone that's held sideways" {
   tab = open_tab("/?field=12")
   tab.resize(844, 390)
   tab.click(patch("A1"))
-  history = tab.bounding_box(css("#history"))
-  expect history.y + history.height <= 390.0
+  expect is_on_screen(tab.bounding_box(css("#history")), 844, 390)
 }
 
 // The widths are those on either side of each change of layout, and this field has a tall shed.
@@ -51,8 +49,7 @@ test "in every layout, all of a patch's history is on the screen once the patch 
       tab.resize(width, height)
       for name in ["G7", "A1"] {
         tab.click(patch(name))
-        history = tab.bounding_box(css("#history"))
-        expect 0.0 <= history.y and history.y + history.height <= F64(height)
+        expect is_on_screen(tab.bounding_box(css("#history")), width, height)
         tab.click("Close the history")
       }
     }
@@ -71,7 +68,7 @@ const screens = [
   (1056, 700), (1057, 600), (1280, 800),
 ]
 
-fn sees_words_and_field(tab: BrowserTab, height: Int) -> Bool {
+fn sees_words_and_field(tab: BrowserTab, width: Int, height: Int) -> Bool {
   (field, report) = (tab.bounding_box(css("#soil")), tab.bounding_box(css("#report")))
   words = tab.bounding_box(css(".mistake[aria-expanded=true]"))
   history = if tab.is_visible(css("#history")) {
@@ -80,9 +77,7 @@ fn sees_words_and_field(tab: BrowserTab, height: Int) -> Bool {
     none
   }
 
-  [field, words].all(box => {
-    0.0 <= box.y and box.y + box.height <= F64(height) and history?.overlaps(box) != true
-  })
+  [field, words].all(box => is_on_screen(box, width, height) and history?.overlaps(box) != true)
     and report.y - 1.0 <= words.y
     and words.y + words.height <= report.y + report.height
     and not report.overlaps(field)
@@ -95,9 +90,10 @@ test "on any screen, a chosen mistake's words and the whole field are seen toget
     tab.resize(width, height)
     for number in [tab.count(css(".mistake")), 1] {
       tab.click(mistake(number))
-      expect sees_words_and_field(tab, height)
+      expect sees_words_and_field(tab, width, height)
       tab.click(css(".failures li:last-child button"))
-      expect sees_words_and_field(tab, height) and not tab.overflows_horizontally(css("html"))
+      expect sees_words_and_field(tab, width, height)
+        and not tab.overflows_horizontally(css("html"))
       tab.click("Close the history")
     }
 
@@ -126,17 +122,16 @@ test "on a phone, looking at another year brings a chosen mistake's beds back in
   tab.resize(375, 667)
   tab.click(mistake(1))
   tab.scroll_by(css("#soil"), 0.0, 400.0)
-  expect not sees_words_and_field(tab, 667)
+  expect not sees_words_and_field(tab, 375, 667)
   tab.click(css("[role=tab]:nth-child(2)"))
-  expect sees_words_and_field(tab, 667)
+  expect sees_words_and_field(tab, 375, 667)
 }
 
 test "in a window that's too small for both, a chosen mistake's words stay on the screen" {
   tab = open_with(12, muddle)
   tab.resize(455, 217)
   tab.click(mistake(1))
-  words = tab.bounding_box(css(".mistake[aria-expanded=true]"))
-  expect 0.0 <= words.y and words.y + words.height <= 217.0
+  expect is_on_screen(tab.bounding_box(css(".mistake[aria-expanded=true]")), 455, 217)
 }
 
 test "on a phone, a button that gets the focus comes out from under the report" {

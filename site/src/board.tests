@@ -1,15 +1,7 @@
-import test_tabs { BoundingBox, BrowserTab, css, open_blank_tab, wait }
-import ./playing { advice, bed, patch, plant }
+import test_tabs { BoundingBox, BrowserTab, css, wait }
+import ./playing { advice, bed, open_still, patch, plant }
 
 with test_tabs
-
-// Nothing moves in this tab, so each drawing is where it will end up.
-fn still_tab(address: Str) -> BrowserTab {
-  tab = open_blank_tab()
-  tab.set_reduced_motion(true)
-  tab.visit(address)
-  tab
-}
 
 // The patch of a 4 by 4 field that the middle of each match is drawn on, in alphabetical order.
 fn patches_under(tab: BrowserTab, selector: Str) -> Text {
@@ -24,14 +16,14 @@ fn patch_under(box: BoundingBox, soil: BoundingBox) -> Text {
 }
 
 test "the fence's letters and numbers line up with the patches that they name" {
-  tab = still_tab("/")
+  tab = open_still("/")
   expect tab.texts(css(".letters span, .numbers span")).join("") == "ABCD1234"
   expect patches_under(tab, ".letters span, .numbers span") == "A1 A1 A2 A3 A4 B1 C1 D1"
   expect patches_under(tab, "#patch-C2") == "C2"
 }
 
 test "the water stays where it is while the beds turn" {
-  tab = still_tab("/?field=3")
+  tab = open_still("/?field=3")
   expect patches_under(tab, ".water") == "B2 C2"
   expect patches_under(tab, ".plant") == "A3 B2 B3"
   tab.click("Year 2")
@@ -40,7 +32,7 @@ test "the water stays where it is while the beds turn" {
 }
 
 test "in a later year, an aimed bed and its marks are drawn on the right soil" {
-  tab = still_tab("/?field=2")
+  tab = open_still("/?field=2")
   tab.click("Year 2")
   wait(1s)
   tab.click(bed(0))
@@ -52,7 +44,7 @@ test "in a later year, an aimed bed and its marks are drawn on the right soil" {
 }
 
 test "the plants that wilt are those on the patches that fail" {
-  tab = still_tab("/?field=5")
+  tab = open_still("/?field=5")
   plant(tab, 2, "C1")
   tab.click(css(".year-name", text: "Year 2"))
   wait(1s)
@@ -61,7 +53,7 @@ test "the plants that wilt are those on the patches that fail" {
 }
 
 test "the shed shows which way the bed in hand is facing" {
-  tab = still_tab("/?field=2")
+  tab = open_still("/?field=2")
   tab.click(bed(4))
   flat = tab.bounding_box(css("#bed-4 .bed-edge"))
   tab.click("Turn bed")
@@ -81,7 +73,7 @@ fn click_as_drawn(tab: BrowserTab, number: Int) {
 test "in a small window, a click on the drawn A7 chooses A7" {
   set_time_limit(120s)
   (width, height) = each((455, 217), (341, 162))
-  tab = still_tab("/?field=12")
+  tab = open_still("/?field=12")
   tab.resize(width, height)
   tab.click(css(".place:first-child"))
   click_as_drawn(tab, 6 * 7)
@@ -116,7 +108,7 @@ fn check_shape(tab: BrowserTab, side: Int) {
 test "in any window, the field is square and lined up, and each patch is big enough to choose" {
   set_time_limit(120s)
   (field, side) = each((1, 4), (12, 7))
-  tab = still_tab("/?field={field}")
+  tab = open_still("/?field={field}")
   for width in [180, 273, 341, 528, 529, 704, 705, 1056, 1057] {
     for height in [100, 162, 217, 320, 448, 449, 800] {
       tab.resize(width, height)

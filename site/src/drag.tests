@@ -1,6 +1,8 @@
 import random
 import test_tabs { BrowserTab, css, open_tab }
-import ./playing { advice, bed, drag_over, open_with, patch, picture, plant, saved_text }
+import ./playing {
+  advice, bed, drag_over, is_hand_empty, open_with, patch, picture, plant, saved_text,
+}
 import ./sample_games { beans, roots, wheat }
 
 with test_tabs
@@ -12,7 +14,7 @@ test "a bed is dragged from the shed, across the field, and off it again" {
   tab.hover(patch("A3"))
   expect tab.count(css(".carried")) == 0 and tab.count(css(".aimed")) == 1
   tab.pointer_up()
-  expect picture(tab) == "cc../cc../ww../ww.." and tab.is_disabled("Turn bed")
+  expect picture(tab) == "cc../cc../ww../ww.." and is_hand_empty(tab)
 
   // It's held by its bottom right block, which stays under the pointer.
   drag_over(tab, patch("B4"), patch("D3"))
@@ -21,7 +23,7 @@ test "a bed is dragged from the shed, across the field, and off it again" {
 
   drag_over(tab, patch("D3"), css("h1"))
   tab.pointer_up()
-  expect picture(tab) == "cc../cc../..../...." and tab.is_disabled("Turn bed")
+  expect picture(tab) == "cc../cc../..../...." and is_hand_empty(tab)
 }
 
 test "a bed that's dropped on a staked one replaces nothing, and can still be planted" {
@@ -145,5 +147,5 @@ test "a bed that's dragged from the shed to the field and off it again goes to t
   drag_over(tab, bed(wheat), patch("A3"))
   tab.hover(each(bed(wheat), css("h1")))
   tab.pointer_up()
-  expect picture(tab) == "cc../cc../..../...." and tab.is_disabled("Turn bed")
+  expect picture(tab) == "cc../cc../..../...." and is_hand_empty(tab)
 }

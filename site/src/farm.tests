@@ -1,5 +1,7 @@
 import test_tabs { css, open_blank_tab, open_tab, wait }
-import ./playing { bed, miss_a_save, own_beds, patch, picture, plant, plant_healthy, play_to_end }
+import ./playing {
+  bed, is_hand_empty, miss_a_save, own_beds, patch, picture, plant, plant_healthy, play_to_end,
+}
 import ./sample_games { beans, roots, wheat }
 
 with test_tabs
@@ -34,7 +36,7 @@ test "a move is one step to undo, and so is clearing the field" {
   tab.click("Undo")
   tab.click(bed(roots))
   tab.press("ctrl+z")
-  expect picture(tab) == "cc../cc../ww../ww.." and tab.is_disabled("Turn bed")
+  expect picture(tab) == "cc../cc../ww../ww.." and is_hand_empty(tab)
   tab.click("Redo")
   tab.reload()
   expect picture(tab) == "cc../cc../..ww/..ww"

@@ -1,12 +1,8 @@
 import test_tabs { BrowserTab, css, open_tab }
-import ./playing { advice, bed, drag_over, marked, patch, picture, plant }
+import ./playing { advice, bed, drag_over, is_hand_empty, marked, patch, picture, plant, press_all }
 import ./sample_games { beans, roots, wheat }
 
 with test_tabs
-
-fn press_all(tab: BrowserTab, keys: Str) {
-  for key in keys.words() { tab.press(key) }
-}
 
 test "a whole field can be planted by the keyboard" {
   tab = open_tab("/")
@@ -47,7 +43,7 @@ test "however a key takes a bed, it's shown at the focus, and the arrows and Ent
 
   expect tab.is_focused(patch("A3")) and tab.count(css(".aimed")) == 1
   press_all(tab, "right right right down enter")
-  expect tab.is_disabled("Turn bed") and not tab.name_of(patch("D4")).contains("bare")
+  expect is_hand_empty(tab) and not tab.name_of(patch("D4")).contains("bare")
 }
 
 // The last patch to have the focus is C3, under the beans.
@@ -129,7 +125,7 @@ test "Escape puts a bed back, and Backspace sends it to the shed" {
   tab.press("escape")
   expect picture(tab) == "cc../cc../ww../ww.."
   tab.press("backspace")
-  expect picture(tab) == "cc../cc../..../...." and tab.is_disabled("Turn bed")
+  expect picture(tab) == "cc../cc../..../...." and is_hand_empty(tab)
 }
 
 test "Escape ends a drag, and letting go afterwards plants nothing" {
@@ -140,7 +136,7 @@ test "Escape ends a drag, and letting go afterwards plants nothing" {
   tab.press("escape")
   tab.hover(patch("C3"))
   tab.pointer_up()
-  expect picture(tab) == "cc../cc../..../...." and tab.is_disabled("Turn bed")
+  expect picture(tab) == "cc../cc../..../...." and is_hand_empty(tab)
 }
 
 test "nor does letting go on the bed's own place in the shed take it again" {
@@ -149,7 +145,7 @@ test "nor does letting go on the bed's own place in the shed take it again" {
   tab.press("escape")
   tab.hover(bed(wheat))
   tab.pointer_up()
-  expect tab.is_disabled("Turn bed")
+  expect is_hand_empty(tab)
 }
 
 test "Y goes on to the next year" {

@@ -5,7 +5,9 @@ import test_tabs { BrowserTab, css, open_tab, wait }
 import ./grid { Year, cells_of }
 import ./outline { outline }
 import ./plan { Plan }
-import ./playing { bed, drag_over, marked, open_with, patch, saved_plan }
+import ./playing {
+  bed, drag_over, is_hand_empty, marked, open_with, patch, saved_plan, showing_year,
+}
 import ./sample_games { full_plan, roots }
 
 with test_tabs
@@ -15,10 +17,9 @@ data Promise { plan: Plan, year: Year, rim: Text?, leaving: Text }
 
 fn promise_of(tab: BrowserTab, field: Str) -> Promise {
   rim = css(".aimed:not(.has-no-room) .rim")
-  year_name = tab.texts(css("[aria-selected=true] .year-name")).join("")
   Promise {
     plan: saved_plan(tab, field),
-    year: Year.all.first_where(it => year_name == "Year {it.number}") else panic("one is showing"),
+    year: showing_year(tab),
     rim: if tab.count(rim) == 1 { tab.attribute(rim, "d") } else { none },
     leaving: marked(tab, "leaving"),
   }
@@ -50,18 +51,17 @@ type Step =
 
 fn take_step(tab: BrowserTab, step: Step, edit rng: random.Rng) {
   (some_bed, some_patch) = (bed(loose_beds[rng.below(4)]), patch(cells_of(4)[rng.below(16)].name()))
-  is_hand_empty = tab.is_disabled("Turn bed")
   match step {
     :take_by_click => tab.click(some_bed)
     :take_by_enter => tab.press_in(some_bed, "enter")
     :take_next => tab.press("n")
-    :pick_up_by_clicks => if is_hand_empty { tab.double_click(some_patch) }
-    :pick_up_from_history => if is_hand_empty {
+    :pick_up_by_clicks => if is_hand_empty(tab) { tab.double_click(some_patch) }
+    :pick_up_from_history => if is_hand_empty(tab) {
       tab.click(some_patch)
       if tab.is_visible("Pick up its bed") { tab.click("Pick up its bed") }
     }
     :turn_by_key => tab.press("r")
-    :turn_by_button => if not is_hand_empty { tab.click("Turn bed") }
+    :turn_by_button => if not is_hand_empty(tab) { tab.click("Turn bed") }
     :mouse_to_patch => tab.hover(some_patch)
     :mouse_off_field => tab.hover(css("h1"))
     :arrow => tab.press(["left", "right", "up", "down"][rng.below(4)])

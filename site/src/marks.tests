@@ -1,5 +1,5 @@
 import test_tabs { BrowserTab, css, open_tab, wait }
-import ./playing { bed, marked, mistake, open_with, patch, plant }
+import ./playing { bed, is_drawn_round, marked, mistake, open_with, patch, plant }
 import ./sample_games { beans, roots, wheat }
 
 with test_tabs
@@ -44,17 +44,15 @@ test "a bed that's picked up again isn't crossed out by its own old place" {
   expect marked(tab, "cross") == "A3 B3 A4 B4"
 }
 
-// Whether one of the chosen mistake's outlines is drawn round just these patches.
-fn is_outlined(tab: BrowserTab, kind: Str, names: Str) -> Bool {
-  cells = cells_of(7).filter(cell => names.contains(cell.name()))
-  tab.attribute(css(".blamed.is-{kind} .line"), "d") == outline(cells, 2)
-}
+const failing_line = ".blamed.is-failing .line"
+const followed_line = ".blamed.is-followed .line"
 
 test "a chosen mistake's beds are outlined and tagged, wherever the year has turned them" {
   tab = open_with(1, ["beans A3 B3 A4 B4"])
   expect tab.count(css(".blamed")) == 0
   tab.click(mistake(1))
-  expect is_outlined(tab, "failing", "A3 B3 A4 B4") and is_outlined(tab, "followed", "A1 B1 A2 B2")
+  expect is_drawn_round(tab, failing_line, "A3 B3 A4 B4")
+    and is_drawn_round(tab, followed_line, "A1 B1 A2 B2")
   expect tab.texts(css(".is-failing text")) == ["Fails"]
   expect tab.texts(css(".is-followed text")) == ["Before"]
   expect tab.name_of(patch("B4")) == "B4: beans, harvest fails, the failing bed"
@@ -63,7 +61,8 @@ test "a chosen mistake's beds are outlined and tagged, wherever the year has tur
 
   tab.press("y")
   wait(1s)
-  expect is_outlined(tab, "failing", "A1 B1 A2 B2") and is_outlined(tab, "followed", "C1 D1 C2 D2")
+  expect is_drawn_round(tab, failing_line, "A1 B1 A2 B2")
+    and is_drawn_round(tab, followed_line, "C1 D1 C2 D2")
   tab.click("Warn me")
   expect tab.count(css(".blamed")) == 0 and tab.name_of(patch("A1")) == "A1: beans"
 }
@@ -71,11 +70,11 @@ test "a chosen mistake's beds are outlined and tagged, wherever the year has tur
 test "only the water that's to blame is marked, in every year" {
   tab = open_with(6, ["roots A1 B1 A2", "wheat E4 D5 E5"])
   tab.click(mistake(1))
-  expect is_outlined(tab, "failing", "D1 E1 D2 E2 D3 E3")
-    and is_outlined(tab, "followed", "E4 D5 E5")
+  expect is_drawn_round(tab, failing_line, "D1 E1 D2 E2 D3 E3")
+    and is_drawn_round(tab, followed_line, "E4 D5 E5")
   expect marked(tab, "blamed-water", side: 5) == ""
   tab.click(mistake(2))
-  expect is_outlined(tab, "failing", "A1 B1 A2") and tab.count(css(".blamed")) == 1
+  expect is_drawn_round(tab, failing_line, "A1 B1 A2") and tab.count(css(".blamed")) == 1
   expect marked(tab, "blamed-water", side: 5) == "B1"
   tab.press("y")
   wait(1s)
@@ -87,7 +86,7 @@ test "only the water that's to blame is marked, in every year" {
 test "a bed that follows itself has one outline" {
   tab = open_with(5, ["wheat B2 C2 B3 C3"])
   tab.click(mistake(1))
-  expect is_outlined(tab, "failing", "B2 C2 B3 C3") and tab.count(css(".blamed")) == 1
+  expect is_drawn_round(tab, failing_line, "B2 C2 B3 C3") and tab.count(css(".blamed")) == 1
 }
 
 fn bright_signs(tab: BrowserTab) -> Text { marked(tab, "loss:not(.is-dim)", side: 5) }

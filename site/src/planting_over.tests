@@ -1,27 +1,12 @@
 // Planting a bed where others are in its way.
 import test_tabs { BrowserTab, css, open_tab, wait }
-import ./grid { cells_of }
-import ./outline { outline }
 import ./playing {
-  advice, bed, drag_over, marked, miss_a_save, open_with, patch, picture, plant, play_to_end,
-  saved_text, summary,
+  advice, bed, drag_over, is_drawn_round, is_hand_empty, leaving, marked, miss_a_save, open_with,
+  patch, picture, plant, play_to_end, press_all, saved_text, summary,
 }
 import ./sample_games { beans, full_plan, roots, wheat }
 
 with test_tabs
-
-fn is_hand_empty(tab: BrowserTab) -> Bool { tab.is_disabled("Turn bed") }
-
-// The first patches of the beds that are marked as leaving.
-fn leaving(tab: BrowserTab) -> Text {
-  expect tab.count(css(".bed.is-leaving")) == tab.count(css(".leaving"))
-  marked(tab, "leaving")
-}
-
-fn is_drawn_round(tab: BrowserTab, line: Str, names: Str, inset: Int) -> Bool {
-  cells = cells_of(4).filter(cell => names.contains(cell.name()))
-  tab.attribute(css(line), "d") == outline(cells, inset)
-}
 
 fn looks_refused(tab: BrowserTab) -> Bool { tab.count(css(".aimed.has-no-room")) == 1 }
 
@@ -36,7 +21,7 @@ test "a bed that has no room is planted, and the one in its way goes to the shed
       tab.click(bed(roots))
       tab.hover(patch("D1"))
     }
-    :keys => for key in "n right right right".words() { tab.press(key) }
+    :keys => press_all(tab, "n right right right")
     :finger => {
       tab.tap(bed(roots))
       tab.finger_down(patch("D1"), 10.0, 10.0)
@@ -45,7 +30,7 @@ test "a bed that has no room is planted, and the one in its way goes to the shed
 
   expect leaving(tab) == "C1" and tab.texts(css(".leaving text")) == ["Wheat", "to shed"]
   expect tab.name_of(patch("D1")) == "D1: wheat, planting here sends the wheat at C1 to the shed"
-  expect is_drawn_round(tab, ".aimed .rim", "C1 D1 C2 D2", 2) and not looks_refused(tab)
+  expect is_drawn_round(tab, ".aimed .rim", "C1 D1 C2 D2") and not looks_refused(tab)
   expect tab.count(css(".visit")) == 3
   expect picture(tab) == "ccww/ccww/..bb/..bb" and saved_text(tab) == saved
   match way {
@@ -70,7 +55,7 @@ test "a drag sends two beds to the shed, in one move for Undo and Redo" {
     drag_over(tab, patch("A3"), patch("C2"))
   }
 
-  expect leaving(tab) == "C1 C3" and is_drawn_round(tab, ".aimed .rim", "C2 D2 C3 D3", 2)
+  expect leaving(tab) == "C1 C3" and is_drawn_round(tab, ".aimed .rim", "C2 D2 C3 D3")
   if is_by_finger { tab.finger_up() } else { tab.pointer_up() }
   expect picture(tab) == "cc../ccrr/..rr/...."
   expect advice(tab) == "To make room, the wheat at C1 and the beans at C3 went to the shed."
@@ -103,7 +88,7 @@ test "a bed that leaves is named in the year that's showing, and costs no star" 
   wait(1s)
   tab.click(bed(beans))
   tab.hover(patch("D4"))
-  expect leaving(tab) == "C3" and is_drawn_round(tab, ".leaving .line", "C3 D3 C4 D4", 4)
+  expect leaving(tab) == "C3" and is_drawn_round(tab, ".leaving .line", "C3 D3 C4 D4", inset: 4)
   tab.click(patch("D4"))
   expect advice(tab) == "To make room, the wheat at C3 went to the shed."
   tab.click(css("[role=tab]:first-child"))

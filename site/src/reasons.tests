@@ -1,6 +1,8 @@
 import test_tabs { BrowserTab, css, open_tab, wait }
 import ./grid { cells_of }
-import ./playing { bed, marked, open_with, patch, plant, play_to_end, saved_text }
+import ./playing {
+  bed, is_on_screen, marked, open_with, patch, plant, play_to_end, press_all, saved_text,
+}
 
 with test_tabs
 
@@ -44,7 +46,7 @@ test "pointing at a cross gives its reasons, and costs no star" {
 test "the keys reach a cross's reasons, which are read out with its patch" {
   tab = open_tab("/?field=6")
   tab.press_in(bed(roots), "enter")
-  for key in "right right down down down down".words() { tab.press(key) }
+  press_all(tab, "right right down down down down")
   expect tab.is_focused(patch("C5")) and shown(tab) == reasons_on_c5
   expect tab.name_of(patch("C5")) == "C5: bare, crossed out. {reasons_on_c5.join(" ")}"
 }
@@ -76,8 +78,7 @@ test "a finger that drags a bed over a cross gets its reasons, clear of a field 
   tab.finger_move(patch("C5"), 10.0, 10.0)
   expect shown(tab) == reasons_on_c5
   box = tab.bounding_box(css("#reasons"))
-  expect 0.0 <= box.y and box.y + box.height <= F64(height)
-  expect 0.0 <= box.x and box.x + box.width <= F64(width)
+  expect is_on_screen(box, width, height)
   expect not box.overlaps(field) and tab.bounding_box(css("#soil")) == field
   tab.cancel_touch()
   expect shown(tab) == [] and tab.bounding_box(css("#soil")) == field

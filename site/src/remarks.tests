@@ -1,6 +1,6 @@
 // What the page says of a move can be read on a phone, wherever that's been scrolled to.
 import test_tabs { BrowserTab, css }
-import ./playing { advice, drag_over, mistake, open_with, patch }
+import ./playing { advice, drag_over, is_on_screen, mistake, open_with, patch }
 import ./sample_games { full_plan }
 
 with test_tabs
@@ -8,13 +8,8 @@ with test_tabs
 // Whether these words are wholly on the screen somewhere, with nothing floating over them.
 fn can_read(tab: BrowserTab, words: Str, width: Int, height: Int) -> Bool {
   reasons = if tab.count(css("#reasons")) > 0 { tab.bounding_box(css("#reasons")) } else { none }
-  tab.bounding_boxes(css("p", text: words)).any(box => {
-    0.0 <= box.x
-      and box.x + box.width <= F64(width)
-      and 0.0 <= box.y
-      and box.y + box.height <= F64(height)
-      and reasons?.overlaps(box) != true
-  })
+  tab.bounding_boxes(css("p", text: words))
+    .any(box => is_on_screen(box, width, height) and reasons?.overlaps(box) != true)
 }
 
 test "on a sideways phone, a move that's made from the report is answered on the screen" {

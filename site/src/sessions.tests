@@ -2,7 +2,10 @@
 // step. These also give the tested claims in reaping.stet their odd orders of events.
 import random
 import test_tabs { BrowserTab, css, open_tab, wait }
-import ./playing { bed, miss_a_save, patch, plant_blighted, plant_healthy, saved_text, summary }
+import ./grid { Year }
+import ./playing {
+  bed, miss_a_save, patch, plant_blighted, plant_healthy, saved_text, showing_year, summary,
+}
 import ./sample_games { beans, wheat }
 
 with test_tabs
@@ -64,15 +67,15 @@ fn corners(tab: BrowserTab) -> Text {
 }
 
 // The staked clover starts at the top left, and is in the next quarter each year.
-table staked_patches(year: Str) -> Str {
-  "Year 1" => "#patch-A1, #patch-B1, #patch-A2, #patch-B2"
-  "Year 2" => "#patch-C1, #patch-D1, #patch-C2, #patch-D2"
-  "Year 3" => "#patch-C3, #patch-D3, #patch-C4, #patch-D4"
-  else     => "#patch-A3, #patch-B3, #patch-A4, #patch-B4"
+table staked_patches(year: Year) -> Str {
+  :first  => "#patch-A1, #patch-B1, #patch-A2, #patch-B2"
+  :second => "#patch-C1, #patch-D1, #patch-C2, #patch-D2"
+  :third  => "#patch-C3, #patch-D3, #patch-C4, #patch-D4"
+  :fourth => "#patch-A3, #patch-B3, #patch-A4, #patch-B4"
 }
 
 fn clover_is_staked(tab: BrowserTab) -> Bool {
-  year = tab.texts(css("[aria-selected=true] .year-name")).join("")
+  year = showing_year(tab)
   tab.count(css(":is({staked_patches(year)})[aria-label*='clover, staked']")) == 4
 }
 

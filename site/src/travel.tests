@@ -1,5 +1,5 @@
 import test_tabs { BrowserTab, css, open_tab, wait }
-import ./playing { bed, picture, plant, plant_blighted, plant_healthy, play_to_end }
+import ./playing { bed, is_hand_empty, picture, plant, plant_blighted, plant_healthy, play_to_end }
 
 with test_tabs
 
@@ -61,7 +61,7 @@ test "going back to a smaller field empties the hand" {
   tab.click("12. The Great Wheel")
   tab.click(bed(9))
   tab.back()
-  expect tab.is_disabled("Turn bed") and picture(tab) == "cc../cc../..../...."
+  expect is_hand_empty(tab) and picture(tab) == "cc../cc../..../...."
 }
 
 test "a wild field's address gives a friend the same field" {

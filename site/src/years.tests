@@ -1,4 +1,5 @@
-import test_tabs { BrowserTab, css, open_blank_tab, open_tab, wait }
+import test_tabs { BrowserTab, css, open_tab, wait }
+import ./playing { open_still }
 
 with test_tabs
 
@@ -11,9 +12,7 @@ fn quarter_of(tab: BrowserTab, part: Str, whole: Str) -> Text {
 }
 
 test "the field and its thumbnails turn clockwise, a quarter each year" {
-  tab = open_blank_tab()
-  tab.set_reduced_motion(true)
-  tab.visit("/")
+  tab = open_still("/")
   for i, expected in ["top left", "top right", "bottom right", "bottom left"] {
     tab.click("Year {i + 1}")
     thumbnail = "[aria-selected=true] .thumbnail"
