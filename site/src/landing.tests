@@ -5,9 +5,7 @@ import test_tabs { BrowserTab, css, open_tab, wait }
 import ./grid { Year, cells_of }
 import ./outline { outline }
 import ./plan { Plan }
-import ./playing {
-  bed, drag_over, is_hand_empty, marked, open_with, patch, saved_plan, showing_year,
-}
+import ./playing { bed, drag_over, is_hand_empty, marked, open_with, patch, saved_plan, showing_year }
 import ./sample_games { full_plan, roots }
 
 with test_tabs

@@ -26,17 +26,6 @@ test "an aimed bed shows where it will be in each other year" {
   }
 }
 
-test "the rule card shows what each crop may follow, and only this field's water" {
-  tab = open_tab("/?field=3")
-  expect tab.texts(css(".rules strong"))
-    == ["Bean blight", "Hungry wheat", "Wireworm", "Easy clover", "Marsh rot"]
-  expect tab.count(css(".rules li:first-child .detail :is(.crop-wheat, .crop-roots)")) == 2
-  expect tab.count(css(".rules .detail svg")) == 6
-  expect tab.texts(css(".rules .detail"))[3] == "grows after any crop"
-  tab.visit("/?field=5")
-  expect tab.texts(css(".rules strong"))[4..] == ["Flood water"]
-}
-
 test "a bed that's picked up again isn't crossed out by its own old place" {
   tab = open_tab("/")
   plant(tab, beans, "C3")

@@ -1,9 +1,6 @@
 // Planting a bed where others are in its way.
 import test_tabs { BrowserTab, css, open_tab, wait }
-import ./playing {
-  advice, bed, drag_over, is_drawn_round, is_hand_empty, leaving, marked, miss_a_save, open_with,
-  patch, picture, plant, play_to_end, press_all, saved_text, summary,
-}
+import ./playing { advice, bed, drag_over, is_drawn_round, is_hand_empty, leaving, marked, miss_a_save, open_with, patch, picture, plant, play_to_end, press_all, saved_text, summary }
 import ./sample_games { beans, full_plan, roots, wheat }
 
 with test_tabs

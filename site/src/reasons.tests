@@ -1,8 +1,6 @@
 import test_tabs { BrowserTab, css, open_tab, wait }
 import ./grid { cells_of }
-import ./playing {
-  bed, is_on_screen, marked, open_with, patch, plant, play_to_end, press_all, saved_text,
-}
+import ./playing { bed, is_on_screen, marked, open_with, patch, plant, play_to_end, press_all, saved_text }
 
 with test_tabs
 
