@@ -1,6 +1,8 @@
 import random
 import test_tabs { BrowserTab, css, open_tab }
-import ./playing { advice, bed, drag_over, is_hand_empty, open_with, patch, picture, plant, saved_text }
+import ./playing {
+  advice, bed, drag_over, is_hand_empty, open_with, patch, picture, plant, saved_text,
+}
 import ./sample_games { beans, roots, wheat }
 
 with test_tabs

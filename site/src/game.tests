@@ -1,6 +1,5 @@
 import ./sample_games { beans, new_game, roots, wheat }
 
-
 fn at(column: Int, row: Int) -> Spot { Spot { handle: Cell { column, row }, turns: 0 } }
 
 const staked_clover = 3

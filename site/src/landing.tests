@@ -1,16 +1,150 @@
-// A bed lands just where it was shown, and only the beds that were marked leave, whatever has
-// pointed at the field and whatever lets go of the bed. No warning is about a bed that leaves.
+// Where a bed lands on the page, and which beds leave to make room for it.
 import random
 import test_tabs { BrowserTab, css, open_tab, wait }
 import ./grid { Year, cells_of }
 import ./outline { outline }
 import ./plan { Plan }
-import ./playing { bed, drag_over, is_hand_empty, marked, open_with, patch, saved_plan, showing_year }
-import ./sample_games { full_plan, roots }
+import ./playing {
+  advice, bed, drag_over, is_drawn_round, is_hand_empty, leaving, marked, miss_a_save, open_with,
+  patch, picture, plant, play_to_end, press_all, saved_plan, saved_text, showing_year,
+}
+import ./sample_games { beans, full_plan, roots, wheat }
 
 with test_tabs
 
-// What the field promises. `rim` is the line round the bed in hand, unless it looks refused.
+fn looks_refused(tab: BrowserTab) -> Bool { tab.count(css(".aimed.has-no-room")) == 1 }
+
+type Way = mouse | keys | finger
+
+test "a bed that has no room is planted, and the one in its way goes to the shed" {
+  tab = open_with(1, full_plan[..2])
+  saved = saved_text(tab)
+  way = each(Way.all)
+  match way {
+    :mouse => {
+      tab.click(bed(roots))
+      tab.hover(patch("D1"))
+    }
+    :keys => press_all(tab, "n right right right")
+    :finger => {
+      tab.tap(bed(roots))
+      tab.finger_down(patch("D1"), 10.0, 10.0)
+    }
+  }
+
+  expect leaving(tab) == "C1" and tab.texts(css(".leaving text")) == ["Wheat", "to shed"]
+  expect tab.name_of(patch("D1")) == "D1: wheat, planting here sends the wheat at C1 to the shed"
+  expect is_drawn_round(tab, ".aimed .rim", "C1 D1 C2 D2") and not looks_refused(tab)
+  expect tab.count(css(".visit")) == 3
+  expect picture(tab) == "ccww/ccww/..bb/..bb" and saved_text(tab) == saved
+  match way {
+    :mouse => tab.click(patch("D1"))
+    :keys => tab.press("enter")
+    :finger => tab.finger_up()
+  }
+
+  expect picture(tab) == "ccrr/ccrr/..bb/..bb" and is_hand_empty(tab) and leaving(tab) == ""
+  expect advice(tab) == "To make room, the wheat at C1 went to the shed."
+  tab.reload()
+  expect picture(tab) == "ccrr/ccrr/..bb/..bb"
+}
+
+test "a drag sends two beds to the shed, in one move for Undo and Redo" {
+  tab = open_with(1, full_plan)
+  is_by_finger = each(false, true)
+  if is_by_finger {
+    tab.finger_down(patch("A3"), 10.0, 10.0)
+    tab.finger_move(patch("C2"), 10.0, 10.0)
+  } else {
+    drag_over(tab, patch("A3"), patch("C2"))
+  }
+
+  expect leaving(tab) == "C1 C3" and is_drawn_round(tab, ".aimed .rim", "C2 D2 C3 D3")
+  if is_by_finger { tab.finger_up() } else { tab.pointer_up() }
+  expect picture(tab) == "cc../ccrr/..rr/...."
+  expect advice(tab) == "To make room, the wheat at C1 and the beans at C3 went to the shed."
+  expect tab.texts(css("#waiting")) == ["2 beds to plant"]
+  tab.click("Undo")
+  expect picture(tab) == "ccww/ccww/rrbb/rrbb" and tab.is_disabled("Undo")
+  expect not advice(tab).contains("went to the shed")
+  expect picture(open_tab("/")) == "ccww/ccww/rrbb/rrbb"
+  tab.click("Redo")
+  expect picture(tab) == "cc../ccrr/..rr/...." and tab.is_disabled("Redo")
+}
+
+test "a bed that can slide into some room does, and nothing leaves" {
+  tab = open_with(1, ["wheat C1 D1 C2 D2", "beans A3 B3 A4 B4"])
+  always(
+    () => tab.count(css(".leaving, .is-leaving")) == 0,
+    () => {
+      drag_over(tab, patch("B4"), patch("D3"))
+      tab.pointer_up()
+    },
+  )
+
+  expect picture(tab) == "ccww/ccww/..bb/..bb"
+  expect advice(tab) == "Drag a bed onto the field, or choose a bed and then a patch."
+}
+
+test "a bed that leaves is named in the year that's showing, and costs no star" {
+  tab = open_with(1, full_plan[..1])
+  tab.press("y")
+  wait(1s)
+  tab.click(bed(beans))
+  tab.hover(patch("D4"))
+  expect leaving(tab) == "C3" and is_drawn_round(tab, ".leaving .line", "C3 D3 C4 D4", inset: 4)
+  tab.click(patch("D4"))
+  expect advice(tab) == "To make room, the wheat at C3 went to the shed."
+  tab.click(css("[role=tab]:first-child"))
+  expect picture(tab) == "ccbb/ccbb/..../...."
+  plant(tab, wheat, "A3")
+  plant(tab, roots, "C3")
+  play_to_end(tab)
+  expect tab.is_visible("Won without hints")
+}
+
+test "three beds are named in the reading order of the year that's showing" {
+  tab = open_with(5, ["beans A1 B1 A2", "clover C1 D1 D2", "roots B2 C2 B3"])
+  for _ in 0..2 { tab.press("y") }
+  wait(1s)
+  plant(tab, 2, "B3")
+  expect advice(tab)
+    == "To make room, the roots at C2, the clover at A3 and the beans at D3 went to the shed."
+}
+
+test "a bed that would cross the fence is refused, and nothing leaves" {
+  tab = open_with(5, ["wheat C3 D3 C4 D4", "beans A1 B1 A2"])
+  saved = saved_text(tab)
+  drag_over(tab, patch("A1"), patch("D4"))
+  expect leaving(tab) == "" and looks_refused(tab)
+  tab.pointer_up()
+  expect advice(tab) == "There's no room at D4. Turn the bed, or try another patch."
+  expect picture(tab) == "..../..../..ww/..ww" and saved_text(tab) == saved
+  expect not is_hand_empty(tab)
+}
+
+test "a bed that would land on the stakes is refused, and the others under it stay too" {
+  tab = open_with(1, full_plan)
+  saved = saved_text(tab)
+  drag_over(tab, patch("B4"), patch("C2"))
+  expect leaving(tab) == "" and looks_refused(tab)
+  tab.pointer_up()
+  expect advice(tab) == "There's no room at C2. Turn the bed, or try another patch."
+  expect picture(tab) == "ccww/ccww/..bb/..bb" and saved_text(tab) == saved
+  expect not is_hand_empty(tab)
+}
+
+test "a move that's dropped for another tab's plan doesn't say that a bed left" {
+  tab = open_with(1, full_plan[..2])
+  tab.click(bed(roots))
+  miss_a_save(tab, field: "1")
+  tab.click(patch("D1"))
+  expect picture(tab) == "cc../cc../..ww/..ww"
+  expect advice(tab) == "Drag a bed onto the field, or choose a bed and then a patch."
+}
+
+// Whatever has pointed at the field and whatever lets go, a bed has to land as the field promised.
+// `rim` is the line round the bed in hand, unless it looks refused.
 data Promise { plan: Plan, year: Year, rim: Text?, leaving: Text }
 
 fn promise_of(tab: BrowserTab, field: Str) -> Promise {
@@ -120,27 +254,4 @@ test "so it does while a second finger rests on the field" {
   promise = promise_of(tab, "1")
   tab.finger_up()
   expect promise.rim is not none and promise.is_kept_by(saved_plan(tab, "1"), roots)
-}
-
-test "wherever a bed is shown, the crosses stay put, and no leaving bed is blamed or has a sign" {
-  set_time_limit(120s)
-  tab = open_with(5, ["wheat B2 C2 B3 C3", "roots D3 C4 D4"])
-  for _ in 0..each(0, 1) { tab.press("y") }
-  wait(1s)
-  for _ in 0..each(1, 2) { tab.click(bed(0)) }
-  (signs, crosses) = (marked(tab, "loss"), marked(tab, "cross"))
-  for name in cells_of(4).map(cell => cell.name()) {
-    tab.hover(patch(name))
-    promise = promise_of(tab, "5")
-    staying = signs.words().list().filter(sign => {
-      soil = cells_of(4).first_where(cell => cell.name() == sign) else panic("it's a patch")
-      failing = promise.plan.planting_on(soil, promise.year) else panic("a sign is on a bed")
-      not promise.leaving.contains(failing.first_patch(promise.year, 4).name())
-    })
-
-    expect marked(tab, "loss") == staying.join(" ") and marked(tab, "cross") == crosses
-    reasons = tab.texts(css("#reasons li")).join(" ")
-    expect reasons.is_empty() != crosses.contains(name)
-    expect not promise.leaving.words().list().any(first => reasons.contains(" at {first}"))
-  }
 }

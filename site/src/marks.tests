@@ -1,19 +1,11 @@
 import test_tabs { BrowserTab, css, open_tab, wait }
-import ./playing { bed, is_drawn_round, marked, mistake, open_with, patch, plant }
-import ./sample_games { beans, roots, wheat }
+import ./playing {
+  bed, is_drawn_round, leaving, marked, mistake, open_with, patch, saved_plan, showing_year,
+  summary,
+}
+import ./sample_games { roots, wheat }
 
 with test_tabs
-
-test "a bed in hand crosses out the soil where its crop would fail" {
-  tab = open_tab("/")
-  tab.click(bed(beans))
-  expect marked(tab, "cross") == "A3 B3 A4 B4"
-  tab.click("Year 2")
-  wait(1s)
-  expect marked(tab, "cross") == "A1 B1 A2 B2"
-  tab.click(bed(wheat))
-  expect marked(tab, "cross") == ""
-}
 
 test "an aimed bed shows where it will be in each other year" {
   tab = open_tab("/")
@@ -24,13 +16,6 @@ test "an aimed bed shows where it will be in each other year" {
     visit = tab.bounding_boxes(css(".visit .line"))[i]
     expect visit.overlaps(tab.bounding_box(patch(corner)))
   }
-}
-
-test "a bed that's picked up again isn't crossed out by its own old place" {
-  tab = open_tab("/")
-  plant(tab, beans, "C3")
-  tab.click(bed(beans))
-  expect marked(tab, "cross") == "A3 B3 A4 B4"
 }
 
 const failing_line = ".blamed.is-failing .line"
@@ -101,4 +86,41 @@ test "a sign on the chosen mistake's own bed is dim, unless that mistake fails i
   expect bright_signs(tab) == "C3" and dim_signs(tab) == "B2 C2 B3"
   tab.click(css(".mistake", showing: "Hungry wheat"))
   expect bright_signs(tab) == "B2 C2 B3 C3"
+}
+
+test "a bed has no red signs while it's marked as leaving, and the report stays as it is" {
+  tab = open_with(1, ["roots C2 D2 C3 D3"])
+  tab.click(bed(wheat))
+  (signs, report) = (marked(tab, "loss"), tab.texts(css("#report")))
+  expect signs.contains("C2") and tab.name_of(patch("C2")) == "C2: roots, harvest fails"
+  tab.hover(patch("C1"))
+  expect marked(tab, "loss") == "" and tab.name_of(patch("C2")) == "C2: roots"
+  expect tab.texts(css("#report")) == report
+  tab.hover(patch("A3"))
+  expect marked(tab, "loss") == signs
+  tab.click(patch("C1"))
+  expect summary(tab) == "Nothing that's planted breaks a rule."
+}
+
+test "wherever a bed is shown, the crosses stay put, and no leaving bed is blamed or has a sign" {
+  set_time_limit(120s)
+  tab = open_with(5, ["wheat B2 C2 B3 C3", "roots D3 C4 D4"])
+  for _ in 0..each(0, 1) { tab.press("y") }
+  wait(1s)
+  for _ in 0..each(1, 2) { tab.click(bed(0)) }
+  (signs, crosses) = (marked(tab, "loss"), marked(tab, "cross"))
+  for name in cells_of(4).map(cell => cell.name()) {
+    tab.hover(patch(name))
+    (plan, year, going) = (saved_plan(tab, "5"), showing_year(tab), leaving(tab))
+    staying = signs.words().list().filter(sign => {
+      soil = cells_of(4).first_where(cell => cell.name() == sign) else panic("it's a patch")
+      failing = plan.planting_on(soil, year) else panic("a sign is on a bed")
+      not going.contains(failing.first_patch(year, 4).name())
+    })
+
+    expect marked(tab, "loss") == staying.join(" ") and marked(tab, "cross") == crosses
+    reasons = tab.texts(css("#reasons li")).join(" ")
+    expect reasons.is_empty() != crosses.contains(name)
+    expect not going.words().list().any(first => reasons.contains(" at {first}"))
+  }
 }

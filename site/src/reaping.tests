@@ -1,5 +1,7 @@
 import test_tabs { css, open_tab, wait }
-import ./playing { advice, bed, marked, mistake, patch, plant, plant_blighted, plant_healthy, play_to_end, summary }
+import ./playing {
+  advice, bed, marked, mistake, patch, plant, plant_blighted, plant_healthy, play_to_end, summary,
+}
 import ./sample_games { wheat }
 
 with test_tabs

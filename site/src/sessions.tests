@@ -3,7 +3,9 @@
 import random
 import test_tabs { BrowserTab, css, open_tab, wait }
 import ./grid { Year }
-import ./playing { bed, miss_a_save, patch, plant_blighted, plant_healthy, saved_text, showing_year, summary }
+import ./playing {
+  bed, miss_a_save, patch, plant_blighted, plant_healthy, saved_text, showing_year, summary,
+}
 import ./sample_games { beans, wheat }
 
 with test_tabs

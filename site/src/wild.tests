@@ -1,6 +1,5 @@
 import ./sample_games { answer_to }
 
-
 test "every wild field can be won, and has all four crops and some water" (seed: u16) {
   set_time_limit(120s)
   check_field(each(4, 5, 6, 7), seed)
