@@ -1,6 +1,9 @@
 import test_tabs { BrowserTab, css, open_tab }
-import ./playing { advice, bed, drag_over, is_hand_empty, marked, patch, picture, plant, press_all }
-import ./sample_games { beans, roots, wheat }
+import ./playing {
+  advice, bed, drag_over, is_hand_empty, marked, open_with, patch, picture, plant, press_all,
+  saved_text,
+}
+import ./sample_games { beans, full_plan, roots, wheat }
 
 with test_tabs
 
@@ -126,6 +129,31 @@ test "Escape puts a bed back, and Backspace sends it to the shed" {
   expect picture(tab) == "cc../cc../ww../ww.."
   tab.press("backspace")
   expect picture(tab) == "cc../cc../..../...." and is_hand_empty(tab)
+}
+
+test "N goes round the beds that are still in the shed" {
+  tab = open_with(1, ["wheat A3 B3 A4 B4"])
+  for wanted in [beans, roots, beans] {
+    tab.press("n")
+    expect tab.attribute(bed(wanted), "aria-pressed") == "true"
+  }
+}
+
+test "with every bed planted, N takes nothing" {
+  tab = open_with(1, full_plan)
+  tab.press("n")
+  expect is_hand_empty(tab) and picture(tab) == "ccww/ccww/rrbb/rrbb"
+}
+
+test "with an empty hand, a right click takes no bed, and Backspace lifts no staked one" {
+  tab = open_with(1, ["wheat A3 B3 A4 B4"])
+  saved = saved_text(tab)
+  tab.right_click(patch("A3"))
+  expect is_hand_empty(tab) and picture(tab) == "cc../cc../ww../ww.." and saved_text(tab) == saved
+  tab.hover(patch("A1"))
+  tab.press("backspace")
+  expect picture(tab) == "cc../cc../ww../ww.." and saved_text(tab) == saved
+  expect advice(tab) == "That bed is staked down, and can't be moved."
 }
 
 test "Escape ends a drag, and letting go afterwards plants nothing" {

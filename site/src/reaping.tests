@@ -1,6 +1,7 @@
 import test_tabs { css, open_tab, wait }
 import ./playing {
-  advice, bed, marked, mistake, patch, plant, plant_blighted, plant_healthy, play_to_end, summary,
+  advice, bed, marked, mistake, open_with, patch, plant, plant_blighted, plant_healthy, play_to_end,
+  summary,
 }
 import ./sample_games { wheat }
 
@@ -105,4 +106,14 @@ test "a year is ticked as healthy only once it has been harvested" {
   tab.click("Play the seasons")
   wait(3s)
   expect tab.texts(css("[role=tab]")) == ["Year 1 healthy", "Year 2 healthy", "Year 3", "Year 4"]
+}
+
+test "Y skips to the end of the seasons, wins the field and goes on to the next year" {
+  tab = open_with(1, ["wheat A3 B3 A4 B4", "roots C3 D3 C4 D4", "beans C1 D1 C2 D2"])
+  tab.click("Play the seasons")
+  tab.press("y")
+  expect tab.is_visible("Harvest home!")
+  expect tab.texts(css(".baskets li")) == ["16 beans", "16 wheat", "16 roots", "16 clover"]
+  expect summary(tab) == "All 64 harvests came in."
+  expect tab.texts(css(".caption")) == ["Year 2 · a quarter turn clockwise"]
 }

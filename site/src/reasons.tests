@@ -9,6 +9,7 @@ import ./sample_games { beans, roots, wheat }
 with test_tabs
 
 // These are beds in the sixth field's shed.
+const sixth_beans = 0
 const sixth_wheat = 3
 const sixth_roots = 4
 
@@ -61,6 +62,13 @@ test "pointing at a cross gives its reasons, and costs no star" {
 
   play_to_end(tab)
   expect tab.is_visible("Won without hints")
+}
+
+test "on the middle patch, beans would follow themselves" {
+  tab = open_with(6, [])
+  tab.click(bed(sixth_beans))
+  tab.hover(patch("C3"))
+  expect shown(tab) == ["Bean blight: the beans would follow themselves."]
 }
 
 test "the keys reach a cross's reasons, which are read out with its patch" {

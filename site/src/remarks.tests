@@ -1,7 +1,7 @@
 // What the page says of a move can be read on a phone, wherever that's been scrolled to.
 import test_tabs { BrowserTab, css }
-import ./playing { advice, drag_over, is_on_screen, mistake, open_with, patch }
-import ./sample_games { full_plan }
+import ./playing { advice, bed, drag_over, is_on_screen, mistake, open_with, patch }
+import ./sample_games { full_plan, roots }
 
 with test_tabs
 
@@ -102,4 +102,17 @@ test "a remark floats only if the shed's is out of sight, and until the next pre
   expect not tab.bounding_box(css("#remark")).overlaps(tab.bounding_box(css("#soil")))
   each(tab.tap(css(".summary")), tab.press("left"))
   expect advice(tab).contains("no room") and tab.count(css("#remark")) == 0
+}
+
+test "a turn of the wheel ends the floating, and leaves the shed's words and the bed in hand" {
+  words = "There's no room at C2. Turn the bed, or try another patch."
+  tab = open_with(1, full_plan)
+  tab.resize(740, 340)
+  tab.click(mistake(1))
+  drag_over(tab, patch("B4"), patch("C2"))
+  tab.pointer_up()
+  expect tab.texts(css("#remark")) == [words]
+  tab.scroll_by(patch("C2"), 0.0, 10.0)
+  expect tab.count(css("#remark")) == 0 and advice(tab) == words
+  expect tab.attribute(bed(roots), "aria-pressed") == "true"
 }

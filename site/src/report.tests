@@ -38,6 +38,11 @@ test "one mistake is chosen at a time, and a harvest that's in two is lost once"
   expect playing.summary(tab) == "16 harvests would fail."
 }
 
+test "roots follow themselves, where wheat follows itself" {
+  tab = open_with(1, ["roots C2 D2 C3 D3"])
+  expect listed(tab) == ["Wireworm: the roots at C2 follow themselves, 4 harvests"]
+}
+
 test "mistakes keep their order as the plan turns" {
   tab = open_with(5, ["beans A1 B1 A2", "clover C1 D1 D2", "beans A3 A4 B4"])
   tab.click(css("[role=tab]:nth-child(2)"))

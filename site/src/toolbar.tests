@@ -1,6 +1,8 @@
 import test_tabs { css, open_tab }
-import ./playing { advice, open_with, picture, plant, plant_healthy, play_to_end }
-import ./sample_games { beans, roots }
+import ./playing {
+  advice, bed, is_hand_empty, open_with, picture, plant, plant_healthy, play_to_end,
+}
+import ./sample_games { beans, roots, wheat }
 
 with test_tabs
 
@@ -94,4 +96,23 @@ test "with neither, it says only that the bed led to a dead end" {
   tab = open_with(2, ["beans A3 A4 B4"])
   tab.click("Hint")
   expect advice(tab) == "The farmer takes up the beans at A3, which led to a dead end."
+}
+
+test "a hint puts back the bed in hand, and one Undo takes away just its own bed and words" {
+  tab = open_with(1, ["wheat A3 B3 A4 B4"])
+  tab.click(bed(wheat))
+  tab.click("Hint")
+  expect is_hand_empty(tab) and picture(tab) == "ccbb/ccbb/ww../ww.."
+  expect advice(tab) == "You're on the right track. The farmer adds the beans at C1."
+  tab.click("Undo")
+  expect picture(tab) == "cc../cc../ww../ww.."
+  expect advice(tab) == "Drag a bed onto the field, or choose a bed and then a patch."
+}
+
+test "a hint that takes up a bed for its water names the rule and the one harvest" {
+  tab = open_with(6, ["roots A1 B1 A2"])
+  tab.click("Hint")
+  expect advice(tab)
+    == "The farmer takes up the roots at A1. "
+      + "Marsh rot: the roots at A1 meet a marsh, which costs 1 harvest."
 }
