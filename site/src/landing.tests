@@ -143,6 +143,23 @@ test "a move that's dropped for another tab's plan doesn't say that a bed left" 
   expect advice(tab) == "Drag a bed onto the field, or choose a bed and then a patch."
 }
 
+test "the mouse still points at its patch after a click whose move is dropped" {
+  tab = open_with(1, [])
+  tab.click(bed(roots))
+  miss_a_save(tab, field: "1")
+  tab.click(patch("C3"))
+  expect picture(tab) == "cc../cc../..ww/..ww" and is_hand_empty(tab)
+  expect tab.count(css(".visit.crop-wheat")) == 3
+}
+
+test "a drag whose move is dropped doesn't end as a click on its bed in the shed" {
+  tab = open_with(1, [])
+  drag_over(tab, bed(roots), patch("A3"))
+  miss_a_save(tab, field: "1")
+  tab.pointer_up()
+  expect picture(tab) == "cc../cc../..ww/..ww" and is_hand_empty(tab)
+}
+
 // Whatever has pointed at the field and whatever lets go, a bed has to land as the field promised.
 // `rim` is the line round the bed in hand, unless it looks refused.
 data Promise { plan: Plan, year: Year, rim: Text?, leaving: Text }

@@ -116,3 +116,16 @@ test "a turn of the wheel ends the floating, and leaves the shed's words and the
   expect tab.count(css("#remark")) == 0 and advice(tab) == words
   expect tab.attribute(bed(roots), "aria-pressed") == "true"
 }
+
+test "a remark floats if a history or a chosen mistake's report lies over the shed's" {
+  tab = open_with(1, full_plan)
+  tab.resize(390, 800)
+  cover = each(".history-place", ".findings")
+  tab.click(if cover == ".findings" { mistake(1) } else { patch("A1") })
+  tab.scroll_by(css("#soil"), 0.0, -5000.0)
+  tab.hover(patch("B1"))
+  tab.press("r")
+  line = tab.bounding_box(css(".advice"))
+  expect is_on_screen(line, 390, 800) and line.overlaps(tab.bounding_box(css(cover)))
+  expect tab.texts(css("#remark")) == ["That bed is staked down, and can't be moved."]
+}
