@@ -78,7 +78,7 @@ view Patch(soil: Cell) {
     tabindex={if @tab_stop == soil { 0 } else { -1 }}
     aria-label={description(soil, @leaving)}
     on.click={click_patch(event, soil)}
-    on.pointerdown={drag.start(event, @grabbed)}
+    on.pointerdown={drag.start(event, @grabbed, :field)}
     on.pointermove={drag.move(event)}
     on.pointerup={drag.finish(event)}
     on.pointercancel={drag.cancel(event)}

@@ -72,7 +72,7 @@ view Place(bed: Int) {
     aria-label="{@crop.title} bed of {@size} patches{if @is_planted { ", planted" } else { "" }}"
     aria-pressed={@is_held}
     on.click={click_bed(event, bed)}
-    on.pointerdown={drag.start(event, hand.from_shed(bed), if_tapped: hand.after_click(bed))}
+    on.pointerdown={drag.start(event, hand.from_shed(bed), :shed(hand.after_click(bed)))}
     on.pointermove={drag.move(event)}
     on.pointerup={drag.finish(event)}
     on.pointercancel={drag.cancel(event)}
