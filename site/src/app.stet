@@ -3,7 +3,7 @@ import icons { Icon }
 import widgets/tabs
 import widgets/toasts
 import ./board { Board }
-import ./drag { CarriedBed }
+import ./carried_bed { CarriedBed }
 import ./farm
 import ./field_list { FieldList }
 import ./hand
@@ -11,6 +11,7 @@ import ./harvest_home { HarvestHome }
 import ./help { Help }
 import ./history { History }
 import ./keys
+import ./pointing
 import ./reaping
 import ./reasons { Reasons }
 import ./records
@@ -24,19 +25,14 @@ import ./years { PlayButton, Years }
 // A healthy plan is won only by playing its seasons.
 claim never uses records.Records.record_win except [reaping.bring_harvest_home]
 
-fn turn_by_right_click(event: PointerEvent) {
-  if hand.held is none { return }
-  event.prevent_default()
-
-  // A finger that rests during a drag asks for the menu too.
-  if not event.touch { hand.turn_bed() }
-}
+// Only a click names a patch to plant on. Anything else plants a bed where it's shown.
+claim never uses hand.plant_on except [pointing.plant_as_shown, pointing.click_patch]
 
 view Page() {
   var shows_fields = false
   var shows_help = false
 
-  <div class="page" on.keydown={keys.press(event)} on.contextmenu={turn_by_right_click(event)}>
+  <div class="page" on.keydown={keys.press(event)} on.contextmenu={pointing.right_click(event)}>
     <title>"{farm.entry.name} · The Turning Field Plan"</title>
     <header>
       <h1><img src="/icon.svg" alt=""/>"The Turning Field Plan"</h1>

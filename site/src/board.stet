@@ -8,6 +8,7 @@ import ./marks { AimedBed, Blamed, Crosses, Leaving, Losses, Visits, followed_be
 import ./outline { cell_size, to_middle_of }
 import ./patches { Patches }
 import ./plan { Planting }
+import ./pointing
 import ./reaping
 import ./seasons
 import ./spotlight
@@ -31,7 +32,7 @@ pub view Board() {
       <svg viewBox="0 0 {@width} {@width}" aria-hidden="true">
         <Soil/>
         <TurningPlan key={farm.entry.id}/>
-        if hand.aimed is some(planting) { <AimedBed planting={planting}/> }
+        if pointing.aimed is some(planting) { <AimedBed planting={planting}/> }
         <Waters/>
         if not seasons.is_turning { <Marks/> }
       </svg>
@@ -70,7 +71,7 @@ view TurningPlan() {
 }
 
 view GrowingBed(planting: Planting) {
-  <g class="bed crop-{planting.crop.name}" class.is-leaving={hand.leaving.has(planting)}>
+  <g class="bed crop-{planting.crop.name}" class.is-leaving={pointing.leaving.has(planting)}>
     <BedShape cells={planting.cells}/>
     if farm.field.is_staked(planting.bed) { <Stakes cells={planting.cells}/> }
     for i, cell in planting.cells key i {
@@ -93,7 +94,7 @@ view Marks() {
   if hand.held is some(held) {
     if farm.warns { <Crosses held={held}/> }
   }
-  for bed in hand.leaving key bed.bed { <Leaving bed={bed}/> }
+  for bed in pointing.leaving key bed.bed { <Leaving bed={bed}/> }
   <Losses/>
 }
 

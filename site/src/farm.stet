@@ -1,9 +1,9 @@
 // The field that's open, and the player's plan for it.
 import extra/undo
 import ./almanac { Entry }
-import ./drag
 import ./game { Game }
 import ./hand
+import ./pointing
 import ./reaping
 import ./records { restore }
 import ./saves
@@ -47,7 +47,7 @@ pub fn open(id: Str) -> Bool {
 fn load_game(found: Entry) {
   @game = Game(found, restore(@records.of_field(found.id).beds, found.field))
   @history.clear()
-  drag.forget()
+  pointing.start_over()
   hand.start_over()
   reaping.forget()
   spotlight.let_go()

@@ -1,7 +1,9 @@
-// The bed that the player is holding, and the patch of soil that they're pointing at.
+// The bed that the player is holding, and the patch of soil that they've chosen. This knows
+// nothing of the mouse or the keys: pointing.stet and keys.stet say which move is wanted.
 import ./aim { Held, aim, displaced_by, held_from }
 import ./farm
 import ./grid { Cell }
+import ./plan { Planting }
 import ./reaping
 import ./remarks
 import ./seasons
@@ -11,8 +13,6 @@ import ./wording { bed_names }
 // A bed that's picked up from the field stays in the farm's plan until it's put somewhere else, so
 // nothing is lost if the move is never finished.
 pub var held: Held? = none
-
-pub var pointed_at: Cell? = none
 
 // The patch that was last clicked with an empty hand.
 pub var chosen: Cell? = none
@@ -25,20 +25,6 @@ pub var remark: Remark? = none
 // The plan as it's drawn, which leaves out the bed in hand.
 pub live plan = if @held is some(held) { farm.game.without(held.bed).plan } else { farm.plan }
 
-// Where the bed in hand would land.
-pub live aimed = if @held is some(held) and @pointed_at is some(soil) {
-  aim(held, soil, seasons.year, @plan, farm.field)
-} else {
-  none
-}
-
-// The beds that it would send to the shed.
-pub live leaving = if @aimed is some(landing) {
-  displaced_by(landing, seasons.year, @plan, farm.field)
-} else {
-  []
-}
-
 pub fn say(text: Text, is_refusal: Bool = false) {
   @remark = Remark { text, is_refusal }
   remarks.keep_in_sight()
@@ -47,8 +33,6 @@ pub fn say(text: Text, is_refusal: Bool = false) {
 pub fn drop_remark() { @remark = none }
 
 fn refuse(text: Text) { say(text, is_refusal: true) }
-
-pub fn point_at(soil: Cell?) { @pointed_at = soil }
 
 pub fn choose(soil: Cell?) {
   @chosen = soil
@@ -70,7 +54,6 @@ pub fn let_go() {
 
 pub fn start_over() {
   let_go()
-  @pointed_at = none
   @chosen = none
 }
 
@@ -90,6 +73,11 @@ pub fn from_field(soil: Cell) -> Held? {
   held_from(planting, soil, seasons.year, farm.field)
 }
 
+// What a drag from a patch would carry.
+pub fn grabbed_at(soil: Cell) -> Held? {
+  if @held is none { from_field(soil) } else { @held }
+}
+
 pub fn pick_up(soil: Cell) {
   if from_field(soil) is some(bed) {
     hold(bed)
@@ -98,15 +86,21 @@ pub fn pick_up(soil: Cell) {
   }
 }
 
-// Plants the bed in hand where it's shown, if it is. This takes no patch, so that no caller can
-// name another.
-pub fn plant_as_shown() {
-  (some(soil), some(planting)) = (@pointed_at, @aimed) else return
+// Where the bed in hand would land, if it were planted on this patch.
+pub fn landing_on(soil: Cell) -> Planting? { aim(try @held, soil, seasons.year, @plan, farm.field) }
+
+// The beds that a landing would send to the shed.
+pub fn in_way_of(landing: Planting) -> List<Planting> {
+  displaced_by(landing, seasons.year, @plan, farm.field)
+}
+
+pub fn plant_on(soil: Cell) {
+  landing = landing_on(soil) else return
   var next = copy farm.game
-  if farm.plan.planting_of(planting.bed) == planting {
+  if farm.plan.planting_of(landing.bed) == landing {
     let_go()
-  } else if next.put_over(planting.bed, planting.spot) {
-    displaced = copy @leaving
+  } else if next.put_over(landing.bed, landing.spot) {
+    displaced = in_way_of(landing)
     farm.change_plan(next)
 
     // The move is dropped if another tab has changed the plan, and then nothing went anywhere.
@@ -125,18 +119,4 @@ pub fn return_to_shed() {
 // What a click on a bed in the shed leaves in hand.
 pub fn after_click(bed: Int) -> Held {
   if @held is some(held) and held.bed == bed { turned(held) } else { from_shed(bed) }
-}
-
-pub fn click_patch(soil: Cell) {
-  if @held is not none {
-    // A finger has left the patch by the time of its click.
-    before = @pointed_at
-    point_at(soil)
-    plant_as_shown()
-    point_at(before)
-  } else if @chosen == soil {
-    pick_up(soil)
-  } else {
-    choose(soil)
-  }
 }

@@ -5,7 +5,7 @@ import ./farm
 import ./grid { Cell, Year }
 import ./hand
 import ./harvest { has_failed }
-import ./patches
+import ./pointing
 import ./reaping
 import ./seasons
 
@@ -19,19 +19,13 @@ pub view History() {
   </section>
 }
 
-fn pick_up(event: PointerEvent, soil: Cell) {
-  hand.pick_up(soil)
-  if event.click_count == 0 {
-    hand.point_at(soil)
-    patches.take_focus()
-  }
-}
-
 view PatchHistory(soil: Cell) {
   <header>
     <h2>"Patch {soil.name()}"</h2>
     if hand.held is none and hand.from_field(soil) is not none {
-      <button class="small" on.click={pick_up(event, soil)}>"Pick up its bed"</button>
+      <button class="small" on.click={pointing.click_pick_up(event, soil)}>
+        "Pick up its bed"
+      </button>
     }
     <button class="small ghost icon" aria-label="Close the history" on.click={hand.choose(none)}>
       <Icon name={icons.x}/>

@@ -4,7 +4,7 @@ import widgets/shortcuts { Command }
 import ./farm
 import ./grid { year_after }
 import ./hand
-import ./patches
+import ./pointing
 import ./reaping
 import ./seasons
 
@@ -26,8 +26,8 @@ var listener = shortcuts.Listener()
 pub fn press(event: KeyEvent) {
   if is_for_planting(event) {
     event.prevent_default()
-    if hand.aimed is not none { patches.take_focus() }
-    hand.plant_as_shown()
+    if pointing.aimed is not none { pointing.focus_field() }
+    pointing.plant_as_shown()
     return
   }
 
@@ -56,15 +56,15 @@ fn is_for_planting(event: KeyEvent) -> Bool {
   if hand.held is none or event.key is not ("Enter" | " ") { return false }
   if page.exists(".patch:focus") { return true }
   event.key == "Enter"
-    and hand.aimed is not none
+    and pointing.aimed is not none
     and not page.exists("button:focus:not(.place[aria-pressed=true])")
 }
 
 // With an empty hand, a key acts on the bed that's being pointed at.
 fn reach_for_bed() {
-  if hand.held is none and hand.pointed_at is some(soil) {
+  if hand.held is none and pointing.pointed_at is some(soil) {
     hand.pick_up(soil)
-    patches.take_focus()
+    pointing.focus_field()
   }
 }
 
@@ -73,5 +73,5 @@ fn take_next_bed() {
   current = hand.held?.bed else -1
   bed = waiting.first_where(it => it > current) else (waiting.first() else return)
   hand.hold(hand.from_shed(bed))
-  patches.take_focus()
+  pointing.focus_field()
 }

@@ -10,6 +10,7 @@ import ./harvest { has_failed }
 import ./mistakes { Mistake }
 import ./outline { outline, to_middle_of }
 import ./plan { Planting }
+import ./pointing
 import ./reaping
 import ./seasons
 import ./spotlight
@@ -17,10 +18,10 @@ import ./spotlight
 // The bed whose travels are shown.
 pub fn followed_bed() -> Planting? {
   if hand.held is none {
-    return hand.plan.planting_on(hand.pointed_at else try hand.chosen, seasons.year)
+    return hand.plan.planting_on(pointing.pointed_at else try hand.chosen, seasons.year)
   }
 
-  aimed = try hand.aimed
+  aimed = try pointing.aimed
   if farm.field.can_plant_over(aimed.cells) { aimed } else { none }
 }
 
@@ -81,7 +82,7 @@ pub view Crosses(held: Held) {
 // belong to the bed that's over it.
 pub fn has_red_sign(soil: Cell) -> Bool {
   has_failed(soil, seasons.year, reaping.known_failures)
-    and not hand.leaving.any(bed => bed.soil_in(seasons.year, farm.side).has(soil))
+    and not pointing.leaving.any(bed => bed.soil_in(seasons.year, farm.side).has(soil))
 }
 
 // While a mistake is chosen, only its own signs are bright.

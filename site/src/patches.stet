@@ -1,58 +1,14 @@
 // An unseen button over each patch of soil, which takes the clicks and speaks to screen readers.
-import ./drag
 import ./farm
 import ./grid { Cell, cells_of }
 import ./hand
 import ./marks { has_red_sign }
 import ./plan { Planting }
+import ./pointing
 import ./reasons { why_crossed }
 import ./seasons
 import ./spotlight
 import ./wording { bed_names }
-
-// The one patch that Tab stops at. The arrow keys move it.
-var cursor = Cell { column: 0, row: 0 }
-
-live tab_stop = if @cursor.is_inside(farm.side) { @cursor } else { Cell { column: 0, row: 0 } }
-
-// Someone who takes a bed by the keyboard is brought to the field, to put it down. If the mouse is
-// resting there, they start from its patch, since that's where the bed is shown.
-pub fn take_focus() {
-  soil = hand.pointed_at else @tab_stop
-  Window.focus("patch-{soil.name()}")
-  point_at(soil)
-}
-
-// A bed that's being dragged stays with its pointer, whatever the focus or another finger does.
-fn point_at(soil: Cell?) {
-  if not drag.is_carrying { hand.point_at(soil) }
-}
-
-fn focus_on(soil: Cell) {
-  @cursor = soil
-  point_at(soil)
-}
-
-table step_for(key: Str) -> Cell? {
-  "ArrowLeft"  => Cell { column: -1, row: 0 }
-  "ArrowRight" => Cell { column: 1, row: 0 }
-  "ArrowUp"    => Cell { column: 0, row: -1 }
-  "ArrowDown"  => Cell { column: 0, row: 1 }
-  else         => none
-}
-
-fn move_focus(event: KeyEvent, from: Cell) {
-  if event.alt or event.meta { return }
-  next = from.plus(step_for(event.key) else return)
-  event.prevent_default()
-  if next.is_inside(farm.side) { Window.focus("patch-{next.name()}") }
-}
-
-// A bed that a key picks up is shown where it was, wherever the mouse has been.
-fn click_patch(event: PointerEvent, soil: Cell) {
-  if event.click_count == 0 { point_at(soil) }
-  if drag.is_real_click(event) { hand.click_patch(soil) }
-}
 
 pub view Patches() {
   <div
@@ -67,26 +23,26 @@ pub view Patches() {
 }
 
 view Patch(soil: Cell) {
-  live grabbed = if hand.held is none { hand.from_field(soil) } else { hand.held }
-  live leaving = if hand.pointed_at == soil { hand.leaving } else { [] }
+  live can_drag = hand.grabbed_at(soil) is not none
+  live leaving = if pointing.pointed_at == soil { pointing.leaving } else { [] }
 
   <button
     id="patch-{soil.name()}"
     class="patch"
     class.is-chosen={hand.chosen == soil and hand.held is none}
-    class.can-drag={@grabbed is not none}
-    tabindex={if @tab_stop == soil { 0 } else { -1 }}
+    class.can-drag={@can_drag}
+    tabindex={if pointing.tab_stop == soil { 0 } else { -1 }}
     aria-label={description(soil, @leaving)}
-    on.click={click_patch(event, soil)}
-    on.pointerdown={drag.start(event, @grabbed, :field)}
-    on.pointermove={drag.move(event)}
-    on.pointerup={drag.finish(event)}
-    on.pointercancel={drag.cancel(event)}
-    on.keydown={move_focus(event, soil)}
-    on.focus={focus_on(soil)}
-    on.blur={if hand.pointed_at == soil { point_at(none) }}
-    on.pointerenter={point_at(soil)}
-    on.pointerleave={point_at(none)}
+    on.click={pointing.click_patch(event, soil)}
+    on.pointerdown={pointing.press_patch(event, soil)}
+    on.pointermove={pointing.move(event)}
+    on.pointerup={pointing.release(event)}
+    on.pointercancel={pointing.cancel(event)}
+    on.keydown={pointing.move_focus(event, soil)}
+    on.focus={pointing.follow_focus(soil)}
+    on.blur={pointing.lose_focus(soil)}
+    on.pointerenter={pointing.point_at(soil)}
+    on.pointerleave={pointing.point_at(none)}
   ></button>
 }
 

@@ -1,11 +1,11 @@
 // Says why a patch is crossed out, beside the field. A remark that has to float goes there too, so
 // that neither covers the other.
 import widgets/floating
-import ./drag
 import ./farm
 import ./foresight { reasons_for_cross }
 import ./grid { Cell }
 import ./hand
+import ./pointing
 import ./remarks
 import ./seasons
 import ./wording { reason_in_words }
@@ -22,7 +22,7 @@ pub fn why_crossed(soil: Cell) -> List<(Text, Text)> {
 // It floats, so that it moves nothing. A hand would hide it if it were under the field, and a
 // remark would hide the shed's beds.
 pub view Reasons() {
-  reasons = if hand.pointed_at is some(soil) { why_crossed(soil) } else { [] }
+  reasons = if pointing.pointed_at is some(soil) { why_crossed(soil) } else { [] }
 
   if reasons.is_empty() and remarks.floated is none { return }
 
@@ -30,7 +30,7 @@ pub view Reasons() {
     id="field-notes"
     anchor={:element("#fence")}
     placement={floating.Placement {
-      side: if drag.is_by_finger or remarks.floated is not none { :top } else { :bottom },
+      side: if pointing.is_by_finger or remarks.floated is not none { :top } else { :bottom },
       align: :center,
     }}
   >
@@ -39,7 +39,7 @@ pub view Reasons() {
       if remarks.floated is some(remark) {
         <p id="remark" class.is-refusal={remark.is_refusal} aria-hidden="true">{remark.text}</p>
       }
-      if hand.pointed_at is some(soil) and not reasons.is_empty() {
+      if pointing.pointed_at is some(soil) and not reasons.is_empty() {
         <ul id="reasons" aria-label="Why {soil.name()} is crossed out">
           for i, reason in reasons key i { <li><strong>"{reason.0}: "</strong>"{reason.1}."</li> }
         </ul>

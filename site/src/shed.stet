@@ -2,12 +2,11 @@
 import icons { Icon }
 import ./art { PlantedBed }
 import ./beds { bounds_of }
-import ./drag
 import ./farm
 import ./grid { Turns }
 import ./hand
 import ./outline { cell_size }
-import ./patches
+import ./pointing
 import ./reaping
 
 pub view Shed() {
@@ -54,11 +53,6 @@ fn advice() -> Text {
   }
 }
 
-fn click_bed(event: PointerEvent, bed: Int) {
-  if drag.is_real_click(event) { hand.hold(hand.after_click(bed)) }
-  if event.click_count == 0 { patches.take_focus() }
-}
-
 view Place(bed: Int) {
   live is_held = hand.held?.bed == bed
   live is_planted = hand.plan.has_bed(bed)
@@ -71,11 +65,11 @@ view Place(bed: Int) {
     class.is-planted={@is_planted}
     aria-label="{@crop.title} bed of {@size} patches{if @is_planted { ", planted" } else { "" }}"
     aria-pressed={@is_held}
-    on.click={click_bed(event, bed)}
-    on.pointerdown={drag.start(event, hand.from_shed(bed), :shed(hand.after_click(bed)))}
-    on.pointermove={drag.move(event)}
-    on.pointerup={drag.finish(event)}
-    on.pointercancel={drag.cancel(event)}
+    on.click={pointing.click_shed_bed(event, bed)}
+    on.pointerdown={pointing.press_shed_bed(event, bed)}
+    on.pointermove={pointing.move(event)}
+    on.pointerup={pointing.release(event)}
+    on.pointercancel={pointing.cancel(event)}
   >
     <LooseBed bed={bed} turns={hand.from_shed(bed).turns}/>
   </button>
