@@ -39,4 +39,13 @@ h1, h2, h3 { font-family: var(--font-heading); letter-spacing: 0 }
 
 .panel h2 { margin: 0; font-size: 1.15rem }
 
+/* A callout is one of the slips that float beside the field. */
+.callout {
+  margin: 0;
+  padding: 0.4rem 0.6rem;
+  border: 2px solid var(--trouble);
+  border-radius: 12px;
+  background: var(--sheet);
+}
+
 .aside { color: var(--faint-ink); font-size: 0.85rem }

@@ -109,7 +109,7 @@ try {
   await click(".place", 0);
   await click(".earth", 6 * 7);
   assert.equal(
-    await inPage(() => document.querySelector(".advice").textContent),
+    await inPage(() => document.querySelector("#shed-remark").textContent),
     "There's no room at A7. Turn the bed, or try another patch.",
   );
 

@@ -3,6 +3,7 @@ import icons { Icon }
 import widgets/tabs
 import widgets/toasts
 import ./board { Board }
+import ./callouts { Callouts }
 import ./carried_bed { CarriedBed }
 import ./farm
 import ./field_list { FieldList }
@@ -13,8 +14,8 @@ import ./history { History }
 import ./keys
 import ./pointing
 import ./reaping
-import ./reasons { Reasons }
 import ./records
+import ./remarks { Cover }
 import ./report { Report }
 import ./rule_card { RuleCard }
 import ./shed { Shed }
@@ -61,17 +62,32 @@ view Page() {
       </div>
       <div class="right">
         <div class="rules-place"><RuleCard/></div>
-        <div class="findings" class.has-choice={spotlight.chosen is not none}>
-          <div class="report-place"><Report/></div>
-          <div class="history-place" class.is-open={hand.chosen is not none}><History/></div>
-        </div>
+        <Findings/>
       </div>
     </main>
     if @shows_fields { <FieldList on.close={@shows_fields = false}/> }
     if @shows_help { <Help on.close={@shows_help = false}/> }
     if reaping.is_celebrating { <HarvestHome/> }
-    <Reasons/>
+    <Callouts/>
     <CarriedBed/>
     <toasts.ToastList/>
+  </div>
+}
+
+// Each of these can rise over the shed: an open history alone, or both while a mistake is chosen.
+view Findings() {
+  <div
+    class="findings"
+    class.has-choice={spotlight.chosen is not none}
+    data-cover={Cover.findings.name}
+  >
+    <div class="report-place"><Report/></div>
+    <div
+      class="history-place"
+      class.is-open={hand.chosen is not none}
+      data-cover={Cover.history.name}
+    >
+      <History/>
+    </div>
   </div>
 }

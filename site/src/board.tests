@@ -1,5 +1,5 @@
 import test_tabs { BoundingBox, BrowserTab, css, wait }
-import ./playing { advice, bed, open_still, patch, plant }
+import ./playing { bed, open_still, patch, plant, shed_says }
 
 with test_tabs
 
@@ -77,7 +77,7 @@ test "in a small window, a click on the drawn A7 chooses A7" {
   tab.resize(width, height)
   tab.click(css(".place:first-child"))
   click_as_drawn(tab, 6 * 7)
-  expect advice(tab) == "There's no room at A7. Turn the bed, or try another patch."
+  expect shed_says(tab) == "There's no room at A7. Turn the bed, or try another patch."
   drawing = tab.bounding_box(css("#soil > svg"))
   expect drawing.width >= 168.0 and drawing.width == drawing.height
 }

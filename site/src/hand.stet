@@ -17,26 +17,12 @@ pub var held: Held? = none
 // The patch that was last clicked with an empty hand.
 pub var chosen: Cell? = none
 
-// What the page has to say about the last thing that the player did.
-pub data Remark { text: Text, is_refusal: Bool = false }
-
-pub var remark: Remark? = none
-
 // The plan as it's drawn, which leaves out the bed in hand.
 pub live plan = if @held is some(held) { farm.game.without(held.bed).plan } else { farm.plan }
 
-pub fn say(text: Text, is_refusal: Bool = false) {
-  @remark = Remark { text, is_refusal }
-  remarks.keep_in_sight()
-}
-
-pub fn drop_remark() { @remark = none }
-
-fn refuse(text: Text) { say(text, is_refusal: true) }
-
 pub fn choose(soil: Cell?) {
   @chosen = soil
-  @remark = none
+  remarks.drop()
 }
 
 pub fn hold(bed: Held) {
@@ -44,12 +30,12 @@ pub fn hold(bed: Held) {
   if @held?.bed != bed.bed { spotlight.let_go() }
   @held = bed
   @chosen = none
-  @remark = none
+  remarks.drop()
 }
 
 pub fn let_go() {
   @held = none
-  @remark = none
+  remarks.drop()
 }
 
 pub fn start_over() {
@@ -82,7 +68,7 @@ pub fn pick_up(soil: Cell) {
   if from_field(soil) is some(bed) {
     hold(bed)
   } else if farm.plan.planting_on(soil, seasons.year) is not none {
-    refuse("That bed is staked down, and can't be moved.")
+    remarks.refuse("That bed is staked down, and can't be moved.")
   }
 }
 
@@ -105,10 +91,12 @@ pub fn plant_on(soil: Cell) {
 
     // The move is dropped if another tab has changed the plan, and then nothing went anywhere.
     if farm.plan == next.plan and not displaced.is_empty() {
-      say("To make room, {bed_names(displaced, seasons.year, farm.field)} went to the shed.")
+      remarks.say(
+        "To make room, {bed_names(displaced, seasons.year, farm.field)} went to the shed."
+      )
     }
   } else {
-    refuse("There's no room at {soil.name()}. Turn the bed, or try another patch.")
+    remarks.refuse("There's no room at {soil.name()}. Turn the bed, or try another patch.")
   }
 }
 

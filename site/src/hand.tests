@@ -1,5 +1,5 @@
 import test_tabs { css, open_tab }
-import ./playing { advice, bed, patch, picture, plant }
+import ./playing { bed, patch, picture, plant, shed_says }
 import ./sample_games { beans, roots, wheat }
 
 with test_tabs
@@ -17,7 +17,7 @@ test "a bed is planted by a click on it and a click on the field" {
 test "a bed that has no room stays in hand, and the page says why" {
   tab = open_tab("/")
   plant(tab, beans, "B2")
-  expect advice(tab) == "There's no room at B2. Turn the bed, or try another patch."
+  expect shed_says(tab) == "There's no room at B2. Turn the bed, or try another patch."
   expect picture(tab) == "cc../cc../..../...." and tab.count(css(".aimed.has-no-room")) == 1
   tab.click(patch("C1"))
   expect picture(tab) == "ccbb/ccbb/..../...."
@@ -56,7 +56,7 @@ test "taking another bed leaves the first where it was" {
 test "a staked bed can't be picked up" {
   tab = open_tab("/")
   tab.double_click(patch("A1"))
-  expect advice(tab) == "That bed is staked down, and can't be moved."
+  expect shed_says(tab) == "That bed is staked down, and can't be moved."
   expect tab.name_of(patch("A1")) == "A1: clover, staked"
 }
 

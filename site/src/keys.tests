@@ -1,7 +1,7 @@
 import test_tabs { BrowserTab, css, open_tab }
 import ./playing {
-  advice, bed, drag_over, is_hand_empty, marked, open_with, patch, picture, plant, press_all,
-  saved_text,
+  bed, drag_over, is_hand_empty, marked, open_with, patch, picture, plant, press_all, saved_text,
+  shed_says,
 }
 import ./sample_games { beans, full_plan, roots, wheat }
 
@@ -64,7 +64,7 @@ test "Enter plants a bed where the mouse shows it, and only the marked bed leave
   expect marked(tab, "leaving") == "C1"
   tab.press("enter")
   expect picture(tab) == "ccrr/ccrr/..bb/..bb"
-  expect advice(tab) == "To make room, the wheat at C1 went to the shed."
+  expect shed_says(tab) == "To make room, the wheat at C1 went to the shed."
 }
 
 test "Enter sends no bed away if the mouse shows the one in hand on bare soil" {
@@ -153,7 +153,7 @@ test "with an empty hand, a right click takes no bed, and Backspace lifts no sta
   tab.hover(patch("A1"))
   tab.press("backspace")
   expect picture(tab) == "cc../cc../ww../ww.." and saved_text(tab) == saved
-  expect advice(tab) == "That bed is staked down, and can't be moved."
+  expect shed_says(tab) == "That bed is staked down, and can't be moved."
 }
 
 test "Escape ends a drag, and letting go afterwards plants nothing" {

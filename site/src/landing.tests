@@ -5,8 +5,8 @@ import ./grid { Year, cells_of }
 import ./outline { outline }
 import ./plan { Plan }
 import ./playing {
-  advice, bed, drag_over, is_drawn_round, is_hand_empty, leaving, marked, miss_a_save, open_with,
-  patch, picture, plant, play_to_end, press_all, saved_plan, saved_text, showing_year,
+  bed, drag_over, is_drawn_round, is_hand_empty, leaving, marked, miss_a_save, open_with, patch,
+  picture, plant, play_to_end, press_all, saved_plan, saved_text, shed_says, showing_year,
 }
 import ./sample_games { beans, full_plan, roots, wheat }
 
@@ -44,7 +44,7 @@ test "a bed that has no room is planted, and the one in its way goes to the shed
   }
 
   expect picture(tab) == "ccrr/ccrr/..bb/..bb" and is_hand_empty(tab) and leaving(tab) == ""
-  expect advice(tab) == "To make room, the wheat at C1 went to the shed."
+  expect shed_says(tab) == "To make room, the wheat at C1 went to the shed."
   tab.reload()
   expect picture(tab) == "ccrr/ccrr/..bb/..bb"
 }
@@ -62,11 +62,11 @@ test "a drag sends two beds to the shed, in one move for Undo and Redo" {
   expect leaving(tab) == "C1 C3" and is_drawn_round(tab, ".aimed .rim", "C2 D2 C3 D3")
   if is_by_finger { tab.finger_up() } else { tab.pointer_up() }
   expect picture(tab) == "cc../ccrr/..rr/...."
-  expect advice(tab) == "To make room, the wheat at C1 and the beans at C3 went to the shed."
+  expect shed_says(tab) == "To make room, the wheat at C1 and the beans at C3 went to the shed."
   expect tab.texts(css("#waiting")) == ["2 beds to plant"]
   tab.click("Undo")
   expect picture(tab) == "ccww/ccww/rrbb/rrbb" and tab.is_disabled("Undo")
-  expect not advice(tab).contains("went to the shed")
+  expect not shed_says(tab).contains("went to the shed")
   expect picture(open_tab("/")) == "ccww/ccww/rrbb/rrbb"
   tab.click("Redo")
   expect picture(tab) == "cc../ccrr/..rr/...." and tab.is_disabled("Redo")
@@ -83,7 +83,7 @@ test "a bed that can slide into some room does, and nothing leaves" {
   )
 
   expect picture(tab) == "ccww/ccww/..bb/..bb"
-  expect advice(tab) == "Drag a bed onto the field, or choose a bed and then a patch."
+  expect shed_says(tab) == "Drag a bed onto the field, or choose a bed and then a patch."
 }
 
 test "a bed that leaves is named in the year that's showing, and costs no star" {
@@ -94,7 +94,7 @@ test "a bed that leaves is named in the year that's showing, and costs no star" 
   tab.hover(patch("D4"))
   expect leaving(tab) == "C3" and is_drawn_round(tab, ".leaving .line", "C3 D3 C4 D4", inset: 4)
   tab.click(patch("D4"))
-  expect advice(tab) == "To make room, the wheat at C3 went to the shed."
+  expect shed_says(tab) == "To make room, the wheat at C3 went to the shed."
   tab.click(css("[role=tab]:first-child"))
   expect picture(tab) == "ccbb/ccbb/..../...."
   plant(tab, wheat, "A3")
@@ -108,7 +108,7 @@ test "three beds are named in the reading order of the year that's showing" {
   for _ in 0..2 { tab.press("y") }
   wait(1s)
   plant(tab, 2, "B3")
-  expect advice(tab)
+  expect shed_says(tab)
     == "To make room, the roots at C2, the clover at A3 and the beans at D3 went to the shed."
 }
 
@@ -118,7 +118,7 @@ test "a bed that would cross the fence is refused, and nothing leaves" {
   drag_over(tab, patch("A1"), patch("D4"))
   expect leaving(tab) == "" and looks_refused(tab)
   tab.pointer_up()
-  expect advice(tab) == "There's no room at D4. Turn the bed, or try another patch."
+  expect shed_says(tab) == "There's no room at D4. Turn the bed, or try another patch."
   expect picture(tab) == "..../..../..ww/..ww" and saved_text(tab) == saved
   expect not is_hand_empty(tab)
 }
@@ -129,7 +129,7 @@ test "a bed that would land on the stakes is refused, and the others under it st
   drag_over(tab, patch("B4"), patch("C2"))
   expect leaving(tab) == "" and looks_refused(tab)
   tab.pointer_up()
-  expect advice(tab) == "There's no room at C2. Turn the bed, or try another patch."
+  expect shed_says(tab) == "There's no room at C2. Turn the bed, or try another patch."
   expect picture(tab) == "ccww/ccww/..bb/..bb" and saved_text(tab) == saved
   expect not is_hand_empty(tab)
 }
@@ -140,7 +140,7 @@ test "a move that's dropped for another tab's plan doesn't say that a bed left" 
   miss_a_save(tab, field: "1")
   tab.click(patch("D1"))
   expect picture(tab) == "cc../cc../..ww/..ww"
-  expect advice(tab) == "Drag a bed onto the field, or choose a bed and then a patch."
+  expect shed_says(tab) == "Drag a bed onto the field, or choose a bed and then a patch."
 }
 
 test "the mouse still points at its patch after a click whose move is dropped" {

@@ -140,7 +140,8 @@ test "a hint's reason doesn't move the field" {
     tab.hover("Hint")
     field = tab.bounding_box(css("#soil"))
     tab.click("Hint")
-    expect tab.has_text(css(".advice"), "Bean blight") and tab.bounding_box(css("#soil")) == field
+    expect tab.has_text(css("#shed-remark"), "Bean blight")
+      and tab.bounding_box(css("#soil")) == field
     tab.press("ctrl+z")
     expect tab.bounding_box(css("#soil")) == field
   }
@@ -154,7 +155,7 @@ test "naming the beds that went to the shed doesn't move the field" {
     drag_over(tab, patch("A6"), patch("B3"))
     field = tab.bounding_box(css("#soil"))
     tab.pointer_up()
-    expect tab.has_text(css(".advice"), "the beans at A1, the beans at A3 and the wheat at C3")
+    expect tab.has_text(css("#shed-remark"), "the beans at A1, the beans at A3 and the wheat at C3")
     expect tab.bounding_box(css("#soil")) == field
     tab.press("ctrl+z")
   }

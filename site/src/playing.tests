@@ -105,7 +105,7 @@ pub fn showing_year(tab: BrowserTab) -> Year {
   Year.all.first_where(year => name == "Year {year.number}") else panic("one year is showing")
 }
 
-pub fn advice(tab: BrowserTab) -> Text { tab.texts(css(".advice")).join("") }
+pub fn shed_says(tab: BrowserTab) -> Text { tab.texts(css("#shed-remark")).join("") }
 
 pub fn summary(tab: BrowserTab) -> Text { tab.texts(css(".summary")).join("") }
 

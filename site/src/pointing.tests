@@ -1,7 +1,7 @@
 import random
 import test_tabs { BrowserTab, css, open_tab }
 import ./playing {
-  advice, bed, drag_over, is_hand_empty, open_with, patch, picture, plant, saved_text,
+  bed, drag_over, is_hand_empty, open_with, patch, picture, plant, saved_text, shed_says,
 }
 import ./sample_games { beans, roots, wheat }
 
@@ -96,7 +96,7 @@ test "a tap that slips on a planted bed in the shed takes it in hand, and leaves
   tab = open_with(1, ["wheat C1 D1 C2 D2"])
   tab.resize(390, 664)
   slide_from(tab, wheat, [(7.0, 0.0)], each(true, false))
-  expect advice(tab) == "Choose a patch for the wheat."
+  expect shed_says(tab) == "Choose a patch for the wheat."
   tab.reload()
   expect picture(tab) == "ccww/ccww/..../...."
 }

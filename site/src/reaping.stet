@@ -4,6 +4,7 @@ import ./grid { Year }
 import ./hand
 import ./harvest { failures_of, is_healthy }
 import ./playthrough { Playthrough }
+import ./remarks
 import ./seasons
 import ./spotlight
 
@@ -40,7 +41,7 @@ pub fn play() {
 action play_out(begun: Playthrough) {
   skip if running
 
-  hand.drop_remark()
+  remarks.drop()
   spotlight.let_go()
   @playthrough = copy begun
   for year in Year.all {
@@ -78,7 +79,7 @@ pub fn look_at(year: Year) {
   seasons.show(year)
 
   // A remark may name a patch, which is another patch once the plan has turned.
-  hand.drop_remark()
+  remarks.drop()
 }
 
 // A harvest says nothing about a plan that has changed since.

@@ -1,7 +1,7 @@
 import test_tabs { css, open_tab, wait }
 import ./playing {
-  advice, bed, marked, mistake, open_with, patch, plant, plant_blighted, plant_healthy, play_to_end,
-  summary,
+  bed, marked, mistake, open_with, patch, plant, plant_blighted, plant_healthy, play_to_end,
+  shed_says, summary,
 }
 import ./sample_games { wheat }
 
@@ -39,7 +39,7 @@ test "a failure names its patch, its years and its rule, and a click shows it" {
   tab = open_tab("/")
   plant_blighted(tab)
   play_to_end(tab)
-  expect advice(tab) == "Some harvests failed. Move a bed or two, and try again."
+  expect shed_says(tab) == "Some harvests failed. Move a bed or two, and try again."
   expect tab.name_of(patch("A3")) == "A3: beans, harvest fails"
   tab.click(mistake(1))
   rows = tab.texts(css(".failures li"))

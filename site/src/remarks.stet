@@ -1,17 +1,32 @@
-// The shed has what the page says of a move, but on a small screen it may be out of sight. Then the
-// words float beside the field too, until the player does anything else.
+// The remark is what the page has to say about the last thing that the player did. The shed shows
+// it, but on a small screen that may be out of sight. Then it floats beside the field too, until
+// the player does anything else.
 import page
-import ./hand
 
+data Remark { text: Text, is_refusal: Bool }
+
+// What can lie over the shed. Each marks its element, as in `data-cover={Cover.history.name}`.
+pub type Cover = reasons | findings | history
+
+var remark: Remark? = none
 var is_out_of_sight = false
 
-pub live floated = if @is_out_of_sight { hand.remark } else { none }
+pub live is_floating = @is_out_of_sight and @remark is not none
 
-pub action keep_in_sight() {
+pub fn say(text: Text, is_refusal: Bool = false) {
+  @remark = Remark { text, is_refusal }
+  keep_in_sight()
+}
+
+pub fn refuse(text: Text) { say(text, is_refusal: true) }
+
+pub fn drop() { @remark = none }
+
+action keep_in_sight() {
   restart if running
 
   await next_draw()
-  @is_out_of_sight = not can_see_advice()
+  @is_out_of_sight = not can_be_read_in_shed()
 
   // The key that led to the remark may not have reached the window yet.
   _ = await Window.next_frame()
@@ -19,15 +34,28 @@ pub action keep_in_sight() {
   @is_out_of_sight = false
 }
 
-// Each of these can lie over the shed.
-const covers = ["#reasons", ".has-choice", ".history-place.is-open"]
-
-fn can_see_advice() -> Bool {
-  advice = page.rect(".advice") else return false
+fn can_be_read_in_shed() -> Bool {
+  line = page.rect("#shed-remark") else return false
   (width, height) = Window.size()
-  0.0 <= advice.x
-    and advice.x + advice.width <= F64(width)
-    and 0.0 <= advice.y
-    and advice.y + advice.height <= F64(height)
-    and not covers.any(cover => page.rect(cover)?.overlaps(advice) == true)
+  0.0 <= line.x
+    and line.x + line.width <= F64(width)
+    and 0.0 <= line.y
+    and line.y + line.height <= F64(height)
+    and not Cover.all.any(cover => page.rect("[data-cover={cover.name}]")?.overlaps(line) == true)
+}
+
+// `otherwise` fills the line while there's no remark.
+pub view ShedRemark(otherwise: Str) {
+  <p id="shed-remark" class.is-refusal={@remark?.is_refusal == true} role="status">
+    {@remark?.text else otherwise}
+  </p>
+}
+
+// A screen reader has already heard this from the shed.
+pub view FloatingRemark() {
+  if @is_floating and @remark is some(remark) {
+    <p id="floating-remark" class="callout" class.is-refusal={remark.is_refusal} aria-hidden="true">
+      {remark.text}
+    </p>
+  }
 }

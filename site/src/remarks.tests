@@ -1,6 +1,6 @@
 // What the page says of a move can be read on a phone, wherever that's been scrolled to.
 import test_tabs { BrowserTab, css }
-import ./playing { advice, bed, drag_over, is_on_screen, mistake, open_with, patch }
+import ./playing { bed, drag_over, is_on_screen, mistake, open_with, patch, shed_says }
 import ./sample_games { full_plan, roots }
 
 with test_tabs
@@ -81,7 +81,7 @@ test "on any phone, scrolled anywhere, a remark can be read, and the field stays
       tab.hover(patch("A6"))
       field = tab.bounding_box(css("#soil"))
       wanted = perform(tab, deed)
-      expect advice(tab).contains(wanted) and can_read(tab, advice(tab), width, height)
+      expect shed_says(tab).contains(wanted) and can_read(tab, shed_says(tab), width, height)
       expect tab.bounding_box(css("#soil")) == field
       tab.press(if deed == :plant_over { "ctrl+z" } else { "escape" })
     }
@@ -92,16 +92,16 @@ test "a remark floats only if the shed's is out of sight, and until the next pre
   tab = open_with(1, full_plan)
   drag_over(tab, patch("B4"), patch("C2"))
   tab.pointer_up()
-  expect advice(tab).contains("no room") and tab.count(css("#remark")) == 0
+  expect shed_says(tab).contains("no room") and tab.count(css("#floating-remark")) == 0
 
   // The same words have to float when they're said again.
   tab.resize(740, 340)
   tab.hover("Warn me")
   each(tab.click(patch("C2")), tab.press_in(patch("C2"), "enter"))
-  expect tab.texts(css("#remark")) == [advice(tab)]
-  expect not tab.bounding_box(css("#remark")).overlaps(tab.bounding_box(css("#soil")))
+  expect tab.texts(css("#floating-remark")) == [shed_says(tab)]
+  expect not tab.bounding_box(css("#floating-remark")).overlaps(tab.bounding_box(css("#soil")))
   each(tab.tap(css(".summary")), tab.press("left"))
-  expect advice(tab).contains("no room") and tab.count(css("#remark")) == 0
+  expect shed_says(tab).contains("no room") and tab.count(css("#floating-remark")) == 0
 }
 
 test "a turn of the wheel ends the floating, and leaves the shed's words and the bed in hand" {
@@ -111,9 +111,9 @@ test "a turn of the wheel ends the floating, and leaves the shed's words and the
   tab.click(mistake(1))
   drag_over(tab, patch("B4"), patch("C2"))
   tab.pointer_up()
-  expect tab.texts(css("#remark")) == [words]
+  expect tab.texts(css("#floating-remark")) == [words]
   tab.scroll_by(patch("C2"), 0.0, 10.0)
-  expect tab.count(css("#remark")) == 0 and advice(tab) == words
+  expect tab.count(css("#floating-remark")) == 0 and shed_says(tab) == words
   expect tab.attribute(bed(roots), "aria-pressed") == "true"
 }
 
@@ -125,7 +125,7 @@ test "a remark floats if a history or a chosen mistake's report lies over the sh
   tab.scroll_by(css("#soil"), 0.0, -5000.0)
   tab.hover(patch("B1"))
   tab.press("r")
-  line = tab.bounding_box(css(".advice"))
+  line = tab.bounding_box(css("#shed-remark"))
   expect is_on_screen(line, 390, 800) and line.overlaps(tab.bounding_box(css(cover)))
-  expect tab.texts(css("#remark")) == ["That bed is staked down, and can't be moved."]
+  expect tab.texts(css("#floating-remark")) == ["That bed is staked down, and can't be moved."]
 }

@@ -30,13 +30,9 @@ header { display: flex; align-items: baseline; justify-content: space-between }
   transition: opacity 0.2s;
 }
 
-.advice { min-height: 3.9em; color: var(--faint-ink); font-size: 0.88rem; line-height: 1.3 }
-.advice.is-refusal { color: var(--trouble) }
-
 .tools { display: grid; grid-template-columns: 1fr 1fr; gap: 0.4rem }
 
 @media (max-width: 44rem) {
   .panel { gap: 0.3rem; padding: 0.5rem 0.7rem 0.7rem }
   .beds { --block: calc(7.5rem / var(--side)); gap: 0 }
-  .advice { font-size: 0.82rem }
 }

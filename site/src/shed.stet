@@ -8,6 +8,7 @@ import ./hand
 import ./outline { cell_size }
 import ./pointing
 import ./reaping
+import ./remarks { ShedRemark }
 
 pub view Shed() {
   live waiting = farm.loose_beds.count(bed => not hand.plan.has_bed(bed))
@@ -20,9 +21,7 @@ pub view Shed() {
     <div class="beds" style.--side={farm.side} key={farm.entry.id}>
       for bed in farm.loose_beds { <Place bed={bed}/> }
     </div>
-    <p class="advice" class.is-refusal={hand.remark?.is_refusal == true} role="status">
-      {advice()}
-    </p>
+    <ShedRemark otherwise={what_to_do_next()}/>
     <div class="tools">
       <button class="small" disabled={hand.held is none} on.click={hand.turn_bed()}>
         <Icon name={icons.rotate_cw}/>"Turn bed"
@@ -34,8 +33,7 @@ pub view Shed() {
   </section>
 }
 
-fn advice() -> Text {
-  if hand.remark is some(remark) { return remark.text }
+fn what_to_do_next() -> Text {
   if hand.held is some(held) {
     return "Choose a patch for the {farm.field.beds[held.bed].crop.name}."
   }

@@ -3,6 +3,7 @@ import icons { Icon }
 import ./farm
 import ./hand
 import ./hints { hint_for }
+import ./remarks
 import ./seasons
 import ./wording { hint_in_words }
 
@@ -10,14 +11,14 @@ pub fn give_hint() {
   if not farm.catch_up() { return }
   hint = hint_for(farm.plan, farm.field) else {
     hand.let_go()
-    hand.say("This plan is healthy. Play the seasons!")
+    remarks.say("This plan is healthy. Play the seasons!")
     return
   }
 
   explanation = hint_in_words(hint, seasons.year, farm.plan, farm.field)
   farm.record_hint()
   farm.change_plan(hint.applied_to(farm.game))
-  hand.say(explanation)
+  remarks.say(explanation)
 }
 
 pub view Toolbar() {

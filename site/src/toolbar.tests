@@ -1,6 +1,6 @@
 import test_tabs { css, open_tab }
 import ./playing {
-  advice, bed, is_hand_empty, open_with, picture, plant, plant_healthy, play_to_end,
+  bed, is_hand_empty, open_with, picture, plant, plant_healthy, play_to_end, shed_says,
 }
 import ./sample_games { beans, roots, wheat }
 
@@ -11,12 +11,12 @@ test "a hint takes up the bed that went wrong, and then builds on the rest" {
   plant(tab, beans, "A3")
   plant(tab, roots, "C1")
   tab.click("Hint")
-  expect advice(tab)
+  expect shed_says(tab)
     == "The farmer takes up the beans at A3. "
       + "Bean blight: the beans at A3 follow the staked clover at A1, which costs 16 harvests."
   expect picture(tab) == "ccrr/ccrr/..../...."
   tab.click("Hint")
-  expect advice(tab)
+  expect shed_says(tab)
     == "You're on the right track. "
       + "The farmer adds the wheat at A3, since there was no other way to cover A3."
   tab.click("Hint")
@@ -42,7 +42,7 @@ test "asking about a healthy plan doesn't cost the star" {
   tab = open_tab("/")
   plant_healthy(tab)
   tab.click("Hint")
-  expect advice(tab) == "This plan is healthy. Play the seasons!"
+  expect shed_says(tab) == "This plan is healthy. Play the seasons!"
   play_to_end(tab)
   expect tab.is_visible("Won without hints")
   tab.click("Stay and look")
@@ -61,18 +61,18 @@ test "a hint names the patch in the year that's showing, and goes when the plan 
   tab = open_tab("/")
   tab.click("Year 3")
   tab.click("Hint")
-  expect advice(tab)
+  expect shed_says(tab)
     == "You're on the right track. "
       + "The farmer adds the wheat at C1, since there was no other way to cover C1."
   tab.click("Year 4")
-  expect advice(tab) == "Drag a bed onto the field, or choose a bed and then a patch."
+  expect shed_says(tab) == "Drag a bed onto the field, or choose a bed and then a patch."
 }
 
 test "a hint that takes up a bed gives its mistake, even with warnings off" {
   tab = open_with(1, ["beans A3 B3 A4 B4"], warns: each(true, false))
   tab.press("y")
   tab.click("Hint")
-  expect advice(tab)
+  expect shed_says(tab)
     == "The farmer takes up the beans at A1. "
       + "Bean blight: the beans at A1 follow the staked clover at C1, which costs 16 harvests."
 }
@@ -80,22 +80,22 @@ test "a hint that takes up a bed gives its mistake, even with warnings off" {
 test "a hint that plants a bed names a patch only if it had no other way" {
   tab = open_tab("/?field=1")
   tab.click("Hint")
-  expect advice(tab).ends_with("the wheat at A3, since there was no other way to cover A3.")
+  expect shed_says(tab).ends_with("the wheat at A3, since there was no other way to cover A3.")
   tab.click("Hint")
-  expect advice(tab) == "You're on the right track. The farmer adds the beans at C1."
+  expect shed_says(tab) == "You're on the right track. The farmer adds the beans at C1."
 }
 
 test "with no mistake to give, a hint names a patch that can't be covered" {
   tab = open_with(1, ["wheat C1 D1 C2 D2", "beans C3 D3 C4 D4"])
   expect tab.count(css(".mistake")) == 0
   tab.click("Hint")
-  expect advice(tab) == "The farmer takes up the wheat at C1, which left no way to cover A3."
+  expect shed_says(tab) == "The farmer takes up the wheat at C1, which left no way to cover A3."
 }
 
 test "with neither, it says only that the bed led to a dead end" {
   tab = open_with(2, ["beans A3 A4 B4"])
   tab.click("Hint")
-  expect advice(tab) == "The farmer takes up the beans at A3, which led to a dead end."
+  expect shed_says(tab) == "The farmer takes up the beans at A3, which led to a dead end."
 }
 
 test "a hint puts back the bed in hand, and one Undo takes away just its own bed and words" {
@@ -103,16 +103,16 @@ test "a hint puts back the bed in hand, and one Undo takes away just its own bed
   tab.click(bed(wheat))
   tab.click("Hint")
   expect is_hand_empty(tab) and picture(tab) == "ccbb/ccbb/ww../ww.."
-  expect advice(tab) == "You're on the right track. The farmer adds the beans at C1."
+  expect shed_says(tab) == "You're on the right track. The farmer adds the beans at C1."
   tab.click("Undo")
   expect picture(tab) == "cc../cc../ww../ww.."
-  expect advice(tab) == "Drag a bed onto the field, or choose a bed and then a patch."
+  expect shed_says(tab) == "Drag a bed onto the field, or choose a bed and then a patch."
 }
 
 test "a hint that takes up a bed for its water names the rule and the one harvest" {
   tab = open_with(6, ["roots A1 B1 A2"])
   tab.click("Hint")
-  expect advice(tab)
+  expect shed_says(tab)
     == "The farmer takes up the roots at A1. "
       + "Marsh rot: the roots at A1 meet a marsh, which costs 1 harvest."
 }

@@ -1,6 +1,6 @@
 import test_tabs { BrowserTab, css, open_tab, wait }
 import ./playing {
-  advice, bed, is_hand_empty, patch, picture, plant, plant_blighted, plant_healthy, play_to_end,
+  bed, is_hand_empty, patch, picture, plant, plant_blighted, plant_healthy, play_to_end, shed_says,
 }
 
 with test_tabs
@@ -83,11 +83,11 @@ test "opening another field closes the history, and drops the remark" {
   tab = open_tab("/")
   for _ in 0..2 { tab.click(patch("A1")) }
   expect tab.is_visible("Patch A1")
-    and advice(tab) == "That bed is staked down, and can't be moved."
+    and shed_says(tab) == "That bed is staked down, and can't be moved."
   tab.click("Fields")
   tab.click("2. Crooked Furrows")
   expect tab.count(css(".steps")) == 0
-  expect advice(tab) == "Drag a bed onto the field, or choose a bed and then a patch."
+  expect shed_says(tab) == "Drag a bed onto the field, or choose a bed and then a patch."
 }
 
 test "a wild field's address gives a friend the same field" {

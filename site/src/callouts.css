@@ -1,0 +1,7 @@
+/* A press goes through to whatever it happens to cover. */
+:global(#callouts) { pointer-events: none }
+
+.callouts { display: grid; gap: 0.25rem; width: var(--anchor-width); max-width: calc(100vw - 10px) }
+
+/* On a sideways phone, they have to fit beside the field. */
+@media (max-height: 28rem) { .callouts { width: 17rem } }
