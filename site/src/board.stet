@@ -1,10 +1,11 @@
 // The field itself: the soil, the plan that lies on it, and the water that shows through.
 import ./art { BedShape, Plant, Stakes, WaterSign }
+import ./crosses { Crosses }
 import ./farm
 import ./grid { Year, cells_of, column_letter }
 import ./hand
 import ./harvest { has_failed }
-import ./marks { AimedBed, Blamed, Crosses, Leaving, Losses, Visits, followed_bed }
+import ./marks { AimedBed, Blamed, Leaving, Losses, Visits, followed_bed }
 import ./outline { cell_size, to_middle_of }
 import ./patches { Patches }
 import ./plan { Planting }
@@ -91,9 +92,7 @@ view GrowingBed(planting: Planting) {
 view Marks() {
   if spotlight.chosen is some(mistake) { <Blamed mistake={mistake}/> }
   if followed_bed() is some(planting) { <Visits planting={planting}/> }
-  if hand.held is some(held) {
-    if farm.warns { <Crosses held={held}/> }
-  }
+  <Crosses/>
   for bed in pointing.leaving key bed.bed { <Leaving bed={bed}/> }
   <Losses/>
 }

@@ -1,12 +1,12 @@
 // The words that float beside the field, where they move nothing. A cross's reasons and a remark
 // share one panel, so that neither covers the other.
 import widgets/floating
+import ./crosses { Reasons }
 import ./pointing
-import ./reasons { Reasons }
 import ./remarks { FloatingRemark }
 
 pub view Callouts() {
-  if not reasons.has_any and not remarks.is_floating { return }
+  if not crosses.shows_reasons and not remarks.is_floating { return }
 
   // Under the field, a hand would hide the panel, and a remark would hide the shed's beds.
   side: floating.Side = if pointing.is_by_finger or remarks.is_floating { :top } else { :bottom }

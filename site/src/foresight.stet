@@ -1,4 +1,7 @@
-// What a farmer could tell in advance about planting one crop on one patch.
+// Which patches to cross out for the bed in hand, and why. A cross judges that bed's crop on one
+// patch, among the beds that would still be there once it was planted. So whatever is named for a
+// cross leaves out the beds that would go to the shed, and only `reasons_if_no_bed_leaves` and its
+// helpers count them.
 import ./aim { Held, aim, displaced_by }
 import ./beds { Spot }
 import ./crops { Crop, Rule, succession_rule, wetness_rule }
@@ -58,7 +61,7 @@ spec fn rank(reason: Reason) -> Int {
 
 // The bare soil on which the crop in hand, planted in the year that's showing, would cost some
 // harvest. That may be its own, in any year, or that of the crop which follows it.
-pub fn unsuited_soil(held: Held, year: Year, plan: Plan, field: Field) -> List<Cell> {
+pub fn crossed_soil(held: Held, year: Year, plan: Plan, field: Field) -> List<Cell> {
   claim every soil: Cell {
     result.has(soil)
       == (soil.is_inside(plan.side)
@@ -93,7 +96,7 @@ pub fn reasons_for_cross(
   claim every at in 1..result.size { rank(result[at - 1]) < rank(result[at]) }
 
   leaving = displaced_by(aim(held, soil, year, plan, field), year, plan, field)
-  reasons_against(field.beds[held.bed].crop, soil, year, plan, field.ground)
+  reasons_if_no_bed_leaves(field.beds[held.bed].crop, soil, year, plan, field.ground)
     .filter(reason => not (reason.other_bed() is some(bed) and leaving.has(bed)))
 }
 
@@ -138,7 +141,13 @@ pub proof fn a_cross_blames_no_bed_that_leaves(
 
 // What's against a crop on one patch while every bed is where it is. There's nothing if the soil
 // isn't bare.
-fn reasons_against(crop: Crop, soil: Cell, year: Year, plan: Plan, ground: Ground) -> List<Reason> {
+fn reasons_if_no_bed_leaves(
+  crop: Crop,
+  soil: Cell,
+  year: Year,
+  plan: Plan,
+  ground: Ground,
+) -> List<Reason> {
   require soil.is_inside(plan.side)
   claim every reason: Reason {
     result.has(reason)

@@ -7,14 +7,18 @@ import ./sample_games { game_with, jumble }
 import ./wild
 import ./wording { reason_in_words }
 
-test "soil is unsuited just where planting would add a failure" (crop: Crop, year: Year, seed: u8) {
+test "soil is crossed out just where planting would add a failure" (
+  crop: Crop,
+  year: Year,
+  seed: u8,
+) {
   field = wild.field(5, seed)
   bed = field.beds.find_where(it => it.crop == crop) else panic("a wild field has every crop")
-  unsuited = unsuited_soil(Held { bed }, year, field.start, field)
+  crossed = crossed_soil(Held { bed }, year, field.start, field)
   for handle in cells_of(5) {
     var plan = copy field.start
     is_planted = plan.plant(Planting.of(99, Bed.of(crop, [handle]), Spot { handle, turns: 0 }))
-    expect unsuited.has(handle.turned(year.turns, 5))
+    expect crossed.has(handle.turned(year.turns, 5))
       == (is_planted and not failures_of(plan, field.ground).is_empty())
   }
 }
@@ -29,7 +33,7 @@ fn reasons_on(
   game = game_with(number, beds)
   field = game.entry.field
   soil = cells_of(field.side()).first_where(it => it.name() == name) else panic("it's a patch")
-  reasons_against(crop, soil, year, game.plan, field.ground)
+  reasons_if_no_bed_leaves(crop, soil, year, game.plan, field.ground)
     .map(it => "{it.rule.title}: {reason_in_words(it, crop, year, field)}")
 }
 
@@ -78,7 +82,7 @@ test "a patch's reasons are the failures that planting there would add" (
     }
 
     wet.sort_by(it => if it.trouble is :meets_water(_, wet_year) { wet_year.number } else { 0 })
-    expect reasons_against(crop, handle.turned(year.turns, side), year, game.plan, ground)
+    expect reasons_if_no_bed_leaves(crop, handle.turned(year.turns, side), year, game.plan, ground)
       == before + after + wet
   }
 }
@@ -98,7 +102,7 @@ test "a cross's reasons are those against its crop among the beds that the move 
       _ = next.put_over(number, aim(held, soil, year, plan, field).spot)
       staying = next.plan.without(number)
       wanted = if plan.crop_on(soil, year) is none {
-        reasons_against(bed.crop, soil, year, staying, field.ground)
+        reasons_if_no_bed_leaves(bed.crop, soil, year, staying, field.ground)
       } else {
         []
       }

@@ -15,9 +15,6 @@
 .tag rect { fill: var(--pale); stroke: var(--edge); stroke-width: 1 }
 .tag text { fill: var(--edge); font-size: 7.5px; font-weight: 700; text-anchor: middle }
 
-.cross circle { fill: #3a1410; fill-opacity: 0.85 }
-.cross path { stroke: #ff9c8f; stroke-width: 2.2; stroke-linecap: round }
-
 .loss circle { fill: #c0281e; stroke: white; stroke-width: 1.2 }
 .loss path { stroke: white; stroke-width: 2; stroke-linecap: round }
 .loss.is-dim { opacity: 0.3 }

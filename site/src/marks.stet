@@ -1,9 +1,7 @@
 // The marks on the field that help with planning. Each is drawn where it is on the soil.
-import ./aim { Held }
 import ./art { PlantedBed }
 import ./beds { middle_of }
 import ./farm
-import ./foresight { unsuited_soil }
 import ./grid { Cell, Year, cells_of }
 import ./hand
 import ./harvest { has_failed }
@@ -66,16 +64,6 @@ pub view Leaving(bed: Planting) {
       <text y="10">"to shed"</text>
     </g>
   </g>
-}
-
-// A cross on each patch where the crop in hand would cost a harvest.
-pub view Crosses(held: Held) {
-  for soil in unsuited_soil(held, seasons.year, hand.plan, farm.field) key soil.name() {
-    <g class="cross" data-patch={soil.name()} transform={to_middle_of(soil)}>
-      <circle r="9"/>
-      <path d="M-3.5 -3.5l7 7m0 -7l-7 7"/>
-    </g>
-  }
 }
 
 // Whether a patch's harvest fails in the year that's showing. A leaving bed's sign would seem to

@@ -1,11 +1,11 @@
 // An unseen button over each patch of soil, which takes the clicks and speaks to screen readers.
+import ./crosses { cross_in_words }
 import ./farm
 import ./grid { Cell, cells_of }
 import ./hand
 import ./marks { has_red_sign }
 import ./plan { Planting }
 import ./pointing
-import ./reasons { why_crossed }
 import ./seasons
 import ./spotlight
 import ./wording { bed_names }
@@ -71,7 +71,7 @@ fn description(soil: Cell, leaving: [Planting]) -> Text {
     text.add(", planting here sends {bed_names(leaving, seasons.year, farm.field)} to the shed")
   }
 
-  reasons = why_crossed(soil)
+  reasons = cross_in_words(soil)
   if not reasons.is_empty() { text.add(", crossed out.") }
   for (rule, words) in reasons { text.add(" {rule}: {words}.") }
   text
