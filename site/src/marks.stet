@@ -96,9 +96,7 @@ pub view Losses() {
 // The rest is shaded, or they'd be hard to find on a small screen.
 pub view Blamed(mistake: Mistake) {
   for soil in cells_of(farm.side) key soil.name() {
-    bed = hand.plan.planting_on(soil, seasons.year)
-    is_blamed = bed == mistake.blame.bed or (bed is not none and bed == mistake.blame.followed)
-    if not is_blamed and not mistake.water().has(soil) {
+    if mistake.parts_of(soil, seasons.year, hand.plan).is_empty() {
       <rect class="shade" transform={to_middle_of(soil)} x="-30" y="-30" width="60" height="60"/>
     }
   }

@@ -61,6 +61,26 @@ test "a bed that follows itself has one outline" {
   tab = open_with(5, ["wheat B2 C2 B3 C3"])
   tab.click(mistake(1))
   expect is_drawn_round(tab, failing_line, "B2 C2 B3 C3") and tab.count(css(".blamed")) == 1
+  expect tab.name_of(patch("B2")) == "B2: wheat, harvest fails, the failing bed"
+}
+
+// The patches of a 5 by 5 field that aren't shaded.
+fn unshaded(tab: BrowserTab) -> Text {
+  lit = cells_of(5).filter(cell => tab.count(css(".shade[transform='{to_middle_of(cell)}']")) == 0)
+  lit.map(cell => cell.name()).join(" ")
+}
+
+test "all is shaded but the patches that have a part in the chosen mistake" {
+  tab = open_with(6, ["roots A1 B1 A2", "wheat E4 D5 E5"])
+  tab.click(mistake(1))
+  expect unshaded(tab) == "D1 E1 D2 E2 D3 E3 E4 D5 E5"
+  tab.click(mistake(2))
+  expect unshaded(tab) == "A1 B1 A2"
+  expect tab.name_of(patch("B1"))
+    == "B1: roots, marsh, harvest fails, the failing bed, the water to blame"
+  tab.press("y")
+  wait(1s)
+  expect unshaded(tab) == "B1 D1 E1 E2"
 }
 
 fn bright_signs(tab: BrowserTab) -> Text { marked(tab, "loss:not(.is-dim)", side: 5) }

@@ -1,6 +1,6 @@
 // Gathers failures into mistakes, by the beds and the rule that are to blame for them.
 import ./crops { Rule }
-import ./grid { Cell, year_before }
+import ./grid { Cell, Year, year_before }
 import ./ground { Ground }
 import ./harvest { Failure, is_real }
 import ./plan { Plan, Planting, visits }
@@ -95,6 +95,19 @@ pub fn Mistake.water(self) -> List<Cell> {
   }
 
   patches
+}
+
+// How a patch comes into a mistake. A bed that follows itself is only the failing one.
+pub type Part = failing_bed | followed_bed | water
+
+// A patch's parts in the year that's showing. It has two if one of the beds is on the water.
+pub fn Mistake.parts_of(self, soil: Cell, year: Year, plan: Plan) -> List<Part> {
+  bed = plan.planting_on(soil, year)
+  Part.all.filter(part => match part {
+    :failing_bed => bed == @blame.bed
+    :followed_bed => bed is not none and bed == @other_bed()
+    :water => @water().has(soil)
+  })
 }
 
 // A player would hate to move a bed that did no wrong. So whatever is blamed for a real failure is

@@ -1,5 +1,5 @@
 import ./game { Game }
-import ./grid { Year, year_after }
+import ./grid { year_after }
 import ./harvest { failures_of }
 import ./sample_games { game_with, jumble }
 import ./wording { blame_in_words }

@@ -8,7 +8,7 @@ import ./plan { Planting }
 import ./pointing
 import ./seasons
 import ./spotlight
-import ./wording { bed_names }
+import ./wording { bed_names, part_in_words }
 
 pub view Patches() {
   <div
@@ -59,12 +59,9 @@ fn description(soil: Cell, leaving: [Planting]) -> Text {
 
   if has_red_sign(soil) { text.add(", harvest fails") }
   if spotlight.chosen is some(mistake) {
-    if planting == mistake.blame.bed { text.add(", the failing bed") }
-    if planting is not none and planting == mistake.other_bed() {
-      text.add(", the bed that's followed")
+    for part in mistake.parts_of(soil, seasons.year, hand.plan) {
+      text.add(", {part_in_words(part)}")
     }
-
-    if mistake.water().has(soil) { text.add(", the water to blame") }
   }
 
   if not leaving.is_empty() {

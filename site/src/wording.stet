@@ -4,7 +4,7 @@ import ./field { Field }
 import ./foresight { Reason }
 import ./grid { Year }
 import ./hints { Hint }
-import ./mistakes { Blame }
+import ./mistakes { Blame, Part }
 import ./plan { Plan, Planting }
 
 // Such as "the staked clover at A1".
@@ -35,6 +35,12 @@ pub fn blame_in_words(blame: Blame, year: Year, field: Field) -> Text {
   }
 
   "{bed_name(blame.bed, year, field)} {deed}"
+}
+
+pub table part_in_words(part: Part) -> Str {
+  :failing_bed  => "the failing bed"
+  :followed_bed => "the bed that's followed"
+  :water        => "the water to blame"
 }
 
 // Such as "the staked wheat at D1 would follow the roots".
