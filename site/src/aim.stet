@@ -74,8 +74,7 @@ pub fn displaced_by(landing: Planting, year: Year, plan: Plan, field: Field) -> 
   }
 
   if not field.can_plant_over(landing.cells) { return [] }
-  plan.plantings.filter(bed => bed.is_under(landing)).sorted_by(bed => {
-    first = bed.first_patch(year, plan.side)
-    (first.row, first.column)
-  })
+  plan.plantings
+    .filter(bed => bed.is_under(landing))
+    .sorted_by(bed => bed.first_patch(year, plan.side).reading_order())
 }

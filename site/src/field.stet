@@ -1,7 +1,7 @@
 // A field is one puzzle: some ground, and the beds that have to be fitted onto it.
 import ./beds { Bed, Spot, bounds_of, middle_of }
 import ./crops { Crop }
-import ./grid { Cell, Side, Turns, Year, opposite }
+import ./grid { Cell, Side, Turns, Year, all_turns, opposite }
 import ./ground { Ground }
 import ./plan { Plan, Planting }
 
@@ -59,7 +59,7 @@ pub fn Field.of(side: Side, ground: Ground, plots: [Plot]) -> Field {
   var field = Field { ground, beds: [], start: Plan(side) }
   for number, plot in plots.sorted_by(plot => (Int(plot.crop), -plot.cells.size)) {
     turns = flattest_turn(plot.cells)
-    flat = in_reading_order(plot.cells.map(cell => cell.spun(turns)))
+    flat = plot.cells.map(cell => cell.spun(turns)).sorted_by(cell => cell.reading_order())
     field.beds.push(Bed.of(plot.crop, flat))
 
     spot = Spot { handle: middle_of(flat).spun(opposite(turns)), turns: opposite(turns) }
@@ -73,18 +73,13 @@ pub fn Field.of(side: Side, ground: Ground, plots: [Plot]) -> Field {
 
 // Beds of the same shape end up facing the same way, however they faced at first.
 fn flattest_turn(cells: [Cell]) -> Turns {
-  all_turns = Year.all.map(year => year.turns)
   all_turns.min_by(turns => silhouette(cells.map(cell => cell.spun(turns)))) else 0
 }
 
 fn silhouette(cells: [Cell]) -> (Int, List<(Int, Int)>) {
   bounds = bounds_of(cells)
   offsets = cells.map(cell => cell.minus(bounds.corner))
-  (bounds.height, offsets.map(cell => (cell.row, cell.column)).sorted())
-}
-
-fn in_reading_order(cells: [Cell]) -> List<Cell> {
-  cells.sorted_by(cell => (cell.row, cell.column))
+  (bounds.height, offsets.map(cell => cell.reading_order()).sorted())
 }
 
 // Reads a field from a picture of one answer, with the ground drawn beside it:

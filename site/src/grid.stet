@@ -6,6 +6,9 @@ pub type Side = Int where 2 <= it <= 8
 // A number of quarter turns clockwise.
 pub type Turns = Int where 0 <= it <= 3
 
+// Every way that a bed can face. Ties between them go by this order, so addresses depend on it.
+pub const all_turns: List<Turns> = [0, 1, 2, 3]
+
 pub table Year | number: Int | turns: Turns {
   first        | 1           | 0
   second       | 2           | 1
@@ -37,6 +40,9 @@ pub fn Cell.is_inside(self, side: Side) -> Bool { 0 <= @column < side and 0 <= @
 pub fn Cell.name(self) -> Text { "{column_letter(@column)}{@row + 1}" }
 
 pub fn column_letter(column: Int) -> Text { "ABCDEFGH"[column..column + 1] }
+
+// The key that sorts cells as a page is read: row by row, and each row from the left.
+pub fn Cell.reading_order(self) -> (Int, Int) { (@row, @column) }
 
 pub fn Cell.plus(self, offset: Cell) -> Cell {
   Cell { column: @column + offset.column, row: @row + offset.row }

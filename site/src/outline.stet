@@ -39,7 +39,7 @@ fn step_from(x: Int, y: Int, direction: Cell) -> Text {
 fn corners_of(cells: [Cell]) -> List<Corner> {
   edges = edges_of(cells)
   var corners = List<Corner>()
-  var point = cells.min_by(cell => (cell.row, cell.column)) else return []
+  var point = cells.min_by(cell => cell.reading_order()) else return []
   var arriving = Cell { column: 0, row: -1 }
   for _ in 0..edges.size {
     leaving = edges.get(point) else panic("an outline is one closed line")

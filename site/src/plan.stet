@@ -20,7 +20,7 @@ pub fn Planting.first_patch(self, year: Year, side: Side) -> Cell {
   claim @soil_in(year, side).has(result)
   claim every cell in @soil_in(year, side) { not is_read_before(cell, result) }
 
-  first = @soil_in(year, side).min_by(cell => (cell.row, cell.column))
+  first = @soil_in(year, side).min_by(cell => cell.reading_order())
   first else panic("a bed has at least one cell")
 }
 

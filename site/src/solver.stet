@@ -2,7 +2,7 @@
 import ./beds { Spot }
 import ./crops { Crop }
 import ./field { Field, is_one_of }
-import ./grid { Cell, Side, Year, cells_of }
+import ./grid { Cell, Side, Year, all_turns, cells_of }
 import ./harvest { failures_of, is_healthy }
 import ./plan { Plan, Planting }
 
@@ -85,7 +85,7 @@ fn choices_in(field: Field) -> List<Choice> {
 }
 
 fn spots_in(side: Side) -> List<Spot> {
-  cells_of(side).flat_map(handle => Year.all.map(year => Spot { handle, turns: year.turns }))
+  cells_of(side).flat_map(handle => all_turns.map(turns => Spot { handle, turns }))
 }
 
 fn thrives_alone(planting: Planting, field: Field) -> Bool {
