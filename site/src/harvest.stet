@@ -8,6 +8,8 @@ import ./plan { Plan, one_crop_each_year }
 // `previous`, and otherwise the ground was too wet.
 pub data Failure { cell: Cell, year: Year, crop: Crop, previous: Crop?, rule: Rule }
 
+pub fn Failure.is_from_water(self) -> Bool { @previous is none }
+
 // Whether all that a failure says is true of this plan.
 pub spec fn is_real(failure: Failure, plan: Plan, ground: Ground) -> Bool {
   opaque
@@ -142,16 +144,4 @@ pub proof fn the_lost_patches_are_marked(plan: Plan, ground: Ground, cell: Cell,
   claim has_failed(cell, year, failures_of(plan, ground)) == is_lost(cell, year, plan, ground)
 
   prove failures_on(cell, year, plan, ground).is_empty() == not is_lost(cell, year, plan, ground)
-}
-
-// Such as "B3, year 4 → year 1", or "B3, year 2" if only one year is involved.
-pub fn Failure.place_and_years(self) -> Text {
-  earlier = if @previous is none { "" } else { "year {year_before(@year).number} → " }
-  "{@cell.name()}, {earlier}year {@year.number}"
-}
-
-// Such as "Wheat after roots".
-pub fn Failure.what_happened(self) -> Text {
-  if @previous is some(previous) { return "{@crop.title} after {previous.name}" }
-  "{@crop.title} {if @rule == :marsh_rot { "in a marsh" } else { "in a flood" }}"
 }

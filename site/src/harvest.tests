@@ -1,6 +1,7 @@
 import ./beds { Bed, Spot }
 import ./plan { Planting }
 import ./tally { losses_in, total_losses, yield_of }
+import ./wording { place_and_years, what_happened }
 
 // A plan of one-cell beds, in reading order.
 fn plan_of(side: Side, crops: [Crop?]) -> Plan {
@@ -15,8 +16,7 @@ fn plan_of(side: Side, crops: [Crop?]) -> Plan {
 }
 
 fn report(plan: Plan, ground: Ground) -> List<Text> {
-  failures_of(plan, ground)
-    .map(it => "{it.place_and_years()}: {it.what_happened()}, {it.rule.title}")
+  failures_of(plan, ground).map(it => "{place_and_years(it)}: {what_happened(it)}, {it.rule.title}")
 }
 
 fn four_course() -> Plan { plan_of(2, [:clover, :beans, :wheat, :roots]) }

@@ -8,6 +8,7 @@ import ./harvest { has_failed }
 import ./pointing
 import ./reaping
 import ./seasons
+import ./wording { place_and_years }
 
 pub view History() {
   <section id="history" class="panel" aria-label="Patch history">
@@ -37,7 +38,7 @@ view PatchHistory(soil: Cell) {
   </ol>
   for i, failure in reaping.known_failures.filter(it => it.cell == soil) key i {
     <p class="trouble">
-      <strong>"{failure.place_and_years()}: "</strong>
+      <strong>"{place_and_years(failure)}: "</strong>
       {failure.rule.wording}
     </p>
   }
@@ -47,7 +48,7 @@ view PatchHistory(soil: Cell) {
 view Step(soil: Cell, year: Year, is_again: Bool) {
   live crop = hand.plan.crop_on(soil, year)
   live is_bad_step = reaping.known_failures.any(failure => {
-    failure.cell == soil and failure.year == year and failure.previous is not none
+    failure.cell == soil and failure.year == year and not failure.is_from_water()
   })
 
   <li

@@ -37,7 +37,7 @@ fn blame_for(failure: Failure, plan: Plan) -> Blame {
 
   bed = plan.planting_on(failure.cell, failure.year) else panic("only a bed can fail")
   before = plan.planting_on(failure.cell, year_before(failure.year))
-  Blame { rule: failure.rule, bed, followed: if failure.previous is none { none } else { before } }
+  Blame { rule: failure.rule, bed, followed: if failure.is_from_water() { none } else { before } }
 }
 
 // `failures` are some of this plan's. The costliest mistake comes first, and ties go by whose first
@@ -91,7 +91,7 @@ pub fn Mistake.water(self) -> List<Cell> {
 
   var patches = List<Cell>()
   for failure in @failures {
-    if failure.previous is none { patches.push_unique(failure.cell) }
+    if failure.is_from_water() { patches.push_unique(failure.cell) }
   }
 
   patches

@@ -11,7 +11,7 @@ import ./seasons
 import ./spotlight
 import ./tally { total_losses }
 import ./travel
-import ./wording { blame_in_words }
+import ./wording { blame_in_words, place_and_years, what_happened }
 
 live lost = total_losses(farm.side, reaping.known_failures)
 
@@ -118,8 +118,8 @@ view FailureRow(failure: Failure) {
   <li>
     <button class="plain" on.click={show_on_field()}>
       <span class="picture" aria-hidden="true"><CropIcon crop={failure.crop}/></span>
-      <strong>{failure.place_and_years()}</strong>
-      <span class="cause">" {failure.rule.title}: {failure.what_happened().lower_ascii()}"</span>
+      <strong>{place_and_years(failure)}</strong>
+      <span class="cause">" {failure.rule.title}: {what_happened(failure).lower_ascii()}"</span>
     </button>
   </li>
 }

@@ -1,8 +1,10 @@
-// Puts beds, mistakes, reasons and hints into words, as they lie in the year that's showing.
-import ./crops { Crop }
+// Puts beds, failures, mistakes, reasons and hints into words. A bed is named as it lies in the
+// year that's showing.
+import ./crops { Crop, Rule }
 import ./field { Field }
 import ./foresight { Reason }
-import ./grid { Year }
+import ./grid { Year, year_before }
+import ./harvest { Failure }
 import ./hints { Hint }
 import ./mistakes { Blame, Part }
 import ./plan { Plan, Planting }
@@ -25,13 +27,31 @@ fn by_number(crop: Crop, plural: Str, singular: Str) -> Text {
   if crop is :beans | :roots { plural } else { singular }
 }
 
+// `rule` is one of the two about water.
+fn water_name(rule: Rule) -> Str {
+  if rule == :marsh_rot { "a marsh" } else { "a flood" }
+}
+
+// Such as "B3, year 4 → year 1", or "B3, year 2" if only one year is involved.
+pub fn place_and_years(failure: Failure) -> Text {
+  (place, year) = (failure.cell.name(), failure.year)
+  if failure.is_from_water() { return "{place}, year {year.number}" }
+  "{place}, year {year_before(year).number} → year {year.number}"
+}
+
+// Such as "Wheat after roots".
+pub fn what_happened(failure: Failure) -> Text {
+  if failure.previous is some(previous) { return "{failure.crop.title} after {previous.name}" }
+  "{failure.crop.title} in {water_name(failure.rule)}"
+}
+
 // Such as "the beans at A3 follow the staked clover at A1".
 pub fn blame_in_words(blame: Blame, year: Year, field: Field) -> Text {
   crop = blame.bed.crop
   deed = match blame.followed {
     some(bed) if bed == blame.bed => by_number(crop, "follow themselves", "follows itself")
     some(bed) => "{by_number(crop, "follow", "follows")} {bed_name(bed, year, field)}"
-    none => "{by_number(crop, "meet", "meets")} a {if blame.rule == :marsh_rot { "marsh" } else { "flood" }}"
+    none => "{by_number(crop, "meet", "meets")} {water_name(blame.rule)}"
   }
 
   "{bed_name(blame.bed, year, field)} {deed}"
