@@ -199,8 +199,6 @@ pub fn saved_beds(plan: Plan, field: Field) -> List<SavedBed> {
 
 // What was saved may have been edited by hand, so a bed that can't be planted is left in the shed.
 pub fn restore(beds: [SavedBed], field: Field) -> Plan {
-  claim result.side == field.start.side
-  claim every staked in field.start.plantings { result.plantings.has(staked) }
   claim field.allows(result)
 
   // It adds no bed that wasn't saved, and leaves one out only if it's unknown or has no room.

@@ -11,10 +11,6 @@ import ./plan { Plan, Planting }
 pub fn finish(plan: Plan, field: Field) -> Plan? {
   claim if result is some(finished) { is_healthy(finished, field.ground) }
   claim if result is some(finished) {
-    every kept in plan.plantings { finished.plantings.has(kept) }
-  }
-
-  claim if result is some(finished) {
     finished.side == plan.side and finished.plantings.starts_with(plan.plantings)
   }
 
