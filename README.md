@@ -69,15 +69,17 @@ No proof covers a call that panics, as it would on a number that overflows.
   plan it has exactly one in each year.
 - **Moves.** A move is refused just if the bed is staked, would land on a staked bed or would cross
   the fence, and then nothing changes. Otherwise just the beds under the new one leave, and just
-  those are listed as leaving, in order. An aimed bed covers the chosen patch, goes where there's
-  room if it can do both, and is the very bed that its move plants.
+  those are listed as leaving, in order. None is listed if it would cross the fence or land on the
+  stakes. An aimed bed covers the chosen patch, goes where there's room if it can do both, and is
+  the very bed that its move plants.
 - **Failures.** The crop rules are as in the table. The list of failures has every broken rule, on
   every patch and in every year, and nothing else. Each comes once, with its true patch, year, crops
   and rule, by year and then in reading order, with a bad succession before wet ground.
 - **Harvests.** Given that list, the failed patches, the losses and the yields are right. In a full
   plan they add up to four harvests a patch, and the plan is healthy just when none is lost. Only a
-  full plan is reaped, and its harvests count for no other. A healthy plan never repeats a crop but
-  clover, has roots on wet ground, or follows year 4's roots with wheat.
+  full plan is reaped, and its harvests count for no other. A healthy plan never grows anything but
+  clover twice running on a patch, never has roots on wet ground, and never follows year 4's roots
+  with wheat in year 1.
 - **Mistakes.** Each failure that the report is given is in exactly one mistake, which has just the
   failures of its own beds and rule, and just their water. The one with the most comes first. A bed
   that's blamed was really there and broke that rule. The patch that names a bed is its first.
